@@ -1,0 +1,87 @@
+// The recorded order book snapshots, reduced to what the features need, so that months of them fit
+// in memory.
+import ./folds { Period }
+
+// Prices are exact, so that a mid-price that hasn't moved never looks like a move. The upper limit
+// is what leaves room to add a bid and an ask.
+pub type NinePlaces = Decimal(9)
+pub type Price = NinePlaces where 0 <= it <= 4_000_000_000
+
+pub fn parse_price(text: Str) -> Price? { Price.of(try NinePlaces.read(text)) }
+
+// The amounts that were bought and sold by whoever crossed the spread.
+pub data Volumes { bought: F64 = 0.0, sold: F64 = 0.0 }
+pub Volumes is vector
+
+// The numbers of levels at which a snapshot keeps its imbalance.
+pub const depths = [1, 3, 5, 10]
+
+pub data Snapshot {
+  time: Moment,
+  bid: Price,
+  ask: Price,
+  imbalances: [F64; 4],  // one for each of `depths`
+  traded: Volumes,       // since the snapshot before
+}
+
+// Returns twice the mid-price in billionths, which is exact, and moves as the mid-price does.
+pub fn Snapshot.doubled_mid(self) -> Int { @bid.units + @ask.units }
+
+// Whether the book has both sides and isn't crossed. Otherwise its mid-price means nothing.
+fn Snapshot.has_mid(self) -> Bool { 0 < @bid <= @ask }
+
+// Returns a number from -1, if there's only `selling`, to 1, if there's only `buying`.
+pub fn imbalance(buying: F64, selling: F64) -> F64 {
+  total = buying + selling
+  if total == 0.0 { 0.0 } else { (buying - selling) / total }
+}
+
+// What a recording's files hold besides the best prices.
+pub data Coverage { levels: Int, has_trades: Bool }
+
+pub type Recording {
+  pub readonly snapshots: List<Snapshot>,
+  pub readonly coverage: Coverage,  // what every file has
+  pub readonly left_out: Size,      // the number of snapshots that had no mid-price
+  carried_trades: Volumes,          // the trades of those, since the last one that was kept
+}
+  claim every later in 0..@snapshots.size {
+    every earlier in 0..later { @snapshots[earlier].time <= @snapshots[later].time }
+  }
+
+pub data OutOfOrder {}
+
+pub fn Recording.new() -> Recording {
+  Recording {
+    snapshots: [],
+    coverage: Coverage { levels: depths[depths.size - 1], has_trades: true },
+    left_out: 0,
+    carried_trades: Volumes {},
+  }
+}
+
+// Notes that some of the snapshots have only this much in them.
+pub fn Recording.limit_to(edit self, coverage: Coverage) {
+  @coverage = Coverage {
+    levels: min(@coverage.levels, coverage.levels),
+    has_trades: @coverage.has_trades and coverage.has_trades,
+  }
+}
+
+pub fn Recording.add(edit self, snapshot: Snapshot) {
+  if @snapshots.last() is some(latest) and snapshot.time < latest.time { fail OutOfOrder {} }
+
+  traded = @carried_trades + snapshot.traded
+  if snapshot.has_mid() {
+    @snapshots.push(Snapshot { ..snapshot, traded })
+    @carried_trades = Volumes {}
+  } else {
+    @left_out += 1
+    @carried_trades = traded
+  }
+}
+
+// Returns the time from the first snapshot to the last, or none if there are no snapshots.
+pub fn Recording.period(self) -> Period? {
+  Period { start: (try @snapshots.first()).time, end: (try @snapshots.last()).time }
+}

@@ -1,0 +1,32 @@
+import ./samples { recording_of, snapshot_at }
+
+expect imbalance(3.0, 1.0) == 0.5
+expect imbalance(0.0, 2.0) == -1.0
+expect imbalance(0.0, 0.0) == 0.0
+
+test "snapshots may share a time, but can't go back in time" {
+  var recorded = recording_of([snapshot_at(5, 100), snapshot_at(5, 101)])
+  expect recorded.add(snapshot_at(4, 100)) fails OutOfOrder {}
+  expect recorded.snapshots.size == 2
+}
+
+test "a mid-price is exact" {
+  wide = Snapshot { ..snapshot_at(0, 1), bid: 0.1, ask: 0.7 }
+  narrow = Snapshot { ..snapshot_at(0, 1), bid: 0.3, ask: 0.5 }
+  expect wide.doubled_mid() == narrow.doubled_mid()
+}
+
+test "a crossed or one-sided book is left out, and its trades go to the next snapshot" {
+  traded = Volumes { bought: 2.0, sold: 1.0 }
+  recorded = recording_of([
+    Snapshot { ..snapshot_at(0, 100), ask: 99, traded },
+    Snapshot { ..snapshot_at(1, 100), bid: 0, traded },
+    Snapshot { ..snapshot_at(2, 100), ask: 0, traded },
+    Snapshot { ..snapshot_at(3, 100), ask: 100, traded },
+    Snapshot { ..snapshot_at(4, 100), traded },
+  ])
+
+  expect recorded.left_out == 3
+  expect recorded.snapshots.map(snapshot => snapshot.traded) == [traded * 4, traded]
+  expect recorded.period() == Period { start: Moment.from_seconds(3), end: Moment.from_seconds(4) }
+}

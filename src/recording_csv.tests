@@ -1,0 +1,76 @@
+fn read_files(files: [Str]) -> Recording {
+  var recorded = Recording.new()
+  for file in files {
+    var reader = FileReader.new()
+    for line in file.split('\n') { reader.add_line(concat([line, "\n"]), edit recorded) }
+    reader.finish(edit recorded)
+  }
+
+  recorded
+}
+
+fn refusal(file: Str) -> Text {
+  _ = read_files([file]) catch Problem(problem) { return problem.message(2) }
+  "accepted"
+}
+
+const full_file = """
+  note,Time,bid_price_1,ask_price_1,bid_size_1,ask_size_1,bid_size_2,ask_size_2,bid_size_3,ask_size_3,buy_volume,sell_volume
+  "a, b",1970-01-01T01:00:02.5+01:00, 99.5 ,100,3,1,1,5,,6,2.5,
+  """
+
+test "columns are found by name, and imbalance adds up the levels" {
+  recorded = read_files([full_file])
+  expect recorded.coverage == Coverage { levels: 3, has_trades: true }
+  expect recorded.snapshots == [
+    Snapshot {
+      time: Moment.from_ms(2500),
+      bid: 99.5,
+      ask: 100,
+      imbalances: [0.5, -0.5, 0.0, 0.0],
+      traded: Volumes { bought: 2.5, sold: 0.0 },
+    },
+  ]
+}
+
+test "several files make one recording, which covers what they all have" {
+  later = "time_us,bid_price_1,ask_price_1\r\n3000001,1,2\r\n"
+  recorded = read_files([full_file, later])
+  expect recorded.snapshots.map(snapshot => snapshot.time.micros()) == [2_500_000, 3_000_001]
+  expect recorded.coverage == Coverage { levels: 0, has_trades: false }
+  expect read_files([later, full_file]) fails :out_of_order
+}
+
+const header = "time_ms,bid_price_1,ask_price_1,bid_size_1,ask_size_1\n"
+
+test "a header that lacks something is refused" {
+  expect refusal("") == "the file has no snapshots"
+  expect refusal(header) == "the file has no snapshots"
+  expect refusal("a\n1") == "the header has no column named time, time_ms or time_us"
+  expect refusal("time_ms,bid_price_1\n1,1") == "the header has no column named ask_price_1"
+  expect refusal("time_ms,bid_price_1,ask_price_1,buy_volume\n1,1,2,3")
+    == "the header has no column named sell_volume"
+}
+
+test "a cell that isn't a number in range is refused" {
+  price = each("x", "-1", "nan", "5e9", "1.0000000001")
+  expect refusal("{header}1,{price},2,1,1").starts_with("line 2: bid_price_1 has to be a number")
+
+  size = each("x", "-1", "nan", "inf", "1e31")
+  expect refusal("{header}1,1,2,1,{size}") == "line 2: ask_size_1 has to be a number from 0 to 1e30"
+
+  moment = each("", "1.5", "9000000000000000000")
+  expect refusal("{header}{moment},1,2,1,1").starts_with("line 2: time_ms has to be a whole number")
+}
+
+test "a row that was cut short is refused" {
+  expect read_files(["{header}1,1,2,1"]) fails :not_csv(:wrong_cell_count)
+  expect read_files(["{header}1,1,2,1,\"1"]) fails :not_csv(:unclosed_quote)
+}
+
+test "a damaged file is read or refused, without a panic" (position: u16, new_byte: u8?) {
+  var bytes = copy full_file.bytes
+  index = Int(position) % bytes.size
+  if new_byte is some(byte) { bytes[index] = byte } else { bytes.truncate(index) }
+  expect not refusal(bytes.utf8_lossy()).is_empty()
+}
