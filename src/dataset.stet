@@ -1,0 +1,78 @@
+// Turns a recording into labeled rows, and picks out the rows of a period.
+import ./features { FeatureVector, History }
+import ./folds { Length, Period }
+import ./recording { Recording, Snapshot }
+
+pub type Move = up | down
+
+pub data Row {
+  time: Moment,
+  features: FeatureVector,
+  move: Move,
+  label_time: Moment,  // the time of the later snapshot that `move` was read from
+}
+
+// Only snapshots whose mid-price went up or down become rows.
+pub type Dataset {
+  pub readonly horizon: Length,
+  pub readonly rows: List<Row>,
+  pub readonly flat_count: Size,  // snapshots whose mid-price was the same a horizon later
+}
+  // No label looks past the horizon.
+  claim every row in @rows { row.label_time - row.time <= @horizon }
+  claim every later in 0..@rows.size {
+    every earlier in 0..later { @rows[earlier].time <= @rows[later].time }
+  }
+
+// Returns the book as it stood one horizon after snapshot `now`, which is the last snapshot up to
+// then. Returns none if the recording stops sooner.
+fn book_after(recorded: Recording, now: Size, horizon: Length) -> Snapshot? {
+  require now < recorded.snapshots.size
+
+  claim if result is some(later) { 0s <= later.time - recorded.snapshots[now].time <= horizon }
+
+  start = recorded.snapshots[now].time
+  if recorded.snapshots[recorded.snapshots.size - 1].time - start < horizon { return none }
+  within_horizon = recorded.snapshots.partition_point(other => other.time - start <= horizon)
+  recorded.snapshots[within_horizon - 1]
+}
+
+// Returns none if the mid-price is the same.
+fn move_between(now: Snapshot, later: Snapshot) -> Move? {
+  change = later.doubled_mid() - now.doubled_mid()
+  if change > 0 { :up } else if change < 0 { :down } else { none }
+}
+
+pub fn Dataset.new(recorded: Recording, horizon: Length, lookback: Length) -> Dataset {
+  claim result.horizon == horizon
+
+  var history = History.new(lookback), rows = List<Row>(), flat_count = 0
+  for index, now in recorded.snapshots {
+    vector = history.observe(now)
+    later = book_after(recorded, index, horizon) else break
+    if move_between(now, later) is some(move) {
+      rows.push(Row { time: now.time, features: vector, move, label_time: later.time })
+    } else {
+      flat_count += 1
+    }
+  }
+
+  Dataset { horizon, rows, flat_count }
+}
+
+// Returns the start and the end of the run of `rows` that falls in the period.
+pub fn Dataset.bounds(self, period: Period) -> (Size, Size) {
+  claim result.0 <= result.1 <= @rows.size
+  claim every index, row in @rows { (result.0 <= index < result.1) == period.has(row.time) }
+
+  start = @rows.partition_point(row => row.time < period.start)
+  (start, start + @rows[start..].partition_point(row => row.time < period.end))
+}
+
+pub data ClassCounts { up: Size, down: Size }
+
+pub fn ClassCounts.total(self) -> Int { @up + @down }
+
+pub fn count_classes(rows: [Row]) -> ClassCounts {
+  ClassCounts { up: rows.count(row => row.move == :up), down: rows.count(row => row.move == :down) }
+}
