@@ -1,4 +1,6 @@
-// Snapshots and recordings for the tests of several modules.
+// Snapshots, recordings and rows for the tests of several modules.
+import ./dataset { Move, Row }
+import ./features { FeatureVector }
 import ./recording { Price, Recording, Snapshot, Volumes }
 
 // Returns a balanced book with no trades and a spread of 1.
@@ -16,4 +18,16 @@ pub fn recording_of(snapshots: [Snapshot]) -> Recording {
   var recorded = Recording.new()
   for snapshot in snapshots { recorded.add(snapshot) }
   recorded
+}
+
+// Returns a row whose other features are 0.
+pub fn row_with(move: Move, spread: F64 = 0.0, imb1: F64 = 0.0, flow: F64 = 0.0) -> Row {
+  vector = FeatureVector.of(feature => match feature {
+    :spread => spread
+    :imb1 => imb1
+    :flow => flow
+    else => 0.0
+  })
+
+  Row { time: Moment.epoch(), features: vector, move, label_time: Moment.epoch() }
 }
