@@ -61,7 +61,7 @@ pub fn Dataset.new(recorded: Recording, horizon: Length, lookback: Length) -> Da
 }
 
 // Returns the start and the end of the run of `rows` that falls in the period.
-pub fn Dataset.bounds(self, period: Period) -> (Size, Size) {
+fn Dataset.bounds(self, period: Period) -> (Size, Size) {
   claim result.0 <= result.1 <= @rows.size
   claim every index, row in @rows { (result.0 <= index < result.1) == period.has(row.time) }
 
@@ -69,9 +69,20 @@ pub fn Dataset.bounds(self, period: Period) -> (Size, Size) {
   (start, start + @rows[start..].partition_point(row => row.time < period.end))
 }
 
+pub fn Dataset.during(self, period: Period) -> [Row] {
+  claim every row in result {
+    period.has(row.time) and row.label_time - row.time <= @horizon
+  }
+
+  (start, end) = @bounds(period)
+  @rows[start..end]
+}
+
 pub data ClassCounts { up: Size, down: Size }
 
 pub fn ClassCounts.total(self) -> Int { @up + @down }
+
+pub fn ClassCounts.rarer(self) -> Size { min(@up, @down) }
 
 pub fn count_classes(rows: [Row]) -> ClassCounts {
   ClassCounts { up: rows.count(row => row.move == :up), down: rows.count(row => row.move == :down) }

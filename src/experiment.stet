@@ -1,0 +1,109 @@
+// Runs the walk-forward folds: trains a model on each one's past, and scores it on its future.
+import ./dataset { ClassCounts, Dataset, Row, count_classes }
+import ./features { Feature }
+import ./folds { Fold, Layout, Length, Period }
+import ./model { Forecast, Model }
+import ./recording { Recording }
+import ./scores { Scores }
+
+pub type MinRows = Int where it >= 1
+
+pub data Experiment { chosen: List<Feature>, lookback: Length, layout: Layout, min_rows: MinRows }
+
+// The baseline ignores the book, and always forecasts the training rows' share of ups.
+pub data Trained { fitted: Model, scored: Scores, baseline: Scores }
+
+pub data FoldResult {
+  fold: Fold,
+  training: ClassCounts,
+  testing: ClassCounts,
+  trained: Trained?,  // none if the fold was skipped
+}
+
+pub data Results { fold_results: List<FoldResult>, row_count: Size, flat_count: Size }
+
+// Every training row is earlier than every test row by more than the horizon, and its label was
+// settled before any test row.
+spec fn is_leak_free(training: [Row], testing: [Row], horizon: Duration) -> Bool {
+  every past in training {
+    every future in testing {
+      future.time - past.time > horizon and past.label_time < future.time
+    }
+  }
+}
+
+spec fn has_both_classes(rows: [Row], min_rows: Int) -> Bool {
+  rows.count(row => row.move == :up) >= min_rows
+    and rows.count(row => row.move == :down) >= min_rows
+}
+
+fn train_and_score(training: [Row], testing: [Row], experiment: Experiment) -> Trained {
+  proved require is_leak_free(training, testing, experiment.layout.horizon)
+  proved require has_both_classes(training, experiment.min_rows)
+  proved require has_both_classes(testing, experiment.min_rows)
+
+  // The test rows have no part in the scaling or the weights.
+  claim identical(result.fitted, model.train(training, experiment.chosen))
+
+  fitted = model.train(training, experiment.chosen)
+  counts = count_classes(training)
+  usual = Forecast { log_odds: (F64(counts.up) / F64(counts.down)).ln() }
+
+  var scored = Scores {}, baseline = Scores {}
+  for row in testing {
+    scored.add(fitted.forecast(row.features), row.move)
+    baseline.add(usual, row.move)
+  }
+
+  Trained { fitted, scored, baseline }
+}
+
+fn run_fold(labeled: Dataset, fold: Fold, experiment: Experiment) -> FoldResult {
+  proved require labeled.horizon == experiment.layout.horizon
+  proved require fold.testing.start - fold.training.end >= labeled.horizon
+
+  claim result.fold == fold
+  claim result.training == count_classes(labeled.during(fold.training))
+  claim result.testing == count_classes(labeled.during(fold.testing))
+
+  // A fold is skipped if it has too few rows of a class, and only then.
+  claim (result.trained is not none)
+    == (has_both_classes(labeled.during(fold.training), experiment.min_rows)
+      and has_both_classes(labeled.during(fold.testing), experiment.min_rows))
+  claim if result.trained is some(trained) {
+    identical(trained.fitted, model.train(labeled.during(fold.training), experiment.chosen))
+  }
+
+  training_rows = labeled.during(fold.training)
+  testing_rows = labeled.during(fold.testing)
+  training = count_classes(training_rows)
+  testing = count_classes(testing_rows)
+  if min(training.rarer(), testing.rarer()) < experiment.min_rows {
+    return FoldResult { fold, training, testing, trained: none }
+  }
+
+  trained = train_and_score(training_rows, testing_rows, experiment)
+  FoldResult { fold, training, testing, trained }
+}
+
+// Returns none if the recording is too short for the folds.
+pub fn run(recorded: Recording, experiment: Experiment) -> Results? {
+  claim if result is some(results) { results.fold_results.size == experiment.layout.count }
+
+  // Test periods never overlap, and they come in time order.
+  claim if result is some(results) {
+    every later, after in results.fold_results {
+      every before in results.fold_results[..later] {
+        before.fold.testing.start < before.fold.testing.end <= after.fold.testing.start
+      }
+    }
+  }
+
+  planned = try folds.plan(try recorded.period(), experiment.layout)
+  labeled = Dataset.new(recorded, experiment.layout.horizon, experiment.lookback)
+  Results {
+    fold_results: planned.map(fold => run_fold(labeled, fold, experiment)),
+    row_count: labeled.rows.size,
+    flat_count: labeled.flat_count,
+  }
+}

@@ -1,0 +1,95 @@
+import random
+import ./recording { Snapshot, Volumes }
+import ./samples { recording_of, snapshot_at }
+
+// Returns a snapshot for each second from 0 to 1,000. The price follows the sign of the best
+// level's imbalance with this chance, and everything else is noise.
+fn market(seed: Int, obedience: F64) -> List<Snapshot> {
+  var rng = random.new(seed), bid = 5000, snapshots = List<Snapshot>()
+  for second in 0..=1000 {
+    imbalances = [rng.float() - 0.5, rng.float(), rng.float(), rng.float()]
+    traded = Volumes { bought: rng.float(), sold: rng.float() }
+    snapshots.push(Snapshot { ..snapshot_at(second, bid), imbalances, traded })
+    bid += if (imbalances[0] > 0.0) == rng.chance(obedience) { 1 } else { -1 }
+  }
+
+  snapshots
+}
+
+// The test periods begin at 400, 600 and 800 seconds.
+fn three_folds(horizon: Length = 1s, min_rows: MinRows = 10) -> Experiment {
+  layout = Layout { horizon, training: 300s, testing: 200s, count: 3 }
+  Experiment { chosen: Feature.all, lookback: 5s, layout, min_rows }
+}
+
+fn results_of(snapshots: [Snapshot], experiment: Experiment) -> List<FoldResult> {
+  results = run(recording_of(snapshots), experiment) else panic("the folds fit")
+  results.fold_results
+}
+
+fn FoldResult.unskipped(self) -> Trained { @trained else panic("the fold was skipped") }
+
+test "a real signal is found in every fold" {
+  for outcome in results_of(market(1, 0.9), three_folds()) {
+    expect outcome.training.total() == 300 and outcome.testing.total() == 200
+    trained = outcome.unskipped()
+    expect trained.scored.rows == 200 and trained.scored.hit_rate() > 0.8
+    expect trained.scored.log_loss() < trained.baseline.log_loss() - 0.1
+    expect trained.fitted.weight(:imb1) is some(weight) and weight > 1.0
+  }
+}
+
+test "nothing is found in noise" {
+  var pooled = Scores {}
+  for seed in 0..10 {
+    for outcome in results_of(market(seed, 0.5), three_folds()) {
+      pooled.merge(outcome.unskipped().scored)
+    }
+  }
+
+  expect pooled.hit_rate().is_near(0.5, 0.02)
+  expect pooled.log_loss() > F64.ln(2.0)
+}
+
+test "the baseline forecasts the training rows' share of ups" {
+  outcome = results_of(market(1, 0.9), three_folds())[0]
+  share = F64(outcome.training.up) / 300.0
+  loss = -F64(outcome.testing.up) * share.ln() - F64(outcome.testing.down) * (1.0 - share).ln()
+  expect outcome.unskipped().baseline.total_loss.is_near(loss, 1e-9)
+}
+
+test "rewriting the test period and all after it doesn't change a fold's model" {
+  experiment = three_folds(each(1s, 1500ms, 7s, 30s))
+  index = each(0..3)
+  test_start = 400 + 200 * index
+
+  original = market(1, 0.9)
+  rewritten = original[..test_start] + market(2, 0.1)[test_start..]
+    .map(snapshot => Snapshot { ..snapshot, bid: snapshot.bid + 900, ask: snapshot.ask + 950 })
+  before = results_of(original, experiment)[index].unskipped()
+  after = results_of(rewritten, experiment)[index].unskipped()
+  expect after.fitted == before.fitted
+  expect after.scored != before.scored
+}
+
+test "a fold is skipped if its training or its test rows lack a class" {
+  // The price zigzags, except that it only rises from 300 to 695 seconds.
+  snapshots = List.filled_by(1001, second => {
+    snapshot_at(second, if 300 <= second < 696 { second } else { 100 + second % 2 })
+  })
+
+  outcomes = results_of(snapshots, three_folds())
+  expect outcomes[0].testing == ClassCounts { up: 200, down: 0 }
+  expect outcomes[1].training == ClassCounts { up: 300, down: 0 }
+  expect outcomes.map(outcome => outcome.trained is none) == [true, true, false]
+}
+
+test "exactly min_rows of a class is enough" {
+  zigzag = List.filled_by(1001, second => snapshot_at(second, 100 + second % 2))
+  expect results_of(zigzag, three_folds(min_rows: 100)).all(outcome => outcome.trained is not none)
+  expect results_of(zigzag, three_folds(min_rows: 101)).all(outcome => outcome.trained is none)
+}
+
+test "a recording that's too short isn't run" {
+  expect run(recording_of(market(1, 0.9)[..each(0, 1, 901)]), three_folds()) is none
+}
