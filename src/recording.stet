@@ -85,3 +85,5 @@ pub fn Recording.add(edit self, snapshot: Snapshot) {
 pub fn Recording.period(self) -> Period? {
   Period { start: (try @snapshots.first()).time, end: (try @snapshots.last()).time }
 }
+
+pub fn Recording.span(self) -> Duration { @period()?.length() else 0s }

@@ -1,0 +1,135 @@
+// The settings of a run, as one line of NAME=VALUE words that the user edits.
+import time
+import ./durations
+import ./experiment { Experiment, MinRows }
+import ./features { Feature }
+import ./folds { FoldCount, Layout, Length }
+import ./recording { Recording }
+
+pub data Settings {
+  chosen: List<Feature>,
+  horizon: Length = 10s,
+  lookback: Length = 30s,
+  training: Length? = none,  // none is "auto"
+  testing: Length? = none,
+  folds: FoldCount = 5,
+  min_rows: MinRows = 30,
+}
+
+pub table Key | description: Str {
+  features    | "the features to use, with commas between them"
+  horizon     | "how far ahead to predict, such as 500ms, 10s or 5m"
+  lookback    | "the window for flow and momentum"
+  train       | "the length of each training period, such as 7d, or auto"
+  test        | "the length of each test period, or auto"
+  folds       | "the number of walk-forward folds"
+  min_rows    | "the fewest ups, and downs, that a fold needs to train and to test"
+}
+
+// Why a line can't be run, in words for the user.
+pub data Refusal { message: Text }
+
+fn refusal(message: Str) -> Refusal { Refusal { message } }
+
+fn window_text(window: Length?) -> Text {
+  if window is some(length) { durations.format(length) } else { "auto" }
+}
+
+fn Settings.value(self, key: Key) -> Text {
+  match key {
+    :features => @chosen.map(feature => feature.name).join(",")
+    :horizon => durations.format(@horizon)
+    :lookback => durations.format(@lookback)
+    :train => window_text(@training)
+    :test => window_text(@testing)
+    :folds => "{@folds}"
+    :min_rows => "{@min_rows}"
+  }
+}
+
+// Returns the line that sets every one of these settings.
+pub fn Settings.line(self) -> Text { Key.all.map(key => "{key.name}={@value(key)}").join(" ") }
+
+fn parse_features(text: Str, available: [Feature]) -> List<Feature> {
+  names = text.split(',').list()
+  for name in names {
+    if not available.any(feature => feature.name == name) {
+      choices = available.map(feature => feature.name).join(", ")
+      fail refusal("this recording has no feature \"{name}\". It has {choices}")
+    }
+  }
+
+  available.filter(feature => names.has(feature.name))
+}
+
+fn parse_length(key: Key, text: Str) -> Length {
+  if time.parse_duration(text) is some(length) and length > 0s { return length }
+  fail refusal("{key.name} has to be a length of time above 0, such as 500ms, 10s, 5m, 2h or 7d")
+}
+
+fn parse_window(key: Key, text: Str) -> Length? {
+  if text == "auto" { none } else { parse_length(key, text) }
+}
+
+fn parse_count(key: Key, text: Str) -> Int {
+  if text.to_int() is some(count) and count >= 1 { return count }
+  fail refusal("{key.name} has to be a whole number, 1 or more")
+}
+
+// Returns these settings with each word applied in turn, so the last word for a setting wins.
+pub fn Settings.changed_by(self, words: [Str], available: [Feature]) -> Settings {
+  var changed = self
+  for word in words {
+    (name, some(text)) =
+      word.cut('=') else fail refusal("\"{word}\" isn't NAME=VALUE. Type help to see the settings")
+    key = Key.from_name(name)
+      else fail refusal("there's no setting \"{name}\". Type help to see the settings")
+
+    match key {
+      :features => changed.chosen = parse_features(text, available)
+      :horizon => changed.horizon = parse_length(key, text)
+      :lookback => changed.lookback = parse_length(key, text)
+      :train => changed.training = parse_window(key, text)
+      :test => changed.testing = parse_window(key, text)
+      :folds => changed.folds = parse_count(key, text)
+      :min_rows => changed.min_rows = parse_count(key, text)
+    }
+  }
+
+  changed
+}
+
+// When both windows are auto, a training period is as long as this many test periods.
+const auto_training_ratio = 3
+
+// Sizes any auto window so that the folds about fill `span`. Returns none if that leaves no room.
+fn Settings.layout(self, span: Duration) -> Layout? {
+  room = span - @horizon
+  (training, testing): (Duration, Duration) = match (@training, @testing) {
+    (some(training), some(testing)) => (training, testing)
+    (some(training), none) => (training, durations.tidy((room - training) / @folds))
+    (none, some(testing)) => (durations.tidy(room - testing * @folds), testing)
+    (none, none) => {
+      share = durations.tidy(room / (@folds + auto_training_ratio))
+      (share * auto_training_ratio, share)
+    }
+  }
+
+  Layout {
+    horizon: @horizon,
+    training: try Length.of(training),
+    testing: try Length.of(testing),
+    count: @folds,
+  }
+}
+
+pub fn too_short(recorded: Recording) -> Refusal {
+  span = durations.format(recorded.span())
+  refusal("train + horizon + folds * test has to fit in the recording, which covers {span}")
+}
+
+pub fn Settings.experiment(self, recorded: Recording) -> Experiment {
+  if @folds > recorded.snapshots.size { fail refusal("there are more folds than snapshots") }
+  layout = @layout(recorded.span()) else fail too_short(recorded)
+  Experiment { chosen: @chosen, lookback: @lookback, layout, min_rows: @min_rows }
+}

@@ -1,0 +1,79 @@
+import ./samples { recording_of, snapshot_at }
+
+const on_offer: List<Feature> = [:spread, :imb1, :flow]
+
+fn typed(line: Str) -> Settings {
+  Settings { chosen: on_offer }.changed_by(line.words().list(), on_offer)
+}
+
+fn reason(line: Str) -> Text {
+  _ = typed(line) catch e { return e.message }
+  "accepted"
+}
+
+test "words change only their own settings, and the last one wins" {
+  expect typed("folds=2 features=flow,spread,flow train=1.5h folds=8 lookback=2m").line()
+    == "features=spread,flow horizon=10s lookback=2m train=1h30m test=auto folds=8 min_rows=30"
+  expect typed("train=1d train=auto") == typed("")
+}
+
+test "the line for any settings reads back as those settings" (drawn: Settings) {
+  // A run always has a feature, and lists its features in the table's order.
+  chosen = Feature.all.filter(feature => feature == :spread or drawn.chosen.has(feature))
+  original = Settings { ..drawn, chosen }
+  expect typed("").changed_by(original.line().words().list(), Feature.all) == original
+}
+
+test "a mistyped word is refused with the reason" {
+  expect reason("horizon") == "\"horizon\" isn't NAME=VALUE. Type help to see the settings"
+  expect reason("fold=3") == "there's no setting \"fold\". Type help to see the settings"
+  expect reason("features=imb5")
+    == "this recording has no feature \"imb5\". It has spread, imb1, flow"
+  expect reason("features=").starts_with("this recording has no feature")
+}
+
+test "a length has to have a unit, and be above 0" {
+  key = each("horizon", "lookback", "train", "test")
+  expect reason("{key}={each("", "10", "0s", "-5s", "1ns", "soon")}").starts_with("{key} has to be")
+}
+
+test "a count has to be 1 or more" {
+  key = each("folds", "min_rows")
+  expect reason("{key}={each("", "0", "-1", "2.5", "99999999999999999999")}")
+    == "{key} has to be a whole number, 1 or more"
+}
+
+fn windows(line: Str) -> (Duration, Duration)? {
+  layout = try typed(line).layout(810s)
+  (layout.training, layout.testing)
+}
+
+test "auto windows fill the recording" {
+  expect windows("") == (300s, 100s)
+  expect windows("train=50s") == (50s, 150s)
+  expect windows("test=20s") == (700s, 20s)
+  expect windows("train=1s test=2s") == (1s, 2s)
+  expect windows(each("train=800s", "test=160s", "horizon=1h")) is none
+}
+
+test "auto windows always fit" (seconds: u32, count: u8, given: Length, is_training: Bool?) {
+  settings = Settings {
+    chosen: on_offer,
+    folds: 1 + Int(count),
+    training: if is_training == true { given } else { none },
+    testing: if is_training == false { given } else { none },
+  }
+
+  period = folds.Period { start: Moment.epoch(), end: Moment.from_seconds(seconds) }
+  if settings.layout(period.length()) is some(layout) {
+    expect folds.plan(period, layout) is not none
+  }
+}
+
+test "there can't be more folds than snapshots" {
+  recorded = recording_of([snapshot_at(0, 100), snapshot_at(9000, 100)])
+  expect typed("folds=2").experiment(recorded).layout.count == 2
+  expect typed("folds={each(3, Int.max_value())}").experiment(recorded) fails Refusal {
+    message: "there are more folds than snapshots",
+  }
+}
