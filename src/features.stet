@@ -12,6 +12,8 @@ pub table Feature | levels: Int | needs_trades: Bool | description: Str {
   momentum        | 0           | false              | "return of the mid-price during the lookback"
 }
 
+pub fn names(listed: [Feature]) -> List<Text> { listed.map(feature => "{feature.name}") }
+
 // Returns the features that a recording has the columns for.
 pub fn available(coverage: Coverage) -> List<Feature> {
   Feature.all.filter(feature => {

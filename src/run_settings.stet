@@ -37,7 +37,7 @@ fn window_text(window: Length?) -> Text {
 
 fn Settings.value(self, key: Key) -> Text {
   match key {
-    :features => @chosen.map(feature => feature.name).join(",")
+    :features => features.names(@chosen).join(",")
     :horizon => durations.format(@horizon)
     :lookback => durations.format(@lookback)
     :train => window_text(@training)
@@ -54,7 +54,7 @@ fn parse_features(text: Str, available: [Feature]) -> List<Feature> {
   names = text.split(',').list()
   for name in names {
     if not available.any(feature => feature.name == name) {
-      choices = available.map(feature => feature.name).join(", ")
+      choices = features.names(available).join(", ")
       fail refusal("this recording has no feature \"{name}\". It has {choices}")
     }
   }

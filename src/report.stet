@@ -1,0 +1,160 @@
+// Words the results of a run. The scores come last, so that they stay on the screen.
+import unicode
+import ./dataset { ClassCounts }
+import ./durations
+import ./experiment { Experiment, FoldResult, Results, Trained }
+import ./features { Feature }
+import ./folds { Period }
+import ./recording { Recording }
+import ./scores { Scores }
+
+fn percent(share: F64) -> Text { "{(share * 100.0).to_fixed(1)}%" }
+
+fn signed(weight: F64) -> Text {
+  "{if weight < 0.0 { "-" } else { "+" }}{weight.abs().to_fixed(3)}"
+}
+
+fn counted(count: Int, noun: Str) -> Text {
+  "{count.with_commas()} {noun}{if count == 1 { "" } else { "s" }}"
+}
+
+// Returns an indented table, with labels in its first column and numbers in the rest.
+fn grid(rows: [List<Text>]) -> Text {
+  alignments = List.filled_by(rows[0].size, column => {
+    if column == 0 { unicode.Align.left } else { unicode.Align.right }
+  })
+
+  unicode.format_table(rows, alignments).lines().map(line => "  {line}\n").join("")
+}
+
+pub fn describe_recording(recorded: Recording, period: Period) -> Text {
+  snapshots = counted(recorded.snapshots.size, "snapshot")
+  span = durations.format(period.length())
+  var text = "{snapshots} over {span}, from {period.start} to {period.end}\n"
+  if recorded.left_out > 0 {
+    text.add("Left out {counted(recorded.left_out, "crossed or one-sided snapshot")}\n")
+  }
+
+  text
+}
+
+fn heading(results: Results, asked: Experiment) -> Text {
+  horizon = durations.format(asked.layout.horizon)
+  training = durations.format(asked.layout.training)
+  testing = durations.format(asked.layout.testing)
+  moved = counted(results.row_count, "row")
+  flat = results.flat_count.with_commas()
+  """
+    Predicting the mid-price {horizon} ahead, from {features.names(asked.chosen).join(", ")}
+    {counted(asked.layout.count, "fold")}, each with {training} of training and {testing} of testing
+    The recording has {moved} with a move, and {flat} without, which aren't used
+
+    """
+}
+
+fn period_line(label: Str, period: Period, counts: ClassCounts) -> Text {
+  classes = "{counts.up.with_commas()} up, {counts.down.with_commas()} down"
+  "  {label}  {period.start} to {period.end}  {classes}\n"
+}
+
+// Has a column for each bin that any forecast fell in.
+fn calibration(scored: Scores) -> Text {
+  bins = scored.bins.filter(bin => bin.rows > 0)
+  grid([
+    ["forecast up"] + bins.map(bin => percent(bin.mean_chance())),
+    ["went up"] + bins.map(bin => percent(bin.share_up())),
+    ["test rows"] + bins.map(bin => bin.rows.with_commas()),
+  ])
+}
+
+fn fold_details(number: Int, outcome: FoldResult, min_rows: Int) -> Text {
+  ending = match outcome.trained {
+    some(trained) => calibration(trained.scored)
+    none => "  skipped: train and test each need {min_rows} up and {min_rows} down (min_rows)\n"
+  }
+
+  "Fold {number}\n"
+    + period_line("train", outcome.fold.training, outcome.training)
+    + period_line("test ", outcome.fold.testing, outcome.testing)
+    + ending
+}
+
+// Returns a table row for each fold, which says so if the fold was skipped.
+fn fold_rows(outcomes: [FoldResult], cells: fn(Trained) -> List<Text>) -> List<List<Text>> {
+  List.filled_by(outcomes.size, index => {
+    var row: List<Text> = ["{index + 1}"]
+    if outcomes[index].trained is some(trained) {
+      row.append(cells(trained))
+    } else {
+      row.push("skipped")
+    }
+
+    row
+  })
+}
+
+fn weight_cells(trained: Trained, chosen: [Feature]) -> List<Text> {
+  weights = chosen.map(
+    feature => trained.fitted.weight(feature).map(weight => signed(weight)) else "constant"
+  )
+  [signed(trained.fitted.bias())] + weights
+}
+
+fn weights_table(outcomes: [FoldResult], chosen: [Feature]) -> Text {
+  var rows: List<List<Text>> = [["fold", "bias"]]
+  for feature in chosen { rows[0].push(feature.name) }
+  rows.append(fold_rows(outcomes, trained => weight_cells(trained, chosen)))
+  "Weights, in log-odds of up per standard deviation\n{grid(rows)}"
+}
+
+fn score_cells(scored: Scores, baseline: Scores) -> List<Text> {
+  [
+    percent(scored.hit_rate()),
+    percent(baseline.hit_rate()),
+    scored.log_loss().to_fixed(4),
+    baseline.log_loss().to_fixed(4),
+    percent(scored.calibration_error()),
+  ]
+}
+
+fn scores_table(outcomes: [FoldResult]) -> Text {
+  var scored = Scores {}, baseline = Scores {}, trained_count = 0, wins = 0
+  for outcome in outcomes {
+    trained = outcome.trained else continue
+    scored.merge(trained.scored)
+    baseline.merge(trained.baseline)
+    trained_count += 1
+    if beats_baseline(trained) { wins += 1 }
+  }
+
+  var rows: List<List<Text>> = [
+    ["fold", "hit rate", "baseline", "log loss", "baseline", "calibration error"],
+  ]
+  rows.append(fold_rows(outcomes, trained => score_cells(trained.scored, trained.baseline)))
+  rows.push(["all"] + score_cells(scored, baseline))
+  verdict = "beat the baseline's in {wins} of {counted(trained_count, "trained fold")}"
+  "Scores on the test rows\n{grid(rows)}The model's log loss {verdict}.\n"
+}
+
+// A model with nothing to go on equals the baseline, and rounding mustn't make that a win. So a win
+// has to be as large as the last digit that's printed.
+fn beats_baseline(trained: Trained) -> Bool {
+  trained.scored.log_loss() <= trained.baseline.log_loss() - 0.0001
+}
+
+pub fn describe_results(results: Results, asked: Experiment) -> Text {
+  outcomes = results.fold_results
+  var sections: List<Text> = [heading(results, asked)]
+  for index, outcome in outcomes {
+    sections.push(fold_details(index + 1, outcome, asked.min_rows))
+  }
+
+  if outcomes.any(outcome => outcome.trained is not none) {
+    sections.push(weights_table(outcomes, asked.chosen))
+    sections.push(scores_table(outcomes))
+  } else {
+    sections.push("Every fold was skipped. Try a longer horizon, longer windows or fewer folds.\n")
+  }
+
+  sections.join("\n")
+}

@@ -1,0 +1,64 @@
+import ./folds { Layout }
+import ./recording { Snapshot }
+import ./samples { recording_of, snapshot_at }
+
+// The price zigzags for 40 seconds, and imb1 calls every move. Then it only rises.
+fn zigzag() -> Recording {
+  recording_of(List.filled_by(61, second => {
+    snapshot = snapshot_at(second, if second < 40 { 100 + second % 2 } else { 60 + second })
+    Snapshot { ..snapshot, imbalances: [if second % 2 == 0 { 0.5 } else { -0.5 }; 4] }
+  }))
+}
+
+fn report_for(chosen: [Feature], min_rows: Int) -> Text {
+  layout = Layout { horizon: 1s, training: 18s, testing: 20s, count: 2 }
+  asked = Experiment { chosen, lookback: 5s, layout, min_rows }
+  describe_results(experiment.run(zigzag(), asked) else panic("the folds fit"), asked)
+}
+
+// The weight w solves w = 18 / (1 + e^w), so it's 2.051, and the forecasts are 11.4% and 88.6%.
+test "a report with a trained fold and a skipped one" {
+  expected = """
+    Predicting the mid-price 1s ahead, from spread, imb1
+    2 folds, each with 18s of training and 20s of testing
+    The recording has 60 rows with a move, and 0 without, which aren't used
+
+    Fold 1
+      train  1970-01-01T00:00:01.000Z to 1970-01-01T00:00:19.000Z  9 up, 9 down
+      test   1970-01-01T00:00:20.000Z to 1970-01-01T00:00:40.000Z  10 up, 10 down
+      forecast up  11.4%   88.6%
+      went up       0.0%  100.0%
+      test rows       10      10
+
+    Fold 2
+      train  1970-01-01T00:00:21.000Z to 1970-01-01T00:00:39.000Z  9 up, 9 down
+      test   1970-01-01T00:00:40.000Z to 1970-01-01T00:01:00.000Z  20 up, 0 down
+      skipped: train and test each need 5 up and 5 down (min_rows)
+
+    Weights, in log-odds of up per standard deviation
+      fold     bias    spread    imb1
+      1      +0.000  constant  +2.051
+      2     skipped
+
+    Scores on the test rows
+      fold  hit rate  baseline  log loss  baseline  calibration error
+      1       100.0%     50.0%    0.1210    0.6931              11.4%
+      2      skipped
+      all     100.0%     50.0%    0.1210    0.6931              11.4%
+    The model's log loss beat the baseline's in 1 of 1 trained fold.
+
+    """
+  expect report_for([:spread, :imb1], 5) == expected
+}
+
+test "a model with nothing to go on doesn't beat the baseline" {
+  expect report_for([:spread], 5).ends_with("in 0 of 1 trained fold.\n")
+}
+
+test "a run with no trained fold has no scores" {
+  text = report_for([:imb1], 10)
+  expect text.count("skipped: ") == 2 and not text.contains("hit rate")
+  expect text.ends_with(
+    "Every fold was skipped. Try a longer horizon, longer windows or fewer folds.\n"
+  )
+}
