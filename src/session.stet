@@ -1,0 +1,60 @@
+// Answers the lines that the user types, and remembers the settings between them.
+import unicode
+import ./experiment
+import ./features { Feature }
+import ./recording { Recording }
+import ./report
+import ./run_settings { Key, Settings }
+
+// A command is a line's last word, so it can be typed after the settings that the prompt offers.
+table Command | description: Str {
+  help        | "show this page"
+  quit        | "leave"
+}
+
+pub type Reply = results(Text) | help(Text) | quit
+
+pub type Session { recorded: Recording, pub readonly settings: Settings }
+
+pub fn Session.new(take recorded: Recording) -> Session {
+  settings = Settings { chosen: features.available(recorded.coverage) }
+  Session { recorded, settings }
+}
+
+pub fn Session.available(self) -> List<Feature> { features.available(@recorded.coverage) }
+
+// A line that's refused changes no setting.
+pub fn Session.respond(edit self, line: Str) -> Reply {
+  claim if fails { identical(self, old self) }
+
+  words = line.words().list()
+  match Command.from_name(words.last() else "") {
+    some(:help) => :help(@help())
+    some(:quit) => :quit
+    none => :results(@run(words))
+  }
+}
+
+fn Session.run(edit self, words: [Str]) -> Text {
+  changed = @settings.changed_by(words, @available())
+  asked = changed.experiment(@recorded)
+  results = experiment.run(@recorded, asked) else fail run_settings.too_short(@recorded)
+  @settings = changed
+  report.describe_results(results, asked)
+}
+
+fn help_row(name: Str, description: Str) -> List<Text> { ["  {name}", description] }
+
+fn Session.help(self) -> Text {
+  settings = Key.all.map(key => help_row(key.name, key.description))
+  offered = @available().map(feature => help_row(feature.name, feature.description))
+  commands = Command.all.map(command => help_row(command.name, command.description))
+  """
+    Each line is a run. Its NAME=VALUE words change these settings:
+    {unicode.format_table(settings, [])}
+    This recording has these features:
+    {unicode.format_table(offered, [])}
+    A line that ends with one of these words isn't run:
+    {unicode.format_table(commands, [])}
+    """
+}
