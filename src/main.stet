@@ -3,7 +3,9 @@
 // Loads a recording, and then runs an experiment for each line of settings.
 import cli
 import io
+import screen_io { Interrupted }
 import system
+import ./dialog
 import ./recording { Recording }
 import ./recording_csv { FileReader, Problem }
 import ./report
@@ -40,24 +42,13 @@ fn report_error(exit_code: u8, message: Str) -> u8 {
   io.report(exit_code, "predict: {system.unquoted_line(message)}")
 }
 
-// Runs each line of standard input. Stops at one that's refused, since later lines build on it.
-fn run_lines(edit current: Session) {
-  var input = io.stdin()
-  while input.read_line() is some(line) {
-    match current.respond(line.utf8_lossy()) {
-      :results(text) | :help(text) => Console.print(text)
-      :quit => return
-    }
-  }
-}
-
 fn run(options: Options) -> u8 {
   recorded = load(options.files)
   period = recorded.period() else return report_error(2, "every snapshot is crossed or one-sided")
   Console.print(report.describe_recording(recorded, period))
 
   var current = Session.new(recorded)
-  run_lines(edit current)
+  dialog.converse(edit current)
   0
 }
 
@@ -67,6 +58,8 @@ fn main() -> u8 {
     match failure {
       Refusal(refusal) => report_error(1, refusal.message)
       BadFile(bad) => report_error(2, "{bad.name}: {bad.reason}")
+      Interrupted(_) => 130
+      system.FsError(reason) => report_error(2, "the terminal failed: {reason}")
       io.Error(reason) => report_error(2, "{reason.unquoted()}")
     }
   }

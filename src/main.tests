@@ -1,5 +1,6 @@
 // These tests run the real main on a simulated machine.
-import server/scenarios { CommandResult, run_command, start_command }
+import extra/tui
+import server/scenarios { CommandResult, HostProcess, becomes_true, run_command, start_command }
 
 const header = "time_ms,bid_price_1,ask_price_1,bid_size_1,ask_size_1\n"
 
@@ -93,5 +94,95 @@ test "a reader that goes away ends the tool with 141" with scenarios {
     process = start_command("all.csv")
     process.close_output()
     expect process.wait_for_exit(1m) == 141
+  })
+}
+
+test "a script can't open the menu" with scenarios {
+  with_tool(() => {
+    ran = run_command("all.csv", input: "pick")
+    expect ran.exit_code == 1
+    expect ran.stderr == "predict: there's no menu here, so write features=NAME,NAME\n"
+  })
+}
+
+fn screen(tool: HostProcess) -> Text {
+  var pane = tui.Pane.new(120, 200, 0)
+  _ = pane.push(tool.terminal_output().bytes)
+  pane.frame(0).text().trim()
+}
+
+// Types the keys, and waits for the screen to show the text.
+fn press(tool: HostProcess, keys: Str, expected: Str) {
+  tool.type_text(keys)
+  expect becomes_true(1s, () => screen(tool).contains(expected))
+}
+
+// Types the keys, and waits for the prompt to offer this line.
+fn press_for_prompt(tool: HostProcess, keys: Str, line: Str) {
+  tool.type_text(keys)
+  expect becomes_true(1s, () => screen(tool).ends_with("> {line}"))
+}
+
+fn start_at_menu() -> HostProcess {
+  tool = start_command("all.csv", has_terminal: true)
+  tool.resize(120, 200)
+  press(tool, "", "return of the mid-price")
+  tool
+}
+
+const down = "\u{1b}[B"
+const control_c = "\u{3}"
+const defaults = "horizon=10s lookback=30s train=auto test=auto folds=5 min_rows=30"
+
+test "features are picked from a list, and each run's line is offered for the next" with scenarios {
+  with_tool(() => {
+    tool = start_at_menu()
+    press_for_prompt(tool, " \r", "features=imb1,momentum {defaults}")
+
+    rest = "lookback=30s train=auto test=auto folds=5 min_rows=30"
+    press_for_prompt(tool, "horizon=1s\r", "features=imb1,momentum horizon=1s {rest}")
+    expect screen(tool).contains("in 5 of 5 trained folds")
+
+    press(tool, "horizon=3s pick\r", "return of the mid-price")
+    press_for_prompt(tool, "{down}{down} \r", "features=imb1 horizon=3s {rest}")
+    press(tool, "\u{7f}\u{7f}00\r", "each need 300 up and 300 down")
+
+    tool.type_text("quit\r")
+    expect tool.wait_for_exit(1s) == 0
+  })
+}
+
+test "a refused line stays to be mended, even after help, until Ctrl-C" with scenarios {
+  with_tool(() => {
+    tool = start_at_menu()
+    line = "features=spread,imb1,momentum {defaults}"
+    press_for_prompt(tool, "\r", line)
+    press(tool, "horizon=1s folds=0\r", "folds has to be a whole number")
+    press(tool, "help\r", "This recording has these features")
+    press_for_prompt(tool, "", "{line} horizon=1s folds=0")
+    press_for_prompt(tool, control_c, line)
+
+    tool.type_text("\u{15}\u{4}")  // Ctrl-U clears the line, and then Ctrl-D ends the input.
+    expect tool.wait_for_exit(1s) == 0
+  })
+}
+
+test "the menu needs a feature, and Ctrl-C leaves it" with scenarios {
+  with_tool(() => {
+    tool = start_at_menu()
+    press(tool, " {down} {down} \r", "Pick at least one feature.")
+    tool.type_text(control_c)
+    expect tool.wait_for_exit(1s) == 130
+  })
+}
+
+test "a dumb terminal gets plain lines, and carries on after a refusal" with scenarios {
+  with_tool(() => {
+    tool = start_command("TERM=dumb all.csv", has_terminal: true)
+    press(tool, "", "Type settings such as")
+    press(tool, "folds=0\r", "folds has to be a whole number")
+    press(tool, "horizon=1s\r", "in 5 of 5 trained folds")
+    tool.type_text("quit\r")
+    expect tool.wait_for_exit(1s) == 0
   })
 }

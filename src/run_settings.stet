@@ -78,7 +78,7 @@ fn parse_count(key: Key, text: Str) -> Int {
 
 // Returns these settings with each word applied in turn, so the last word for a setting wins.
 pub fn Settings.changed_by(self, words: [Str], available: [Feature]) -> Settings {
-  var changed = self
+  var changed = copy self
   for word in words {
     (name, some(text)) =
       word.cut('=') else fail refusal("\"{word}\" isn't NAME=VALUE. Type help to see the settings")

@@ -8,11 +8,12 @@ import ./run_settings { Key, Settings }
 
 // A command is a line's last word, so it can be typed after the settings that the prompt offers.
 table Command | description: Str {
+  pick        | "choose the features from a list"
   help        | "show this page"
   quit        | "leave"
 }
 
-pub type Reply = results(Text) | help(Text) | quit
+pub type Reply = results(Text) | help(Text) | pick | quit
 
 pub type Session { recorded: Recording, pub readonly settings: Settings }
 
@@ -23,12 +24,22 @@ pub fn Session.new(take recorded: Recording) -> Session {
 
 pub fn Session.available(self) -> List<Feature> { features.available(@recorded.coverage) }
 
+pub fn Session.choose(edit self, take chosen: List<Feature>) {
+  require not chosen.is_empty()
+
+  @settings.chosen = chosen
+}
+
 // A line that's refused changes no setting.
 pub fn Session.respond(edit self, line: Str) -> Reply {
   claim if fails { identical(self, old self) }
 
   words = line.words().list()
   match Command.from_name(words.last() else "") {
+    some(:pick) => {
+      @settings = @settings.changed_by(words[..words.size - 1], @available())
+      :pick
+    }
     some(:help) => :help(@help())
     some(:quit) => :quit
     none => :results(@run(words))

@@ -1,0 +1,93 @@
+// Talks with the user: by a menu and an editable prompt on a terminal, and otherwise in plain
+// lines.
+import io
+import screen_io
+import terminal
+import extra/prompt
+import ./run_settings { Refusal }
+import ./session { Session }
+
+const instructions = "Edit the settings and press Enter, or end the line with pick, help or quit."
+
+pub fn converse(edit current: Session) {
+  if not Terminal.is_terminal(:input) { return read_plain_lines(edit current, is_script: true) }
+
+  {
+    pick_features(edit current)
+    read_edited_lines(edit current)
+  } catch terminal.NoTerminal(_) {
+    Console.print("Type settings such as horizon=5s and press Enter, or type help or quit.")
+    read_plain_lines(edit current, is_script: false)
+  }
+}
+
+// Esc keeps the features as they were.
+fn pick_features(edit current: Session) {
+  offered = current.available()
+  labels = offered.map(feature => "{feature.name.pad_end(9)} {feature.description}")
+  var menu = prompt.Menu.new("Features", labels)
+  for index, feature in offered {
+    if current.settings.chosen.has(feature) { menu.mark(index) }
+  }
+
+  loop {
+    picked = terminal.prompt(screen => with screen_io.ScreenIo = screen { menu.multi_select() })
+      else return
+    if not picked.is_empty() { return current.choose(picked.map(index => offered[index])) }
+    io.print_error("Pick at least one feature.")
+  }
+}
+
+fn read_edited_lines(edit current: Session) {
+  io.print_error(instructions)
+  var input = prompt.Input.new("> ", []), draft = current.settings.line()
+  loop {
+    input.set_text("{draft} ")
+    match terminal.prompt(screen => with screen_io.ScreenIo = screen { input.read() }) {
+      :text(line) => draft = answer(edit current, line) else return
+      :interrupted => {
+        io.print_error(instructions)
+        draft = current.settings.line()
+      }
+      :eof => return
+    }
+  }
+}
+
+// Returns the line to offer next, or none to quit. A refused line is offered again, to be mended.
+fn answer(edit current: Session, line: Str) -> Text? {
+  reply = current.respond(line) catch Refusal(refusal) {
+    io.print_error(refusal.message)
+    return line.trim()
+  }
+
+  match reply {
+    :results(text) => Console.print(text)
+    :help(text) => {
+      Console.print(text)
+      edits = line.trim().trim_suffix("help").trim()
+      if not edits.is_empty() { return edits }
+    }
+    :pick => pick_features(edit current)
+    :quit => return none
+  }
+
+  current.settings.line()
+}
+
+// A script stops at a refused line, since its later lines build on that one.
+fn read_plain_lines(edit current: Session, is_script: Bool) {
+  var input = io.stdin()
+  while input.read_line() is some(line) {
+    {
+      match current.respond(line.utf8_lossy()) {
+        :results(text) | :help(text) => Console.print(text)
+        :pick => fail Refusal { message: "there's no menu here, so write features=NAME,NAME" }
+        :quit => return
+      }
+    } catch Refusal(refusal) {
+      if is_script { fail refusal }
+      io.print_error(refusal.message)
+    }
+  }
+}
