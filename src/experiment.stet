@@ -1,4 +1,5 @@
 // Runs the walk-forward folds: trains a model on each one's past, and scores it on its future.
+import parallel
 import ./dataset { ClassCounts, Dataset, Row, count_classes }
 import ./features { Feature }
 import ./folds { Fold, Layout, Length, Period }
@@ -102,7 +103,7 @@ pub fn run(recorded: Recording, experiment: Experiment) -> Results? {
   planned = try folds.plan(try recorded.period(), experiment.layout)
   labeled = Dataset.new(recorded, experiment.layout.horizon, experiment.lookback)
   Results {
-    fold_results: planned.map(fold => run_fold(labeled, fold, experiment)),
+    fold_results: parallel.map(planned, fold => run_fold(labeled, fold, experiment)),
     row_count: labeled.rows.size,
     flat_count: labeled.flat_count,
   }

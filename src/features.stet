@@ -36,7 +36,9 @@ pub fn FeatureVector.of(value: fn(Feature) -> F64) -> FeatureVector {
 pub fn FeatureVector.get(self, feature: Feature) -> F64 { @values[Int(feature)] }
 
 pub fn FeatureVector.times(self, other: FeatureVector) -> FeatureVector {
-  FeatureVector.of(feature => @get(feature) * other.get(feature))
+  var product = FeatureVector {}
+  for index in 0..feature_count { product.values[index] = @values[index] * other.values[index] }
+  product
 }
 
 pub fn FeatureVector.dot(self, other: FeatureVector) -> F64 {
