@@ -4,6 +4,7 @@ import io
 import screen_io
 import terminal
 import extra/prompt
+import ./features
 import ./run_settings { Refusal }
 import ./session { Session }
 
@@ -23,9 +24,10 @@ pub fn converse(edit current: Session) {
 
 // Esc keeps the features as they were.
 fn pick_features(edit current: Session) {
+  // The menu echoes the chosen labels on one line, so the descriptions go above it.
+  io.print_error(current.describe_features())
   offered = current.available()
-  labels = offered.map(feature => "{feature.name.pad_end(9)} {feature.description}")
-  var menu = prompt.Menu.new("Features", labels)
+  var menu = prompt.Menu.new("Features:", features.names(offered))
   for index, feature in offered {
     if current.settings.chosen.has(feature) { menu.mark(index) }
   }

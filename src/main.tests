@@ -126,7 +126,7 @@ fn press_for_prompt(tool: HostProcess, keys: Str, line: Str) {
 fn start_at_menu() -> HostProcess {
   tool = start_command("all.csv", has_terminal: true)
   tool.resize(120, 200)
-  press(tool, "", "return of the mid-price")
+  press(tool, "", "[x] momentum")
   tool
 }
 
@@ -143,7 +143,7 @@ test "features are picked from a list, and each run's line is offered for the ne
     press_for_prompt(tool, "horizon=1s\r", "features=imb1,momentum horizon=1s {rest}")
     expect screen(tool).contains("in 5 of 5 trained folds")
 
-    press(tool, "horizon=3s pick\r", "return of the mid-price")
+    press(tool, "horizon=3s pick\r", "[x] momentum")
     press_for_prompt(tool, "{down}{down} \r", "features=imb1 horizon=3s {rest}")
     press(tool, "\u{7f}\u{7f}00\r", "each need 300 up and 300 down")
 
@@ -158,7 +158,7 @@ test "a refused line stays to be mended, even after help, until Ctrl-C" with sce
     line = "features=spread,imb1,momentum {defaults}"
     press_for_prompt(tool, "\r", line)
     press(tool, "horizon=1s folds=0\r", "folds has to be a whole number")
-    press(tool, "help\r", "This recording has these features")
+    press(tool, "help\r", "Each line is a run")
     press_for_prompt(tool, "", "{line} horizon=1s folds=0")
     press_for_prompt(tool, control_c, line)
 

@@ -56,15 +56,18 @@ fn Session.run(edit self, words: [Str]) -> Text {
 
 fn help_row(name: Str, description: Str) -> List<Text> { ["  {name}", description] }
 
+pub fn Session.describe_features(self) -> Text {
+  offered = @available().map(feature => help_row(feature.name, feature.description))
+  "This recording has these features:\n{unicode.format_table(offered, [])}"
+}
+
 fn Session.help(self) -> Text {
   settings = Key.all.map(key => help_row(key.name, key.description))
-  offered = @available().map(feature => help_row(feature.name, feature.description))
   commands = Command.all.map(command => help_row(command.name, command.description))
   """
     Each line is a run. Its NAME=VALUE words change these settings:
     {unicode.format_table(settings, [])}
-    This recording has these features:
-    {unicode.format_table(offered, [])}
+    {@describe_features()}
     A line that ends with one of these words isn't run:
     {unicode.format_table(commands, [])}
     """
