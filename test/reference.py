@@ -1,0 +1,130 @@
+#!/usr/bin/env python3
+"""Checks the built program's counts, weights and scores against a slow, plain version."""
+import csv
+import math
+import os
+import random
+import subprocess
+import sys
+
+HORIZON, LOOKBACK, TRAIN, TEST, FOLDS = 5_000, 20_000, 600_000, 240_000, 2  # times are in ms
+SETTINGS = "horizon=5s lookback=20s train=10m test=4m folds=2\n"
+
+
+def make_recording():
+    """Returns the sample as CSV and as records, with uneven gaps and repeated times."""
+    maker = os.path.join(os.path.dirname(__file__), "..", "examples", "make_sample.py")
+    lines = subprocess.check_output([sys.executable, maker, "0.02"], text=True).splitlines()
+    rng, now = random.Random(2), 0
+    for index in range(1, len(lines)):
+        now += rng.choice([0, 250, 1000, 1000, 2500])
+        lines[index] = f"{now},{lines[index].partition(',')[2]}"
+    books = [{name: float(cell) for name, cell in row.items()} for row in csv.DictReader(lines)]
+    return "\n".join(lines), books
+
+
+def mid(book):
+    return (round(book["bid_price_1"] * 100) + round(book["ask_price_1"] * 100)) / 2
+
+
+def lean(buying, selling):
+    return (buying - selling) / (buying + selling) if buying + selling else 0
+
+
+def features(past):
+    book = past[-1]
+    recent = [old for old in past if old["time_ms"] > book["time_ms"] - LOOKBACK]
+    opening = past[max(len(past) - len(recent) - 1, 0)]
+    size = lambda side, depth: sum(book[f"{side}_size_{n}"] for n in range(1, depth + 1))
+    return [
+        book["ask_price_1"] - book["bid_price_1"],
+        *(lean(size("bid", depth), size("ask", depth)) for depth in (1, 3, 5, 10)),
+        lean(sum(old["buy_volume"] for old in recent), sum(old["sell_volume"] for old in recent)),
+        mid(book) / mid(opening) - 1,
+    ]
+
+
+def rows_between(books, start, end):
+    rows = []
+    for index, book in enumerate(books):
+        due = book["time_ms"] + HORIZON
+        if start <= book["time_ms"] < end and due <= books[-1]["time_ms"]:
+            later = [other for other in books if other["time_ms"] <= due][-1]
+            if mid(later) != mid(book):
+                rows.append((features(books[: index + 1]), mid(later) > mid(book)))
+    return rows
+
+
+def chance(weights, inputs):
+    return 1 / (1 + math.exp(-sum(w * x for w, x in zip(weights, inputs))))
+
+
+def fit(rows):
+    """Plain gradient descent."""
+    weights = [0.0] * 8
+    for _ in range(600):
+        errors = [(chance(weights, inputs) - up, inputs) for inputs, up in rows]
+        for at in range(8):
+            slope = sum(error * inputs[at] for error, inputs in errors) + (weights[at] if at else 0)
+            weights[at] -= 2 * slope / len(rows)
+    return weights
+
+
+def hit_rate(forecasts):
+    return f"{sum((p >= 0.5) == up for p, up in forecasts) / len(forecasts):.1%}"
+
+
+def log_loss(forecasts):
+    return f"{-sum(math.log(p if up else 1 - p) for p, up in forecasts) / len(forecasts):.4f}"
+
+
+def bins(forecasts):
+    """Returns the mean chance, the share of ups and the size of each bin that isn't empty."""
+    groups = [[(p, up) for p, up in forecasts if int(p * 10) == tenth] for tenth in range(10)]
+    return [
+        (sum(p for p, _ in group) / len(group), sum(up for _, up in group) / len(group), len(group))
+        for group in groups
+        if group
+    ]
+
+
+def score_line(label, model, baseline):
+    error = sum(abs(said - seen) * size for said, seen, size in bins(model)) / len(model)
+    hits = f"{hit_rate(model)} {hit_rate(baseline)}"
+    return f"{label} {hits} {log_loss(model)} {log_loss(baseline)} {error:.1%}"
+
+
+def expected_lines(books):
+    all_model, all_baseline = [], []
+    for fold in range(1, FOLDS + 1):
+        start = books[-1]["time_ms"] - (FOLDS - fold + 1) * TEST
+        training = rows_between(books, start - HORIZON - TRAIN, start - HORIZON)
+        testing = rows_between(books, start, start + TEST)
+        for rows in (training, testing):
+            yield f"{sum(up for _, up in rows)} up, {sum(not up for _, up in rows)} down"
+
+        columns = list(zip(*(raw for raw, _ in training)))
+        means = [sum(column) / len(column) for column in columns]
+        deviations = [math.dist(c, [m] * len(c)) / math.sqrt(len(c)) for c, m in zip(columns, means)]
+        scale = lambda raw: [1] + [(x - m) / d for x, m, d in zip(raw, means, deviations)]
+        weights = fit([(scale(raw), up) for raw, up in training])
+        yield f"{fold} " + " ".join(f"{weight:+.3f}" for weight in weights)
+
+        model = [(chance(weights, scale(raw)), up) for raw, up in testing]
+        baseline = [(sum(up for _, up in training) / len(training), up) for _, up in testing]
+        yield "forecast up " + " ".join(f"{said:.1%}" for said, _, _ in bins(model))
+        yield "went up " + " ".join(f"{seen:.1%}" for _, seen, _ in bins(model))
+        yield score_line(fold, model, baseline)
+        all_model += model
+        all_baseline += baseline
+    yield score_line("all", all_model, all_baseline)
+
+
+text, books = make_recording()
+with open("uneven.csv", "w") as file:
+    file.write(text)
+report = subprocess.check_output([os.environ["PROGRAM"], "uneven.csv"], input=SETTINGS, text=True)
+printed = [" " + " ".join(line.split()) for line in report.splitlines()]
+for expected in expected_lines(books):
+    if not any(line.endswith(" " + expected) for line in printed):
+        sys.exit(f"expected a line that ends with: {expected}\n{report}")
