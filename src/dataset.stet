@@ -74,6 +74,13 @@ pub fn Dataset.during(self, period: Period) -> [Row] {
     period.has(row.time) and row.label_time - row.time <= @horizon
   }
 
+  // No row of the period is missing.
+  claim every row in @rows {
+    if period.has(row.time) {
+      any picked in result { identical(picked, row) }
+    }
+  }
+
   (start, end) = @bounds(period)
   @rows[start..end]
 }
