@@ -87,8 +87,6 @@ pub fn Dataset.during(self, period: Period) -> [Row] {
 
 pub data ClassCounts { up: Size, down: Size }
 
-pub fn ClassCounts.total(self) -> Int { @up + @down }
-
 pub fn ClassCounts.rarer(self) -> Size { min(@up, @down) }
 
 pub fn count_classes(rows: [Row]) -> ClassCounts {

@@ -31,7 +31,8 @@ fn FoldResult.unskipped(self) -> Trained { @trained else panic("the fold was ski
 
 test "a real signal is found in every fold" {
   for outcome in results_of(market(1, 0.9), three_folds()) {
-    expect outcome.training.total() == 300 and outcome.testing.total() == 200
+    expect outcome.training.up + outcome.training.down == 300
+    expect outcome.testing.up + outcome.testing.down == 200
     trained = outcome.unskipped()
     expect trained.scored.rows == 200 and trained.scored.hit_rate() > 0.8
     expect trained.scored.log_loss() < trained.baseline.log_loss() - 0.1
