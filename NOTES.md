@@ -19,3 +19,26 @@
 4. A fold with too few ups or too few downs is reported as skipped, and is never trained.
 5. A row's features never use a later snapshot, and its label never looks past the horizon.
 6. A damaged recording or a mistyped setting is refused with the reason, and never guessed at.
+
+## Other rules that a user would notice
+- A crossed book, or one whose best bid or ask is empty or 0, is left out and counted. Its trades go
+  to the next snapshot that's kept. A book whose bid equals its ask is kept.
+- An empty size or volume is 0, and neither may be above 1e30. Any other bad cell, or a time that goes
+  backward, refuses the whole recording, with the file and line. Snapshots may share a time.
+- Column names ignore case. Levels are read up to the first that's missing.
+- The book at any moment is the last snapshot up to then, however old. So a label never reaches across
+  a gap in the recording, but the first momentum after a gap does.
+- Snapshots in the recording's last horizon have no label, and aren't used.
+- In the recording's first lookback, flow and momentum use as much of the past as there is.
+- A test row's label may look past the end of its test period.
+- Each training period has the same length, and may include the test periods of earlier folds.
+- If both windows are `auto`, a training period is three test periods long. An `auto` window is
+  rounded down by less than a twentieth.
+- Windows that don't fit in the recording are refused, and so are more folds than snapshots.
+- Training adds half of each squared weight, other than the bias, to the total log loss.
+- A feature that never varies in a fold's training rows isn't used there, and shows as `constant`.
+- A forecast of exactly 50% counts as a call of up.
+- A fold beats the baseline only if its log loss is lower by 0.0001 or more.
+- An empty line runs the current settings. With no input at all, the tool only describes the recording.
+- At the prompt, Ctrl-C drops the line's edits. In the menu or during a run, it ends the tool.
+- A refused line ends a piped script with exit code 1. An unusable recording ends the tool with 2.
