@@ -72,7 +72,7 @@ Proved, for every recording and every setting:
 - Test periods never overlap, and they're in time order.
 - A fold's model, with its scaling, is what training gives on the rows of its training period alone.
 - A fold is skipped if it has too few ups or downs, and only then.
-- A line with a bad setting changes no setting.
+- A line that's refused for its settings changes none of them. Spotting a bad setting is only tested.
 
 Only tested: reading the files, the features' values and that they use no later snapshot, whether a
 label is up or down, the arithmetic of scaling, training and scoring, the printed report, and the
