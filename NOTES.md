@@ -24,7 +24,9 @@
 - A crossed book, or one whose best bid or ask is empty or 0, is left out and counted. Its trades go
   to the next snapshot that's kept. A book whose bid equals its ask is kept.
 - An empty size or volume is 0, and neither may be above 1e30. Any other bad cell, or a time that goes
-  backward, refuses the whole recording, with the file and line. Snapshots may share a time.
+  backward, refuses the whole recording, with the file and line. Snapshots that are left out have to
+  be in time order too.
+- Times are cut to the microsecond. Snapshots may share a time, and then a later line is a later one.
 - Column names ignore case. Levels are read up to the first that's missing.
 - The book at any moment is the last snapshot up to then, however old. So a label never reaches across
   a gap in the recording, but the first momentum after a gap does.

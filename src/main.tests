@@ -21,6 +21,8 @@ fn with_tool(scene: fn()) {
     ("late.csv", zigzag(300, 802)),
     ("damaged.csv", "{header}0,100,101,1,1\n\n1000,100,oops,1,1\n"),
     ("crossed.csv", "{header}0,101,100,1,1\n"),
+    ("crossed_late.csv", "{header}9,101,100,1,1\n"),
+    ("backward.csv", "{header}5,100,101,1,1\n9,101,100,1,1\n7,100,101,1,1\n"),
   ]
 
   scenarios.run(main, autostart: false, files: files, scene)
@@ -86,6 +88,14 @@ test "a recording that can't be used ends the tool with 2" with scenarios {
       "damaged.csv: line 4: ask_price_1 has to be a number from 0 to 4 billion, with at most 9 decimal places",
     )
     expect run_command("").exit_code == 2
+  })
+}
+
+test "time can't go backward after a crossed snapshot, in one file or in two" with scenarios {
+  with_tool(() => {
+    reason = "this snapshot is earlier than the one before it"
+    expect_unusable("backward.csv", "backward.csv: line 4: {reason}")
+    expect_unusable("crossed_late.csv all.csv", "all.csv: line 2: {reason}")
   })
 }
 

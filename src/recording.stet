@@ -44,10 +44,12 @@ pub type Recording {
   pub readonly coverage: Coverage,  // what every file has
   pub readonly left_out: Size,      // the number of snapshots that had no mid-price
   carried_trades: Volumes,          // the trades of those, since the last one that was kept
+  latest: Moment?,                  // the time of the last snapshot, even if it was left out
 }
   claim every later in 0..@snapshots.size {
     every earlier in 0..later { @snapshots[earlier].time <= @snapshots[later].time }
   }
+  claim every kept in @snapshots { @latest is some(latest) and kept.time <= latest }
 
 pub data OutOfOrder {}
 
@@ -57,6 +59,7 @@ pub fn Recording.new() -> Recording {
     coverage: Coverage { levels: depths[depths.size - 1], has_trades: true },
     left_out: 0,
     carried_trades: Volumes {},
+    latest: none,
   }
 }
 
@@ -69,7 +72,9 @@ pub fn Recording.limit_to(edit self, coverage: Coverage) {
 }
 
 pub fn Recording.add(edit self, snapshot: Snapshot) {
-  if @snapshots.last() is some(latest) and snapshot.time < latest.time { fail OutOfOrder {} }
+  // A snapshot that's left out counts too, or its trades could be carried back in time.
+  if @latest is some(latest) and snapshot.time < latest { fail OutOfOrder {} }
+  @latest = snapshot.time
 
   traded = @carried_trades + snapshot.traded
   if snapshot.has_mid() {

@@ -10,6 +10,13 @@ test "snapshots may share a time, but can't go back in time" {
   expect recorded.snapshots.size == 2
 }
 
+test "a snapshot that's left out counts for the time order" {
+  var recorded = recording_of([snapshot_at(5, 100), Snapshot { ..snapshot_at(9, 100), ask: 99 }])
+  expect recorded.add(Snapshot { ..snapshot_at(7, 100), ask: each(101, 99) }) fails OutOfOrder {}
+  recorded.add(snapshot_at(9, 100))
+  expect recorded.snapshots.size == 2 and recorded.left_out == 1
+}
+
 test "a mid-price is exact" {
   wide = Snapshot { ..snapshot_at(0, 1), bid: 0.1, ask: 0.7 }
   narrow = Snapshot { ..snapshot_at(0, 1), bid: 0.3, ask: 0.5 }
