@@ -27,7 +27,9 @@
   backward, refuses the whole recording, with the file and line. Snapshots that are left out have to
   be in time order too.
 - Times are cut to the microsecond. Snapshots may share a time, and then a later line is a later one.
-- Column names ignore case. Levels are read up to the first that's missing.
+- Column names ignore case and surrounding spaces, and a column that's used may be there only once.
+  Of `time`, `time_ms` and `time_us`, the first in that order is used.
+- Levels are read up to the first that's missing.
 - The book at any moment is the last snapshot up to then, however old. So a label never reaches across
   a gap in the recording, but the first momentum after a gap does.
 - Snapshots in the recording's last horizon have no label, and aren't used.

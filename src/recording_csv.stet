@@ -11,6 +11,7 @@ pub type Problem =
   | no_rows
   | no_time_column
   | missing_column(Text)
+  | repeated_column(Text)
   | bad_cell(column: Text, expected: Text)
   | out_of_order
 
@@ -21,6 +22,7 @@ fn Problem.message(self, line: Int) -> Text {
     :no_rows => "the file has no snapshots"
     :no_time_column => "the header has no column named time, time_ms or time_us"
     :missing_column(name) => "the header has no column named {name}"
+    :repeated_column(name) => "the header has more than one column named {name}"
     :bad_cell(column, expected) => "line {line}: {column} has to be {expected}"
     :out_of_order => "line {line}: this snapshot is earlier than the one before it"
   }
@@ -43,14 +45,15 @@ fn TimeFormat.parse(self, cell: Str) -> Moment? {
 
 data Column { name: Text, position: Size }
 
+fn is_named(header: Str, name: Str) -> Bool { header.trim().equals_no_case_ascii(name) }
+
 fn find_column(names: [Text], name: Str) -> Column? {
-  Column {
-    name,
-    position: try names.find_where(header => header.trim().equals_no_case_ascii(name)),
-  }
+  Column { name, position: try names.find_where(header => is_named(header, name)) }
 }
 
 fn required_column(names: [Text], name: Str) -> Column {
+  // The CSV reader only refuses a repeated name if it's spelled exactly the same.
+  if names.count(header => is_named(header, name)) > 1 { fail Problem.repeated_column(name) }
   find_column(names, name) else fail Problem.missing_column(name)
 }
 

@@ -52,6 +52,13 @@ test "a header that lacks something is refused" {
     == "the header has no column named sell_volume"
 }
 
+test "a column that's there twice is refused, however it's spelled" {
+  name = each("time_ms", "bid_price_1", "ask_size_1")
+  twin = each(name.upper_ascii(), " {name}")
+  expect refusal("{header.trim()},{twin}\n1,1,2,1,1,7")
+    == "the header has more than one column named {name}"
+}
+
 test "a cell that isn't a number in range is refused" {
   price = each("x", "-1", "nan", "5e9", "1.0000000001")
   expect refusal("{header}1,{price},2,1,1").starts_with("line 2: bid_price_1 has to be a number")
