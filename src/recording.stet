@@ -39,27 +39,55 @@ pub fn imbalance(buying: F64, selling: F64) -> F64 {
 // What a recording's files hold besides the best prices.
 pub data Coverage { levels: Int, has_trades: Bool }
 
+pub spec fn is_in_order(snapshots: [Snapshot]) -> Bool {
+  every later in 0..snapshots.size {
+    every earlier in 0..later { snapshots[earlier].time <= snapshots[later].time }
+  }
+}
+
+spec fn is_usable(book: Snapshot) -> Bool { book.bid > 0 and book.ask >= book.bid }
+
+// The trades of the unusable snapshots at the end of `added`.
+spec fn trades_owed(added: [Snapshot]) -> Volumes {
+  last = added.last() else return Volumes {}
+  if is_usable(last) { Volumes {} } else { trades_owed(added[..added.size - 1]) + last.traded }
+}
+
+// The usable snapshots, each with the trades of the unusable ones just before it.
+pub spec fn kept_from(added: [Snapshot]) -> [Snapshot] {
+  last = added.last() else return []
+  before = added[..added.size - 1]
+  if not is_usable(last) { return kept_from(before) }
+  kept_from(before) + [Snapshot { ..last, traded: trades_owed(before) + last.traded }]
+}
+
 pub type Recording {
   pub readonly snapshots: List<Snapshot>,
   pub readonly coverage: Coverage,  // what every file has
-  pub readonly left_out: Size,      // the number of snapshots that had no mid-price
-  carried_trades: Volumes,          // the trades of those, since the last one that was kept
-  latest: Moment?,                  // the time of the last snapshot, even if it was left out
+  pub readonly left_out: Size,  // the number of snapshots that had no mid-price
+  carried_trades: Volumes,  // the trades of those, since the last one that was kept
+  latest: Moment?,  // the time of the last snapshot, even if it was left out
+  pub readonly added: ProofOnly<List<Snapshot>>,  // every snapshot, as it was given to `add`
 }
-  claim every later in 0..@snapshots.size {
-    every earlier in 0..later { @snapshots[earlier].time <= @snapshots[later].time }
-  }
+  claim is_in_order(@added) and is_in_order(@snapshots)
+  claim identical(@snapshots, kept_from(@added))
+  claim identical(@carried_trades, trades_owed(@added))
+  claim @snapshots.size + @left_out == @added.size
+  claim @latest == @added.last()?.time
   claim every kept in @snapshots { @latest is some(latest) and kept.time <= latest }
 
 pub data OutOfOrder {}
 
 pub fn Recording.new() -> Recording {
+  claim result.added.is_empty()
+
   Recording {
     snapshots: [],
     coverage: Coverage { levels: depths[depths.size - 1], has_trades: true },
     left_out: 0,
     carried_trades: Volumes {},
     latest: none,
+    added: proof_only([]),
   }
 }
 
@@ -72,9 +100,13 @@ pub fn Recording.limit_to(edit self, coverage: Coverage) {
 }
 
 pub fn Recording.add(edit self, snapshot: Snapshot) {
+  claim fails == any earlier in old @added { snapshot.time < earlier.time }
+  claim if fails { identical(self, old self) } else { identical(@added, old @added + [snapshot]) }
+
   // A snapshot that's left out counts too, or its trades could be carried back in time.
   if @latest is some(latest) and snapshot.time < latest { fail OutOfOrder {} }
   @latest = snapshot.time
+  @added = proof_only(@added + [snapshot])
 
   traded = @carried_trades + snapshot.traded
   if snapshot.has_mid() {
