@@ -24,12 +24,45 @@ pub type Dataset {
     every earlier in 0..later { @rows[earlier].time <= @rows[later].time }
   }
 
+// The last snapshot that's no more than a horizon after `now`, if the recording goes on that long.
+spec fn labeling_book(snapshots: [Snapshot], now: Moment, horizon: Length) -> Snapshot? {
+  if (try snapshots.last()).time - now < horizon { return none }
+  snapshots.last_where(other => other.time - now <= horizon)
+}
+
+// The row that a snapshot becomes, if any. Its features come from the snapshots up to it, and its
+// move from the book a horizon later.
+spec fn row_at(snapshots: [Snapshot], index: Int, horizon: Length, lookback: Length) -> Row? {
+  now = try snapshots.get(index)
+  later = try labeling_book(snapshots, now.time, horizon)
+  change = (later.bid.units + later.ask.units) - (now.bid.units + now.ask.units)
+  if change == 0 { return none }
+  Row {
+    time: now.time,
+    features: (try features.replay(snapshots[..index + 1], lookback)).1,
+    move: if change > 0 { :up } else { :down },
+    label_time: later.time,
+  }
+}
+
+// The rows that the first `count` snapshots become.
+pub spec fn rows_of(snapshots: [Snapshot], count: Int, horizon: Length, lookback: Length) -> [Row] {
+  if count <= 0 { return [] }
+  earlier = rows_of(snapshots, count - 1, horizon, lookback)
+  if row_at(snapshots, count - 1, horizon, lookback) is some(row) {
+    earlier + [row]
+  } else {
+    earlier
+  }
+}
+
 // Returns the book as it stood one horizon after snapshot `now`, which is the last snapshot up to
 // then. Returns none if the recording stops sooner.
 fn book_after(recorded: Recording, now: Size, horizon: Length) -> Snapshot? {
   require now < recorded.snapshots.size
 
   claim if result is some(later) { 0s <= later.time - recorded.snapshots[now].time <= horizon }
+  claim identical(result, labeling_book(recorded.snapshots, recorded.snapshots[now].time, horizon))
 
   start = recorded.snapshots[now].time
   if recorded.snapshots[recorded.snapshots.size - 1].time - start < horizon { return none }
@@ -44,12 +77,27 @@ fn move_between(now: Snapshot, later: Snapshot) -> Move? {
 }
 
 pub fn Dataset.new(recorded: Recording, horizon: Length, lookback: Length) -> Dataset {
+  spec snapshots = recorded.snapshots
   claim result.horizon == horizon
+  claim identical(result.rows, rows_of(snapshots, snapshots.size, horizon, lookback))
 
   var history = History.new(lookback), rows = List<Row>(), flat_count = 0
   for index, now in recorded.snapshots {
+    invariant features.replay(snapshots[..index], lookback) is some(seen)
+      and identical(seen.0, history)
+    invariant identical(rows, rows_of(snapshots, index, horizon, lookback))
+
     vector = history.observe(now)
-    later = book_after(recorded, index, horizon) else break
+    prove identical(features.replay(snapshots[..index + 1], lookback), (history, vector))
+    later = book_after(recorded, index, horizon) else {
+      // The remaining snapshots are in the last horizon too, so they have no rows.
+      prove every count in index..=snapshots.size {
+        identical(rows, rows_of(snapshots, count, horizon, lookback))
+      }
+
+      break
+    }
+
     if move_between(now, later) is some(move) {
       rows.push(Row { time: now.time, features: vector, move, label_time: later.time })
     } else {

@@ -87,6 +87,20 @@ pub fn History.observe(edit self, snapshot: Snapshot) -> FeatureVector {
   })
 }
 
+// `observe` as a function of values, since a claim can't make a call that edits.
+fn observed(history: History, snapshot: Snapshot) -> (History, FeatureVector)? {
+  var next = copy history
+  vector = next.observe(snapshot)
+  (next, vector)
+}
+
+// What a new History becomes when it's shown just these snapshots, and the features of the last.
+// It's none only if `observe` panics.
+pub spec fn replay(past: [Snapshot], lookback: Length) -> (History, FeatureVector)? {
+  last = past.last() else return (History.new(lookback), FeatureVector {})
+  observed((try replay(past[..past.size - 1], lookback)).0, last)
+}
+
 fn History.drop_expired(edit self, now: Moment) {
   loop {
     if @older.is_empty() { @refill_older() }
