@@ -5,7 +5,7 @@ import ./features { Feature }
 import ./folds { Fold, Layout, Length, Period }
 import ./model { Forecast, Model }
 import ./recording { Recording }
-import ./scores { Scores }
+import ./scores { Scores, scores_for }
 
 pub type MinRows = Int where it >= 1
 
@@ -38,20 +38,39 @@ spec fn has_both_classes(rows: [Row], min_rows: Int) -> Bool {
     and rows.count(row => row.move == :down) >= min_rows
 }
 
+// The model comes from the training rows alone, and the scores are that model's on the test rows.
+spec fn Trained.comes_from(self, training: [Row], testing: [Row], chosen: [Feature]) -> Bool {
+  identical(@fitted, model.train(training, chosen))
+    and identical(
+      @scored,
+      scores_for(testing.map(row => (@fitted.forecast(row.features), row.move))),
+    )
+    and identical(@baseline, scores_for(testing.map(row => (usual_forecast(training), row.move))))
+}
+
+fn usual_forecast(training: [Row]) -> Forecast {
+  counts = count_classes(training)
+  Forecast { log_odds: (F64(counts.up) / F64(counts.down)).ln() }
+}
+
 fn train_and_score(training: [Row], testing: [Row], experiment: Experiment) -> Trained {
   proved require is_leak_free(training, testing, experiment.layout.horizon)
   proved require has_both_classes(training, experiment.min_rows)
   proved require has_both_classes(testing, experiment.min_rows)
 
-  // The test rows have no part in the scaling or the weights.
-  claim identical(result.fitted, model.train(training, experiment.chosen))
+  claim result.comes_from(training, testing, experiment.chosen)
 
   fitted = model.train(training, experiment.chosen)
-  counts = count_classes(training)
-  usual = Forecast { log_odds: (F64(counts.up) / F64(counts.down)).ln() }
+  usual = usual_forecast(training)
 
   var scored = Scores {}, baseline = Scores {}
-  for row in testing {
+  for index, row in testing {
+    invariant identical(
+      scored,
+      scores_for(testing[..index].map(done => (fitted.forecast(done.features), done.move))),
+    )
+    invariant identical(baseline, scores_for(testing[..index].map(done => (usual, done.move))))
+
     scored.add(fitted.forecast(row.features), row.move)
     baseline.add(usual, row.move)
   }
@@ -72,7 +91,11 @@ fn run_fold(labeled: Dataset, fold: Fold, experiment: Experiment) -> FoldResult 
     == (has_both_classes(labeled.during(fold.training), experiment.min_rows)
       and has_both_classes(labeled.during(fold.testing), experiment.min_rows))
   claim if result.trained is some(trained) {
-    identical(trained.fitted, model.train(labeled.during(fold.training), experiment.chosen))
+    trained.comes_from(
+      labeled.during(fold.training),
+      labeled.during(fold.testing),
+      experiment.chosen,
+    )
   }
 
   training_rows = labeled.during(fold.training)

@@ -18,6 +18,25 @@ pub data Scores {
   bins: [Bin; bin_count] = [Bin {}; bin_count],
 }
 
+// `add` as a function of values, since a claim can't make a call that edits.
+fn added(tally: Scores, forecast: Forecast, move: Move) -> Scores? {
+  var next = tally
+  next.add(forecast, move)
+  next
+}
+
+// The scores of these forecasts and no others. It's none only if `add` panics.
+pub spec fn scores_for(forecasts: [(Forecast, Move)]) -> Scores? {
+  claim if result is some(tally) {
+    tally.rows == forecasts.size
+      and tally.hits
+        == forecasts.count(((forecast, move)) => (forecast.log_odds >= 0.0) == (move == :up))
+  }
+
+  (forecast, move) = forecasts.last() else return Scores {}
+  added(try scores_for(forecasts[..forecasts.size - 1]), forecast, move)
+}
+
 pub fn Scores.add(edit self, forecast: Forecast, move: Move) {
   @rows += 1
   if forecast.call() == move { @hits += 1 }
