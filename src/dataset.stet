@@ -117,7 +117,12 @@ fn Dataset.bounds(self, period: Period) -> (Size, Size) {
   (start, start + @rows[start..].partition_point(row => row.time < period.end))
 }
 
+pub spec fn rows_during(rows: [Row], period: Period) -> [Row] {
+  rows.filter(row => period.start <= row.time < period.end)
+}
+
 pub fn Dataset.during(self, period: Period) -> [Row] {
+  claim identical(result, rows_during(@rows, period))
   claim every row in result {
     period.has(row.time) and row.label_time - row.time <= @horizon
   }
@@ -130,6 +135,10 @@ pub fn Dataset.during(self, period: Period) -> [Row] {
   }
 
   (start, end) = @bounds(period)
+  prove rows_during(@rows[..start], period).is_empty()
+  prove identical(rows_during(@rows[start..end], period), @rows[start..end])
+  prove rows_during(@rows[end..], period).is_empty()
+  prove identical(@rows, @rows[..start] + @rows[start..end] + @rows[end..])
   @rows[start..end]
 }
 

@@ -1,6 +1,6 @@
 // Runs the walk-forward folds: trains a model on each one's past, and scores it on its future.
 import parallel
-import ./dataset { ClassCounts, Dataset, Row, count_classes }
+import ./dataset { ClassCounts, Dataset, Row, count_classes, rows_during, rows_of }
 import ./features { Feature }
 import ./folds { Fold, Layout, Length, Period }
 import ./model { Forecast, Model }
@@ -78,25 +78,33 @@ fn train_and_score(training: [Row], testing: [Row], experiment: Experiment) -> T
   Trained { fitted, scored, baseline }
 }
 
+spec fn is_count_of(counts: ClassCounts, rows: [Row]) -> Bool {
+  counts.up == rows.count(row => row.move == :up)
+    and counts.down == rows.count(row => row.move == :down)
+}
+
+// The rules for one fold, given all of the recording's rows.
+spec fn FoldResult.keeps_rules(self, rows: [Row], experiment: Experiment) -> Bool {
+  training = rows_during(rows, @fold.training)
+  testing = rows_during(rows, @fold.testing)
+  has_enough = has_both_classes(training, experiment.min_rows)
+    and has_both_classes(testing, experiment.min_rows)
+
+  is_leak_free(training, testing, experiment.layout.horizon)
+    and is_count_of(@training, training)
+    and is_count_of(@testing, testing)
+    and match @trained {
+      some(trained) => has_enough and trained.comes_from(training, testing, experiment.chosen)
+      none => not has_enough
+    }
+}
+
 fn run_fold(labeled: Dataset, fold: Fold, experiment: Experiment) -> FoldResult {
   proved require labeled.horizon == experiment.layout.horizon
   proved require fold.testing.start - fold.training.end >= labeled.horizon
 
   claim result.fold == fold
-  claim result.training == count_classes(labeled.during(fold.training))
-  claim result.testing == count_classes(labeled.during(fold.testing))
-
-  // A fold is skipped if it has too few rows of a class, and only then.
-  claim (result.trained is not none)
-    == (has_both_classes(labeled.during(fold.training), experiment.min_rows)
-      and has_both_classes(labeled.during(fold.testing), experiment.min_rows))
-  claim if result.trained is some(trained) {
-    trained.comes_from(
-      labeled.during(fold.training),
-      labeled.during(fold.testing),
-      experiment.chosen,
-    )
-  }
+  claim result.keeps_rules(labeled.rows, experiment)
 
   training_rows = labeled.during(fold.training)
   testing_rows = labeled.during(fold.testing)
@@ -110,9 +118,21 @@ fn run_fold(labeled: Dataset, fold: Fold, experiment: Experiment) -> FoldResult 
   FoldResult { fold, training, testing, trained }
 }
 
+spec fn Experiment.rows(self, recorded: Recording) -> [Row] {
+  rows_of(recorded.snapshots, recorded.snapshots.size, @layout.horizon, @lookback)
+}
+
 // Returns none if the recording is too short for the folds.
 pub fn run(recorded: Recording, experiment: Experiment) -> Results? {
+  claim (result is not none)
+    == (recorded.period() is some(period) and experiment.layout.fits(period))
   claim if result is some(results) { results.fold_results.size == experiment.layout.count }
+  claim if result is some(results) {
+    every outcome in results.fold_results {
+      experiment.layout.describes(outcome.fold)
+        and outcome.keeps_rules(experiment.rows(recorded), experiment)
+    }
+  }
 
   // Test periods never overlap, and they come in time order.
   claim if result is some(results) {

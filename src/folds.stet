@@ -19,8 +19,15 @@ pub data Fold { training: Period, testing: Period }
 
 pub data Layout { horizon: Length, training: Length, testing: Length, count: FoldCount }
 
+// Whether the fold's periods, and the gap between them, have the lengths that were asked for.
+pub spec fn Layout.describes(self, fold: Fold) -> Bool {
+  fold.training.end - fold.training.start == @training
+    and fold.testing.start - fold.training.end == @horizon
+    and fold.testing.end - fold.testing.start == @testing
+}
+
 // Whether the first training period, its gap and all of the test periods fit in `recorded`.
-fn Layout.fits(self, recorded: Period) -> Bool {
+pub fn Layout.fits(self, recorded: Period) -> Bool {
   claim result
     == (@training.micros() + @horizon.micros() + @count * @testing.micros()
       <= recorded.end.micros() - recorded.start.micros())
@@ -45,9 +52,7 @@ pub fn plan(recorded: Period, layout: Layout) -> List<Fold>? {
   claim if result is some(folds) { folds.size == layout.count }
   claim if result is some(folds) {
     every fold in folds {
-      fold.training.length() == layout.training
-        and fold.testing.start - fold.training.end == layout.horizon
-        and fold.testing.length() == layout.testing
+      layout.describes(fold)
         and recorded.start <= fold.training.start
         and fold.testing.end <= recorded.end
     }

@@ -120,6 +120,11 @@ pub fn Recording.add(edit self, snapshot: Snapshot) {
 
 // Returns the time from the first snapshot to the last, or none if there are no snapshots.
 pub fn Recording.period(self) -> Period? {
+  claim (result is none) == @snapshots.is_empty()
+  claim if result is some(period) {
+    period.start == @snapshots[0].time and period.end == @snapshots[@snapshots.size - 1].time
+  }
+
   Period { start: (try @snapshots.first()).time, end: (try @snapshots.last()).time }
 }
 
