@@ -129,6 +129,16 @@ pub fn too_short(recorded: Recording) -> Refusal {
 }
 
 pub fn Settings.experiment(self, recorded: Recording) -> Experiment {
+  claim if succeeds {
+    result.chosen == @chosen
+      and result.lookback == @lookback
+      and result.min_rows == @min_rows
+      and result.layout.horizon == @horizon
+      and result.layout.count == @folds
+      and (@training is none or @training == result.layout.training)
+      and (@testing is none or @testing == result.layout.testing)
+  }
+
   if @folds > recorded.snapshots.size { fail refusal("there are more folds than snapshots") }
   layout = @layout(recorded.span()) else fail too_short(recorded)
   Experiment { chosen: @chosen, lookback: @lookback, layout, min_rows: @min_rows }

@@ -30,9 +30,22 @@ pub fn Session.choose(edit self, take chosen: List<Feature>) {
   @settings.chosen = chosen
 }
 
+// Whether `text` is the report of a run of this recording with the current settings.
+spec fn Session.is_report(self, text: Str) -> Bool {
+  @settings.experiment(@recorded) returns asked
+    and experiment.run(@recorded, asked) is some(results)
+    and text == report.describe_results(results, asked)
+}
+
 // A line that's refused changes no setting.
 pub fn Session.respond(edit self, line: Str) -> Reply {
   claim if fails { identical(self, old self) }
+  claim identical(@recorded, old @recorded)
+  claim if succeeds and result is :results(text) { @is_report(text) }
+  claim if succeeds and result is :results(_) {
+    (old @settings).changed_by(line.words().list(), @available()) returns changed
+      and @settings == changed
+  }
 
   words = line.words().list()
   match Command.from_name(words.last() else "") {
