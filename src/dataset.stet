@@ -1,4 +1,6 @@
 // Turns a recording into labeled rows, and picks out the rows of a period.
+part proofs/dataset
+
 import ./features { FeatureVector, History }
 import ./folds { Length, Period }
 import ./recording { Recording, Snapshot }

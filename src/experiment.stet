@@ -4,7 +4,7 @@ import ./dataset { ClassCounts, Dataset, Row, count_classes, rows_during, rows_o
 import ./features { Feature }
 import ./folds { Fold, Layout, Length, Period }
 import ./model { Forecast, Model }
-import ./recording { Recording }
+import ./recording { Recording, earlier_than }
 import ./scores { Scores, scores_for }
 
 pub type MinRows = Int where it >= 1
@@ -134,6 +134,12 @@ pub fn run(recorded: Recording, experiment: Experiment) -> Results? {
     }
   }
 
+  claim if result is some(results) and recorded.period() is some(period) {
+    every outcome in results.fold_results {
+      period.start <= outcome.fold.training.start and outcome.fold.testing.end <= period.end
+    }
+  }
+
   // Test periods never overlap, and they come in time order.
   claim if result is some(results) {
     every later, after in results.fold_results {
@@ -149,5 +155,46 @@ pub fn run(recorded: Recording, experiment: Experiment) -> Results? {
     fold_results: parallel.map(planned, fold => run_fold(labeled, fold, experiment)),
     row_count: labeled.rows.size,
     flat_count: labeled.flat_count,
+  }
+}
+
+// Training never sees the future. Replace every snapshot from the start of a fold's test period on,
+// including those that are left out, and that fold's model is exactly the same.
+pub proof fn future_changes_no_model(
+  one: Recording,
+  other: Recording,
+  experiment: Experiment,
+  fold: Fold,
+) {
+  spec start = fold.testing.start
+
+  require identical(earlier_than(one.added, start), earlier_than(other.added, start))
+
+  claim if run(one, experiment) returns some(before) {
+    if run(other, experiment) returns some(after) {
+      every was in before.fold_results {
+        every now in after.fold_results {
+          if was.fold == fold and now.fold == fold {
+            was.training == now.training
+              and if was.trained is some(first) and now.trained is some(second) {
+                identical(first.fitted, second.fitted)
+              }
+          }
+        }
+      }
+    }
+  }
+
+  recording.keeping_ignores_later(one.added, start)
+  recording.keeping_ignores_later(other.added, start)
+  if one.snapshots.last() is some(a)
+      and a.time >= start
+      and other.snapshots.last() is some(b)
+      and b.time >= start
+      and experiment.layout.describes(fold) {
+    dataset.period_ignores_later(
+      one.snapshots, other.snapshots, start, fold.training, experiment.layout.horizon,
+      experiment.lookback,
+    )
   }
 }

@@ -1,5 +1,7 @@
 // The recorded order book snapshots, reduced to what the features need, so that months of them fit
 // in memory.
+part proofs/recording
+
 import ./folds { Period }
 
 // Prices are exact, so that a mid-price that hasn't moved never looks like a move. The upper limit
