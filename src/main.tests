@@ -42,6 +42,13 @@ test "each line is a run, which keeps the settings of the one before" with scena
   })
 }
 
+test "an empty line runs the current settings" with scenarios {
+  with_tool(() => {
+    expect run_command("all.csv", input: "horizon=1s\n\n")
+      == run_command("all.csv", input: "horizon=1s\nhorizon=1s\n")
+  })
+}
+
 test "a recording gives the same results in one file or in two" with scenarios {
   with_tool(() => {
     expect run_command("early.csv late.csv", input: "horizon=3s")
@@ -183,6 +190,12 @@ test "the menu needs a feature, and Ctrl-C leaves it" with scenarios {
     press(tool, " {down} {down} \r", "Pick at least one feature.")
     tool.type_text(control_c)
     expect tool.wait_for_exit(1s) == 130
+  })
+}
+
+test "Esc in the menu keeps the features as they were" with scenarios {
+  with_tool(() => {
+    press_for_prompt(start_at_menu(), " \u{1b}", "features=spread,imb1,momentum {defaults}")
   })
 }
 

@@ -49,6 +49,15 @@ test "twin features that separate the classes share a finite weight" {
     and imb1.is_near(flow, 1e-6)
 }
 
+test "a step that overshoots is shortened until it helps" {
+  rows = List.filled_by(100, index => row_with(if index % 2 == 0 { :up } else { :down }))
+  scale = Scaling.fit(rows, [])
+  from = measure(rows, scale, Weights { bias: 5.0 })
+  full_step = from.curvature.solve(from.gradient)
+  expect measure(rows, scale, from.weights - full_step).loss > from.loss
+  expect improve(rows, scale, from) is some(next) and next.loss < from.loss
+}
+
 // The training loss, from its textbook definition.
 fn plain_loss(rows: [Row], scale: Scaling, weights: Weights) -> F64 {
   var total = Feature.all.sum(feature => weights.slopes.get(feature).powi(2)) / 2.0

@@ -59,6 +59,11 @@ test "a column that's there twice is refused, however it's spelled" {
     == "the header has more than one column named {name}"
 }
 
+test "an empty best price is a one-sided book, and not a mistake" {
+  recorded = read_files(["{header}1,{each(",2", "1,", ",")},1,1"])
+  expect recorded.snapshots.is_empty() and recorded.left_out == 1
+}
+
 test "a cell that isn't a number in range is refused" {
   price = each("x", "-1", "nan", "5e9", "1.0000000001")
   expect refusal("{header}1,{price},2,1,1").starts_with("line 2: bid_price_1 has to be a number")

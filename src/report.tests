@@ -1,4 +1,5 @@
 import ./folds { Layout }
+import ./model
 import ./recording { Snapshot }
 import ./samples { recording_of, snapshot_at }
 
@@ -53,6 +54,13 @@ test "a report with a trained fold and a skipped one" {
 
 test "a model with nothing to go on doesn't beat the baseline" {
   expect report_for([:spread], 5).ends_with("in 0 of 1 trained fold.\n")
+}
+
+test "a win has to be as large as the last digit that's printed" {
+  baseline = Scores { rows: 1, total_loss: 0.6931 }
+  (loss, is_win) = each((0.69299, true), (0.69301, false))
+  scored = Scores { rows: 1, total_loss: loss }
+  expect beats_baseline(Trained { fitted: model.train([], []), scored, baseline }) == is_win
 }
 
 test "a run with no trained fold has no scores" {

@@ -70,6 +70,11 @@ test "auto windows always fit" (seconds: u32, count: u8, given: Length, is_train
   }
 }
 
+test "an auto window is rounded down by less than a twentieth" (length: Length) {
+  lost = length - durations.tidy(length)
+  expect lost >= 0s and lost * 20 < length
+}
+
 test "there can't be more folds than snapshots" {
   recorded = recording_of([snapshot_at(0, 100), snapshot_at(9000, 100)])
   expect typed("folds=2").experiment(recorded).layout.count == 2

@@ -12,15 +12,29 @@ SETTINGS = "horizon=5s lookback=20s train=10m test=4m folds=2\n"
 
 
 def make_recording():
-    """Returns the sample as CSV and as records, with uneven gaps and repeated times."""
+    """Returns the sample as CSV and as records, with uneven gaps, repeated times and bad books."""
     maker = os.path.join(os.path.dirname(__file__), "..", "examples", "make_sample.py")
     lines = subprocess.check_output([sys.executable, maker, "0.02"], text=True).splitlines()
     rng, now = random.Random(2), 0
     for index in range(1, len(lines)):
         now += rng.choice([0, 250, 1000, 1000, 2500])
-        lines[index] = f"{now},{lines[index].partition(',')[2]}"
-    books = [{name: float(cell) for name, cell in row.items()} for row in csv.DictReader(lines)]
-    return "\n".join(lines), books
+        _, bid, ask, rest = lines[index].split(",", 3)
+        if rng.random() < 0.1:
+            bid, ask = rng.choice([(ask, bid), ("", ask), (bid, ""), ("0", ask)])
+        lines[index] = f"{now},{bid},{ask},{rest}"
+    rows = csv.DictReader(lines)
+    return "\n".join(lines), [{name: float(cell or 0) for name, cell in row.items()} for row in rows]
+
+
+def usable(books):
+    """Leaves out crossed and one-sided books, and gives their trades to the next one."""
+    kept, bought, sold = [], 0, 0
+    for book in books:
+        bought, sold = bought + book["buy_volume"], sold + book["sell_volume"]
+        if 0 < book["bid_price_1"] <= book["ask_price_1"]:
+            kept.append({**book, "buy_volume": bought, "sell_volume": sold})
+            bought, sold = 0, 0
+    return kept
 
 
 def mid(book):
@@ -94,7 +108,10 @@ def score_line(label, model, baseline):
     return f"{label} {hits} {log_loss(model)} {log_loss(baseline)} {error:.1%}"
 
 
-def expected_lines(books):
+def expected_lines(recorded):
+    books = usable(recorded)
+    yield f"Left out {len(recorded) - len(books)} crossed or one-sided snapshots"
+
     all_model, all_baseline = [], []
     for fold in range(1, FOLDS + 1):
         start = books[-1]["time_ms"] - (FOLDS - fold + 1) * TEST
