@@ -137,10 +137,11 @@ pub fn Dataset.during(self, period: Period) -> [Row] {
   }
 
   (start, end) = @bounds(period)
+
+  // The period has none of the rows on either side, and all of those between.
   prove rows_during(@rows[..start], period).is_empty()
+    and rows_during(@rows[end..], period).is_empty()
   prove identical(rows_during(@rows[start..end], period), @rows[start..end])
-  prove rows_during(@rows[end..], period).is_empty()
-  prove identical(@rows, @rows[..start] + @rows[start..end] + @rows[end..])
   @rows[start..end]
 }
 

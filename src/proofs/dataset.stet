@@ -21,11 +21,6 @@ proof fn row_ignores_later(
   require 0 <= index < shared, moment - one[index].time > horizon
 
   claim identical(row_at(one, index, horizon, lookback), row_at(other, index, horizon, lookback))
-
-  now = one[index].time
-  prove identical(one[index], other[index])
-  prove identical(one[..index + 1], other[..index + 1])
-  prove identical(labeling_book(one, now, horizon), labeling_book(other, now, horizon))
 }
 
 proof fn shared_rows_match(
@@ -50,7 +45,6 @@ proof fn shared_rows_match(
 
   if count > 0 {
     shared_rows_match(one, other, shared, moment, count - 1, period, horizon, lookback)
-    prove identical(one[count - 1], other[count - 1])
     if one[count - 1].time < period.end {
       row_ignores_later(one, other, shared, moment, count - 1, horizon, lookback)
     }

@@ -13,13 +13,7 @@ pub proof fn keeping_ignores_later(added: [Snapshot], moment: Moment) {
   if added.last() is some(last) {
     before = added[..added.size - 1]
     keeping_ignores_later(before, moment)
-    prove identical(added, before + [last])
-    if last.time < moment {
-      prove identical(earlier_than(before, moment), before)
-      prove identical(earlier_than(added, moment), added)
-    } else {
-      prove identical(earlier_than(added, moment), earlier_than(before, moment))
-    }
+    if last.time < moment { prove identical(earlier_than(before, moment), before) }
   }
 }
 
@@ -34,6 +28,5 @@ pub proof fn earlier_come_first(snapshots: [Snapshot], moment: Moment) {
   if snapshots.last() is some(last) {
     before = snapshots[..snapshots.size - 1]
     earlier_come_first(before, moment)
-    prove identical(snapshots, before + [last])
   }
 }
