@@ -95,6 +95,8 @@ pub fn Recording.new() -> Recording {
 
 // Notes that some of the snapshots have only this much in them.
 pub fn Recording.limit_to(edit self, coverage: Coverage) {
+  claim identical(@added, old @added)
+
   @coverage = Coverage {
     levels: min(@coverage.levels, coverage.levels),
     has_trades: @coverage.has_trades and coverage.has_trades,

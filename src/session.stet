@@ -41,6 +41,12 @@ spec fn Session.is_report(self, text: Str) -> Bool {
 pub fn Session.respond(edit self, line: Str) -> Reply {
   claim if fails { identical(self, old self) }
   claim identical(@recorded, old @recorded)
+
+  // A line that isn't a command is either refused or run, with the settings that it asks for.
+  claim if succeeds {
+    (result is :results(_)) == (Command.from_name(line.words().list().last() else "") is none)
+  }
+
   claim if succeeds and result is :results(text) { @is_report(text) }
   claim if succeeds and result is :results(_) {
     (old @settings).changed_by(line.words().list(), @available()) returns changed
