@@ -66,16 +66,31 @@ five-fold run then takes 6 seconds, and the program uses about 1 GB.
 
 ## What's proved, and what's tested
 
-Proved, for every recording and every setting:
-- In each trained fold, every training row is earlier than every test row by more than the horizon,
-  and the snapshot that labels it is earlier than every test row.
-- Test periods never overlap, and they're in time order.
+Proved, for every recording and every setting, of each run that finishes:
+- **Training never sees the future.** Change any snapshots from the start of a fold's test period
+  on, even ones that are left out. If the fold has the same periods and is still trained, its
+  scaling and weights are exactly the same. (The periods are laid out from the recording's end.)
+- A snapshot is refused if it's earlier than one before it, kept or left out, and only then. The
+  trades of one that's left out go to the next that's kept, and never to an earlier one.
+- A row's features come from its own snapshot and those before it. Whether it's up or down comes
+  from its mid-price and that of the last snapshot within the horizon.
+- In each fold, every training row is earlier than every test row by more than the horizon, and the
+  snapshot that labels it is earlier than every test row.
+- There are as many folds as you asked for, unless they don't fit in the recording. Their test
+  periods never overlap, and they're in time order.
 - A fold's model, with its scaling, is what training gives on the rows of its training period alone.
-- A fold is skipped if it has too few ups or downs, and only then.
+  Its scores are that model's, on each row of its test period once. The baseline is scored on the
+  same rows, and its forecast comes from the training rows alone.
+- A fold is skipped if it has fewer than `min_rows` ups or downs, and only then.
+- The results that a line gets are those of a run with the settings that were read from it.
 - A line that's refused for its settings changes none of them. Spotting a bad setting is only tested.
 
-Only tested: reading the files, the features' values and that they use no later snapshot, whether a
-label is up or down, the arithmetic of scaling, training and scoring, the printed report, and the
-prompt. test/reference.py checks the counts, weights and scores against a separate, plain version.
+The proofs begin with the snapshots and settings that have been read, and end with the results that
+the report is given. They say which data each number comes from, and not that its formula is right.
 
-Checked as the program runs: each cell's range, and the snapshots' time order.
+Only tested: reading the files and the settings, the size of an `auto` window, the features'
+formulas, the arithmetic of scaling, training and scoring, the printed report, and the prompt.
+test/reference.py checks the counts, weights and scores against a separate, plain version, on a
+recording with gaps, shared times and crossed books.
+
+Checked as the program runs: each cell's range, and the guards against overflow and bad indexes.
