@@ -56,6 +56,21 @@ test "a recording gives the same results in one file or in two" with scenarios {
   })
 }
 
+test "an imbalance that never varies is constant, though its sizes round differently"
+    with scenarios {
+  var text = "{header}"
+  for second in 0..802 {
+    text.add("{second * 1000},{if second % 2 == 0 { "100,101,3,1" } else { "101,102,0.3,0.1" }}\n")
+  }
+
+  files: [(Str, [u8])] = [("steady.csv", text)]
+  scenarios.run(main, autostart: false, files: files, () => {
+    printed = run_command("steady.csv", input: "features=imb1 horizon=1s").stdout
+    expect printed.count("constant") == 5
+    expect printed.contains("in 0 of 5 trained folds")
+  })
+}
+
 test "crossed snapshots are counted" with scenarios {
   with_tool(() => {
     expect run_command("crossed.csv all.csv").stdout
