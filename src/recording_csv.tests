@@ -1,13 +1,4 @@
-fn read_files(files: [Str]) -> Recording {
-  var recorded = Recording.new()
-  for file in files {
-    var reader = FileReader.new()
-    for line in file.split('\n') { reader.add_line(concat([line, "\n"]), edit recorded) }
-    reader.finish(edit recorded)
-  }
-
-  recorded
-}
+import ./samples { read_files }
 
 fn refusal(file: Str) -> Text {
   _ = read_files([file]) catch Problem(problem) { return problem.message(2) }

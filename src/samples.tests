@@ -2,6 +2,7 @@
 import ./dataset { Move, Row }
 import ./features { FeatureVector }
 import ./recording { Price, Recording, Snapshot, Volumes }
+import ./recording_csv { FileReader }
 
 // Returns a balanced book with no trades and a spread of 1.
 pub fn snapshot_at(second: Int, bid: Int) -> Snapshot {
@@ -17,6 +18,17 @@ pub fn snapshot_at(second: Int, bid: Int) -> Snapshot {
 pub fn recording_of(snapshots: [Snapshot]) -> Recording {
   var recorded = Recording.new()
   for snapshot in snapshots { recorded.add(snapshot) }
+  recorded
+}
+
+pub fn read_files(files: [Str]) -> Recording {
+  var recorded = Recording.new()
+  for file in files {
+    var reader = FileReader.new()
+    for line in file.split('\n') { reader.add_line(concat([line, "\n"]), edit recorded) }
+    reader.finish(edit recorded)
+  }
+
   recorded
 }
 
