@@ -41,6 +41,7 @@
 - Windows that don't fit in the recording are refused, and so are more folds than snapshots.
 - Training adds half of each squared weight, other than the bias, to the total log loss.
 - A feature that never varies in a fold's training rows isn't used there, and shows as `constant`.
+  That includes an imbalance or a flow whose standard deviation is 1e-9 or less, which is rounding.
 - A forecast of exactly 50% counts as a call of up.
 - A fold beats the baseline only if its log loss is lower by 0.0001 or more.
 - An empty line runs the current settings. With no input at all, the tool only describes the recording.

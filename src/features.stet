@@ -12,6 +12,15 @@ pub table Feature | levels: Int | needs_trades: Bool | description: Str {
   momentum        | 0           | false              | "return of the mid-price during the lookback"
 }
 
+// The most that rounding alone can make a feature's standard deviation. An imbalance comes from
+// sums of floats, whose errors grow with a long lookback. The others come from exact prices.
+pub fn Feature.noise(self) -> F64 {
+  match self {
+    :spread | :momentum => 0.0
+    :imb1 | :imb3 | :imb5 | :imb10 | :flow => 1e-9
+  }
+}
+
 pub fn names(listed: [Feature]) -> List<Text> { listed.map(feature => "{feature.name}") }
 
 // Returns the features that a recording has the columns for.

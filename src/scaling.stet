@@ -15,8 +15,9 @@ pub fn Scaling.fit(rows: [Row], chosen: [Feature]) -> Scaling {
   }
 
   factor = FeatureVector.of(feature => {
-    is_used = chosen.has(feature) and squares.get(feature) > 0.0
-    if is_used { (F64(rows.size) / squares.get(feature)).sqrt() } else { 0.0 }
+    standard_deviation = (squares.get(feature) / F64(rows.size)).sqrt()
+    is_used = chosen.has(feature) and standard_deviation > feature.noise()
+    if is_used { 1.0 / standard_deviation } else { 0.0 }
   })
 
   Scaling { mean, factor }
