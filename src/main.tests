@@ -224,3 +224,13 @@ test "a dumb terminal gets plain lines, and carries on after a refusal" with sce
     expect tool.wait_for_exit(1s) == 0
   })
 }
+
+test "on a dumb terminal, a line that's refused for asking for the menu changes nothing"
+    with scenarios {
+  with_tool(() => {
+    tool = start_command("TERM=dumb all.csv", has_terminal: true)
+    press(tool, "horizon=1s pick\r", "there's no menu here")
+    press(tool, "\r", "Predicting the mid-price")
+    expect screen(tool).contains("Predicting the mid-price 10s ahead")
+  })
+}
