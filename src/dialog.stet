@@ -77,19 +77,30 @@ fn answer(edit current: Session, line: Str) -> Text? {
   current.settings.line()
 }
 
+// Returns false to quit.
+fn answer_plainly(edit current: Session, line: Str) -> Bool {
+  // A line that's refused, for any reason, changes no setting.
+  claim if fails { identical(current, old current) }
+
+  match current.respond(line) {
+    :results(text) | :help(text) => Console.print(text)
+    :pick => fail Refusal { message: "there's no menu here, so write features=NAME,NAME" }
+    :quit => return false
+  }
+
+  true
+}
+
 // A script stops at a refused line, since its later lines build on that one.
 fn read_plain_lines(edit current: Session, is_script: Bool) {
   var input = io.stdin()
   while input.read_line() is some(line) {
-    {
-      match current.respond(line.utf8_lossy()) {
-        :results(text) | :help(text) => Console.print(text)
-        :pick => fail Refusal { message: "there's no menu here, so write features=NAME,NAME" }
-        :quit => return
-      }
-    } catch Refusal(refusal) {
+    goes_on = answer_plainly(edit current, line.utf8_lossy()) catch Refusal(refusal) {
       if is_script { fail refusal }
       io.print_error(refusal.message)
+      continue
     }
+
+    if not goes_on { return }
   }
 }
