@@ -58,7 +58,7 @@ fn read_edited_lines(edit current: Session) {
 
 // Returns the line to offer next, or none to quit. A refused line is offered again, to be mended.
 fn answer(edit current: Session, line: Str) -> Text? {
-  reply = current.respond(line) catch Refusal(refusal) {
+  reply = current.respond(line, has_menu: true) catch Refusal(refusal) {
     io.print_error(refusal.message)
     return line.trim()
   }
@@ -82,9 +82,9 @@ fn answer_plainly(edit current: Session, line: Str) -> Bool {
   // A line that's refused, for any reason, changes no setting.
   claim if fails { identical(current, old current) }
 
-  match current.respond(line) {
+  match current.respond(line, has_menu: false) {
     :results(text) | :help(text) => Console.print(text)
-    :pick => fail Refusal { message: "there's no menu here, so write features=NAME,NAME" }
+    :pick => panic("pick is refused when there's no menu")
     :quit => return false
   }
 

@@ -4,7 +4,7 @@ import ./experiment
 import ./features { Feature }
 import ./recording { Recording }
 import ./report
-import ./run_settings { Key, Settings }
+import ./run_settings { Key, Refusal, Settings }
 
 // A command is a line's last word, so it can be typed after the settings that the prompt offers.
 table Command | description: Str {
@@ -38,7 +38,7 @@ spec fn Session.is_report(self, text: Str) -> Bool {
 }
 
 // A line that's refused changes no setting.
-pub fn Session.respond(edit self, line: Str) -> Reply {
+pub fn Session.respond(edit self, line: Str, has_menu: Bool) -> Reply {
   claim if fails { identical(self, old self) }
   claim identical(@recorded, old @recorded)
 
@@ -55,6 +55,9 @@ pub fn Session.respond(edit self, line: Str) -> Reply {
 
   words = line.words().list()
   match Command.from_name(words.last() else "") {
+    some(:pick) if not has_menu => fail Refusal {
+      message: "there's no menu here, so write features=NAME,NAME",
+    }
     some(:pick) => {
       @settings = @settings.changed_by(words[..words.size - 1], @available())
       :pick
