@@ -50,6 +50,12 @@ test "a column that's there twice is refused, however it's spelled" {
     == "the header has more than one column named {name}"
 }
 
+test "a column that isn't used may be there twice" {
+  name = each("symbol", "bid_price_2", "bid_size_3", "time_us")
+  expect read_files(["{name},{header.trim()},{name}\nx,1,1,2,3,1,y"]).snapshots
+    == read_files(["{header}1,1,2,3,1"]).snapshots
+}
+
 test "an empty best price is a one-sided book, and not a mistake" {
   recorded = read_files(["{header}1,{each(",2", "1,", ",")},1,1"])
   expect recorded.snapshots.is_empty() and recorded.left_out == 1
