@@ -52,7 +52,6 @@ fn find_column(names: [Text], name: Str) -> Column? {
 }
 
 fn required_column(names: [Text], name: Str) -> Column {
-  // The CSV reader only refuses a repeated name if it's spelled exactly the same.
   if names.count(header => is_named(header, name)) > 1 { fail Problem.repeated_column(name) }
   find_column(names, name) else fail Problem.missing_column(name)
 }
@@ -145,7 +144,9 @@ pub type FileReader {
 }
 
 pub fn FileReader.new() -> FileReader {
-  FileReader { rows: csv.named_line_reader(','), columns: none }
+  // Only a column that's used mustn't be repeated, and `required_column` sees to that.
+  options = csv.Options { header_rules: csv.HeaderRules { duplicate_names: :first } }
+  FileReader { rows: csv.named_line_reader_with(options), columns: none }
 }
 
 pub fn FileReader.add_line(edit self, line: [u8], edit into: Recording) {

@@ -43,10 +43,11 @@ test "a header that lacks something is refused" {
     == "the header has no column named sell_volume"
 }
 
-test "a column that's there twice is refused, however it's spelled" {
-  name = each("time_ms", "bid_price_1", "ask_size_1")
-  twin = each(name.upper_ascii(), " {name}")
-  expect refusal("{header.trim()},{twin}\n1,1,2,1,1,7")
+test "a column that's used can't be there twice, however it's spelled" {
+  names = "{header.trim()},buy_volume,sell_volume"
+  name = names.split(',').list()[each(0..7)]
+  twin = each("{name}", name.upper_ascii(), " {name}")
+  expect refusal("{names},{twin}\n1,1,2,1,1,1,1,7")
     == "the header has more than one column named {name}"
 }
 
