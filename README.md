@@ -83,7 +83,10 @@ Proved, for every recording and every setting, of each run that finishes:
   same rows, and its forecast comes from the training rows alone.
 - A fold is skipped if it has fewer than `min_rows` ups or downs, and only then.
 - The results that a line gets are those of a run with the settings that were read from it.
-- A line that's refused changes no setting. Spotting a bad setting is only tested.
+- Once a line's settings are read and its windows are sized, it's run if its folds fit in the
+  recording, unless there are more folds than snapshots.
+- A line that's refused, or that asks for help, changes no setting. Spotting a bad setting is only
+  tested.
 
 The proofs begin with the snapshots and settings that have been read, and end with the results that
 the report is given. They say which data each number comes from, and not that its formula is right.

@@ -139,6 +139,11 @@ pub fn Settings.experiment(self, recorded: Recording) -> Experiment {
       and (@testing is none or @testing == result.layout.testing)
   }
 
+  // Windows that were given are passed on, and the run sees whether they fit.
+  claim if @training is not none and @testing is not none {
+    fails == (@folds > recorded.snapshots.size)
+  }
+
   if @folds > recorded.snapshots.size { fail refusal("there are more folds than snapshots") }
   layout = @layout(recorded.span()) else fail too_short(recorded)
   Experiment { chosen: @chosen, lookback: @lookback, layout, min_rows: @min_rows }

@@ -37,6 +37,15 @@ spec fn Session.is_report(self, text: Str) -> Bool {
     and text == report.describe_results(results, asked)
 }
 
+// Whether the words are valid settings with no command, and their folds fit in the recording.
+spec fn Session.can_run(self, words: [Str]) -> Bool {
+  Command.from_name(words.last() else "") is none
+    and @settings.changed_by(words, @available()) returns changed
+    and changed.experiment(@recorded) returns asked
+    and @recorded.period() is some(period)
+    and asked.layout.fits(period)
+}
+
 // A line that's refused changes no setting.
 pub fn Session.respond(edit self, line: Str, has_menu: Bool) -> Reply {
   claim if fails { identical(self, old self) }
@@ -52,6 +61,10 @@ pub fn Session.respond(edit self, line: Str, has_menu: Bool) -> Reply {
     (old @settings).changed_by(line.words().list(), @available()) returns changed
       and @settings == changed
   }
+
+  // A good line is never refused, and asking for help changes nothing.
+  claim if (old self).can_run(line.words().list()) { succeeds }
+  claim if succeeds and result is :help(_) { identical(self, old self) }
 
   words = line.words().list()
   match Command.from_name(words.last() else "") {
