@@ -77,7 +77,7 @@ Proved, for every recording and every setting, of each run that finishes:
 - In each fold, every training row is earlier than every test row by more than the horizon, and the
   snapshot that labels it is earlier than every test row.
 - There are as many folds as you asked for, unless they don't fit in the recording. Their test
-  periods never overlap, and they're in time order.
+  periods never overlap, and they run back to back, in time order, up to the last kept snapshot.
 - A fold's model, with its scaling, is what training gives on the rows of its training period alone.
   Its scores are that model's, on each row of its test period once. The baseline is scored on the
   same rows, and its forecast comes from the training rows alone.

@@ -149,6 +149,14 @@ pub fn run(recorded: Recording, experiment: Experiment) -> Results? {
     }
   }
 
+  // They leave no gap, from the first to the end of the recording.
+  claim if result is some(results) and recorded.period() is some(period) {
+    every index, outcome in results.fold_results {
+      outcome.fold.testing.end
+        == (results.fold_results.get(index + 1)?.fold.testing.start else period.end)
+    }
+  }
+
   planned = try folds.plan(try recorded.period(), experiment.layout)
   labeled = Dataset.new(recorded, experiment.layout.horizon, experiment.lookback)
   Results {

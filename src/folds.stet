@@ -65,6 +65,13 @@ pub fn plan(recorded: Period, layout: Layout) -> List<Fold>? {
     }
   }
 
+  // The test periods leave no gap, from the first to the end of the recording.
+  claim if result is some(folds) {
+    every index, fold in folds {
+      fold.testing.end == (folds.get(index + 1)?.testing.start else recorded.end)
+    }
+  }
+
   if not layout.fits(recorded) { return none }
   List.filled_by(
     layout.count,
