@@ -6,10 +6,25 @@
 - **What about rows where the mid-price doesn't move?** The spec speaks of two classes, so these
   rows are left out and counted. The scores therefore say "if it moves, which way?".
 - **Which rows count for "too few of either class"?** Here the training rows and the test rows each
-  need `min_rows` ups and `min_rows` downs.
+  need `min_rows` ups and `min_rows` downs. So a test period in which the price only fell is skipped
+  with hindsight, and is missing from the overall scores. The alternative counts training rows alone.
 - **Is a gap of exactly one horizon enough?** The spec allows it, but that row's label would read the
   test period's first snapshot, which the spec forbids. So the gap is always more than the horizon.
 - **What does a recording look like?** The spec gives no format. README.md describes the one chosen.
+- **What's the label when the recording has a gap?** Here it's read from the last snapshot before the
+  gap, so a one-hour label may reflect one second. The first momentum after a gap reaches across it.
+  The alternative leaves such rows out, which needs a setting for how long a gap is.
+- **Should the test periods stop a horizon before the recording does?** Here they run to its end, but
+  the last horizon has no labels. So the last fold has fewer rows, and is always skipped if `test` is
+  no longer than `horizon`. The alternative moves every fold one horizon earlier.
+- **Should a header with `bid_price_0` be refused?** Here it's ignored like any other column, so in a
+  file that counts levels from 0, the second level is taken for the best.
+- **Should a last line with no line ending be refused?** CSV allows it, so here it's read. But if a
+  crash cut its last cell from 103 to 10, that's taken as 10.
+- **Does order within a microsecond matter?** Times are cut to the microsecond, so finer times that go
+  backward within one count as a tie. That can't leak into a fold's training. The alternative refuses.
+- **Should several time columns have to agree?** Here the first of `time`, `time_ms` and `time_us` is
+  used and the others are ignored, since one may be the exchange's and another the recorder's.
 
 ## Rules that must always hold
 1. In every fold, every training row is earlier than every test row by at least the horizon, so no
@@ -26,12 +41,12 @@
 - An empty size or volume is 0, and neither may be above 1e30. Any other bad cell, or a time that goes
   backward, refuses the whole recording, with the file and line. Snapshots that are left out have to
   be in time order too.
-- Times are cut to the microsecond. Snapshots may share a time, and then a later line is a later one.
+- Snapshots may share a time, and then a later line is a later one.
 - Column names ignore case and surrounding spaces, and a column that's used may be there only once.
-  Of `time`, `time_ms` and `time_us`, the first in that order is used.
+- Each file has to be valid CSV in UTF-8, even in columns that aren't used, and has to have a snapshot.
+- A leap second is read as the second after it, so snapshots on both sides may be out of order.
 - Levels are read up to the first that's missing.
-- The book at any moment is the last snapshot up to then, however old. So a label never reaches across
-  a gap in the recording, but the first momentum after a gap does.
+- The book at any moment is the last kept snapshot up to then, however old.
 - Snapshots in the recording's last horizon have no label, and aren't used.
 - In the recording's first lookback, flow and momentum use as much of the past as there is.
 - A test row's label may look past the end of its test period.
@@ -45,5 +60,7 @@
 - A forecast of exactly 50% counts as a call of up.
 - A fold beats the baseline only if its log loss is lower by 0.0001 or more.
 - An empty line runs the current settings. With no input at all, the tool only describes the recording.
+- The settings on a line are applied if it ends with `pick`, but not if it ends with `help`. Where
+  there's no menu, as in a pipe or on a dumb terminal, `pick` is refused.
 - At the prompt, Ctrl-C drops the line's edits. In the menu or during a run, it ends the tool.
 - A refused line ends a piped script with exit code 1. An unusable recording ends the tool with 2.

@@ -70,10 +70,11 @@ Proved, for every recording and every setting, of each run that finishes:
 - **Training never sees the future.** Change any snapshots from the start of a fold's test period
   on, even ones that are left out. If the fold has the same periods and is still trained, its
   scaling and weights are exactly the same. (The periods are laid out from the recording's end.)
-- A snapshot is refused if it's earlier than one before it, kept or left out, and only then. The
-  trades of one that's left out go to the next that's kept, and never to an earlier one.
+- A snapshot is refused as out of order if, to the microsecond, it's earlier than one before it, kept
+  or left out, and only then. The trades of one that's left out go to the next that's kept, and never
+  to an earlier one.
 - A row's features come from its own snapshot and those before it. Whether it's up or down comes
-  from its mid-price and that of the last snapshot within the horizon.
+  from its mid-price and that of the last kept snapshot within the horizon.
 - In each fold, every training row is earlier than every test row by more than the horizon, and the
   snapshot that labels it is earlier than every test row.
 - There are as many folds as you asked for, unless they don't fit in the recording. Their test
@@ -91,8 +92,9 @@ Proved, for every recording and every setting, of each run that finishes:
 The proofs begin with the snapshots and settings that have been read, and end with the results that
 the report is given. They say which data each number comes from, and not that its formula is right.
 
-Only tested: reading the files and the settings, the size of an `auto` window, the features'
-formulas, the arithmetic of scaling, training and scoring, the printed report, and the prompt.
+Only tested: reading the files and the settings, which features are offered, the size of an `auto`
+window, the features' formulas, the arithmetic of scaling, training and scoring, the count of rows
+without a move, the printed report, and the prompt.
 test/reference.py checks the counts, weights and scores against a separate, plain version, on a
 recording with gaps, shared times and crossed books.
 
