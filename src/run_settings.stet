@@ -139,10 +139,9 @@ pub fn Settings.experiment(self, recorded: Recording) -> Experiment {
       and (@testing is none or @testing == result.layout.testing)
   }
 
-  // Windows that were given are passed on, and the run sees whether they fit.
-  claim if @training is not none and @testing is not none {
-    fails == (@folds > recorded.snapshots.size)
-  }
+  // Only an auto window can lack a size. Whether the windows fit is for the run to see.
+  claim fails == (@folds > recorded.snapshots.size or @layout(recorded.span()) is none)
+  claim if @training is not none and @testing is not none { @layout(recorded.span()) is not none }
 
   if @folds > recorded.snapshots.size { fail refusal("there are more folds than snapshots") }
   layout = @layout(recorded.span()) else fail too_short(recorded)
