@@ -104,6 +104,8 @@ const auto_training_ratio = 3
 
 // Sizes any auto window so that the folds about fill `span`. Returns none if that leaves no room.
 fn Settings.layout(self, span: Duration) -> Layout? {
+  claim if @training is not none and @testing is not none { result is not none }
+
   room = span - @horizon
   (training, testing): (Duration, Duration) = match (@training, @testing) {
     (some(training), some(testing)) => (training, testing)
@@ -139,9 +141,8 @@ pub fn Settings.experiment(self, recorded: Recording) -> Experiment {
       and (@testing is none or @testing == result.layout.testing)
   }
 
-  // Only an auto window can lack a size. Whether the windows fit is for the run to see.
+  // Whether the windows fit is for the run to see.
   claim fails == (@folds > recorded.snapshots.size or @layout(recorded.span()) is none)
-  claim if @training is not none and @testing is not none { @layout(recorded.span()) is not none }
 
   if @folds > recorded.snapshots.size { fail refusal("there are more folds than snapshots") }
   layout = @layout(recorded.span()) else fail too_short(recorded)
