@@ -28,6 +28,16 @@ fn with_tool(scene: fn()) {
   scenarios.run(main, autostart: false, files: files, scene)
 }
 
+// Runs the tool with this input, on files that are given by name and text.
+fn run_on(files: [(Str, [u8])], input: Str = "") -> CommandResult {
+  var ran = CommandResult {}
+  scenarios.run(main, autostart: false, files: files, () => {
+    ran = run_command(files.map(file => "{file.0}").join(" "), input: input)
+  })
+
+  ran
+}
+
 const summary =
   "802 snapshots over 13m21s, from 1970-01-01T00:00:00.000Z to 1970-01-01T00:13:21.000Z\n"
 
@@ -69,6 +79,49 @@ test "an imbalance that never varies is constant, though its sizes round differe
     expect printed.count("constant") == 5
     expect printed.contains("in 0 of 5 trained folds")
   })
+}
+
+const prices = "time_ms,bid_price_1,ask_price_1"
+
+// Takes a second and a bid for each snapshot.
+fn price_file(points: [(Int, Int)]) -> Text {
+  "{prices}\n" + points.map(((second, bid)) => "{second * 1000},{bid},{bid + 1}\n").join("")
+}
+
+test "no label or lookback is read from a book that was left overnight" with scenarios {
+  night = price_file([
+    (0, 100),
+    (60, 101),
+    (120, 102),
+    (180, 101),
+    (240, 103),
+    (300, 104),
+    (36_000, 120),
+    (36_060, 121),
+    (36_120, 119),
+    (36_180, 118),
+    (36_240, 121),
+    (36_300, 117),
+  ])
+  stdout = """
+    12 snapshots over 10h5m, from 1970-01-01T00:00:00.000Z to 1970-01-01T10:05:00.000Z
+
+    Predicting the mid-price 3m ahead, from momentum
+    1 fold, each with 7h30m of training and 2h30m of testing
+    The recording has 5 rows with a move, and 0 without, which aren't used
+    Left out 4 rows where the book was more than 1m old (max_age)
+
+    Fold 1
+      train  1970-01-01T00:02:00.000Z to 1970-01-01T07:32:00.000Z  2 up, 0 down
+      test   1970-01-01T07:35:00.000Z to 1970-01-01T10:05:00.000Z  0 up, 1 down
+      skipped: train and test each need 30 up and 30 down (min_rows)
+
+    Every fold was skipped. Try a longer horizon, longer windows or fewer folds.
+
+
+    """
+  expect run_on([("night.csv", night)], "features=momentum horizon=3m lookback=2m folds=1\n")
+    == CommandResult { stdout }
 }
 
 test "crossed snapshots are counted" with scenarios {
