@@ -14,6 +14,9 @@ pub data Row {
   label_time: Moment,  // the time of the later snapshot that `move` was read from
 }
 
+// The lengths of time that decide what row a snapshot becomes.
+pub data Timing { horizon: Length, lookback: Length }
+
 // Only snapshots whose mid-price went up or down become rows.
 pub type Dataset {
   pub readonly horizon: Length,
@@ -34,28 +37,24 @@ spec fn labeling_book(snapshots: [Snapshot], now: Moment, horizon: Length) -> Sn
 
 // The row that a snapshot becomes, if any. Its features come from the snapshots up to it, and its
 // move from the book a horizon later.
-spec fn row_at(snapshots: [Snapshot], index: Int, horizon: Length, lookback: Length) -> Row? {
+spec fn row_at(snapshots: [Snapshot], index: Int, timing: Timing) -> Row? {
   now = try snapshots.get(index)
-  later = try labeling_book(snapshots, now.time, horizon)
+  later = try labeling_book(snapshots, now.time, timing.horizon)
   change = (later.bid.units + later.ask.units) - (now.bid.units + now.ask.units)
   if change == 0 { return none }
   Row {
     time: now.time,
-    features: (try features.replay(snapshots[..index + 1], lookback)).1,
+    features: (try features.replay(snapshots[..index + 1], timing.lookback)).1,
     move: if change > 0 { :up } else { :down },
     label_time: later.time,
   }
 }
 
 // The rows that the first `count` snapshots become.
-pub spec fn rows_of(snapshots: [Snapshot], count: Int, horizon: Length, lookback: Length) -> [Row] {
+pub spec fn rows_of(snapshots: [Snapshot], count: Int, timing: Timing) -> [Row] {
   if count <= 0 { return [] }
-  earlier = rows_of(snapshots, count - 1, horizon, lookback)
-  if row_at(snapshots, count - 1, horizon, lookback) is some(row) {
-    earlier + [row]
-  } else {
-    earlier
-  }
+  earlier = rows_of(snapshots, count - 1, timing)
+  if row_at(snapshots, count - 1, timing) is some(row) { earlier + [row] } else { earlier }
 }
 
 // Returns the book as it stood one horizon after snapshot `now`, which is the last snapshot up to
@@ -78,23 +77,23 @@ fn move_between(now: Snapshot, later: Snapshot) -> Move? {
   if change > 0 { :up } else if change < 0 { :down } else { none }
 }
 
-pub fn Dataset.new(recorded: Recording, horizon: Length, lookback: Length) -> Dataset {
+pub fn Dataset.new(recorded: Recording, timing: Timing) -> Dataset {
   spec snapshots = recorded.snapshots
-  claim result.horizon == horizon
-  claim identical(result.rows, rows_of(snapshots, snapshots.size, horizon, lookback))
+  claim result.horizon == timing.horizon
+  claim identical(result.rows, rows_of(snapshots, snapshots.size, timing))
 
-  var history = History.new(lookback), rows = List<Row>(), flat_count = 0
+  var history = History.new(timing.lookback), rows = List<Row>(), flat_count = 0
   for index, now in recorded.snapshots {
-    invariant features.replay(snapshots[..index], lookback) is some(seen)
+    invariant features.replay(snapshots[..index], timing.lookback) is some(seen)
       and identical(seen.0, history)
-    invariant identical(rows, rows_of(snapshots, index, horizon, lookback))
+    invariant identical(rows, rows_of(snapshots, index, timing))
 
     vector = history.observe(now)
-    prove identical(features.replay(snapshots[..index + 1], lookback), (history, vector))
-    later = book_after(recorded, index, horizon) else {
+    prove identical(features.replay(snapshots[..index + 1], timing.lookback), (history, vector))
+    later = book_after(recorded, index, timing.horizon) else {
       // The remaining snapshots are in the last horizon too, so they have no rows.
       prove every count in index..=snapshots.size {
-        identical(rows, rows_of(snapshots, count, horizon, lookback))
+        identical(rows, rows_of(snapshots, count, timing))
       }
 
       break
@@ -107,7 +106,7 @@ pub fn Dataset.new(recorded: Recording, horizon: Length, lookback: Length) -> Da
     }
   }
 
-  Dataset { horizon, rows, flat_count }
+  Dataset { horizon: timing.horizon, rows, flat_count }
 }
 
 // Returns the start and the end of the run of `rows` that falls in the period.

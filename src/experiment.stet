@@ -1,6 +1,6 @@
 // Runs the walk-forward folds: trains a model on each one's past, and scores it on its future.
 import parallel
-import ./dataset { ClassCounts, Dataset, Row, count_classes, rows_during, rows_of }
+import ./dataset { ClassCounts, Dataset, Row, Timing, count_classes, rows_during, rows_of }
 import ./features { Feature }
 import ./folds { Fold, Layout, Length, Period }
 import ./model { Forecast, Model }
@@ -118,8 +118,14 @@ fn run_fold(labeled: Dataset, fold: Fold, experiment: Experiment) -> FoldResult 
   FoldResult { fold, training, testing, trained }
 }
 
+fn Experiment.timing(self) -> Timing {
+  claim result.horizon == @layout.horizon and result.lookback == @lookback
+
+  Timing { horizon: @layout.horizon, lookback: @lookback }
+}
+
 spec fn Experiment.rows(self, recorded: Recording) -> [Row] {
-  rows_of(recorded.snapshots, recorded.snapshots.size, @layout.horizon, @lookback)
+  rows_of(recorded.snapshots, recorded.snapshots.size, @timing())
 }
 
 // Returns none if the recording is too short for the folds.
@@ -158,7 +164,7 @@ pub fn run(recorded: Recording, experiment: Experiment) -> Results? {
   }
 
   planned = try folds.plan(try recorded.period(), experiment.layout)
-  labeled = Dataset.new(recorded, experiment.layout.horizon, experiment.lookback)
+  labeled = Dataset.new(recorded, experiment.timing())
   Results {
     fold_results: parallel.map(planned, fold => run_fold(labeled, fold, experiment)),
     row_count: labeled.rows.size,
@@ -201,8 +207,11 @@ pub proof fn future_changes_no_model(
       and b.time >= start
       and experiment.layout.describes(fold) {
     dataset.period_ignores_later(
-      one.snapshots, other.snapshots, start, fold.training, experiment.layout.horizon,
-      experiment.lookback,
+      one.snapshots,
+      other.snapshots,
+      start,
+      fold.training,
+      experiment.timing(),
     )
   }
 }

@@ -13,14 +13,13 @@ proof fn row_ignores_later(
   shared: Int,
   moment: Moment,
   index: Int,
-  horizon: Length,
-  lookback: Length,
+  timing: Timing,
 ) {
   require splits_at(one, shared, moment), splits_at(other, shared, moment)
   require identical(one[..shared], other[..shared])
-  require 0 <= index < shared, moment - one[index].time > horizon
+  require 0 <= index < shared, moment - one[index].time > timing.horizon
 
-  claim identical(row_at(one, index, horizon, lookback), row_at(other, index, horizon, lookback))
+  claim identical(row_at(one, index, timing), row_at(other, index, timing))
 }
 
 proof fn shared_rows_match(
@@ -30,23 +29,22 @@ proof fn shared_rows_match(
   moment: Moment,
   count: Int,
   period: Period,
-  horizon: Length,
-  lookback: Length,
+  timing: Timing,
 ) {
   require splits_at(one, shared, moment), splits_at(other, shared, moment)
   require identical(one[..shared], other[..shared])
-  require 0 <= count <= shared, moment - period.end >= horizon
+  require 0 <= count <= shared, moment - period.end >= timing.horizon
   decreases count
 
   claim identical(
-    rows_during(rows_of(one, count, horizon, lookback), period),
-    rows_during(rows_of(other, count, horizon, lookback), period),
+    rows_during(rows_of(one, count, timing), period),
+    rows_during(rows_of(other, count, timing), period),
   )
 
   if count > 0 {
-    shared_rows_match(one, other, shared, moment, count - 1, period, horizon, lookback)
+    shared_rows_match(one, other, shared, moment, count - 1, period, timing)
     if one[count - 1].time < period.end {
-      row_ignores_later(one, other, shared, moment, count - 1, horizon, lookback)
+      row_ignores_later(one, other, shared, moment, count - 1, timing)
     }
   }
 }
@@ -57,8 +55,7 @@ proof fn later_rows_are_outside(
   moment: Moment,
   count: Int,
   period: Period,
-  horizon: Length,
-  lookback: Length,
+  timing: Timing,
 ) {
   require splits_at(snapshots, shared, moment),
     shared <= count <= snapshots.size,
@@ -66,12 +63,12 @@ proof fn later_rows_are_outside(
   decreases count
 
   claim identical(
-    rows_during(rows_of(snapshots, count, horizon, lookback), period),
-    rows_during(rows_of(snapshots, shared, horizon, lookback), period),
+    rows_during(rows_of(snapshots, count, timing), period),
+    rows_during(rows_of(snapshots, shared, timing), period),
   )
 
   if count > shared {
-    later_rows_are_outside(snapshots, shared, moment, count - 1, period, horizon, lookback)
+    later_rows_are_outside(snapshots, shared, moment, count - 1, period, timing)
   }
 }
 
@@ -81,24 +78,23 @@ pub proof fn period_ignores_later(
   other: [Snapshot],
   moment: Moment,
   period: Period,
-  horizon: Length,
-  lookback: Length,
+  timing: Timing,
 ) {
   require recording.is_in_order(one), recording.is_in_order(other)
   require one.last() is some(last) and last.time >= moment
   require other.last() is some(last) and last.time >= moment
   require identical(recording.earlier_than(one, moment), recording.earlier_than(other, moment))
-  require moment - period.end >= horizon
+  require moment - period.end >= timing.horizon
 
   claim identical(
-    rows_during(rows_of(one, one.size, horizon, lookback), period),
-    rows_during(rows_of(other, other.size, horizon, lookback), period),
+    rows_during(rows_of(one, one.size, timing), period),
+    rows_during(rows_of(other, other.size, timing), period),
   )
 
   shared = recording.earlier_than(one, moment).size
   recording.earlier_come_first(one, moment)
   recording.earlier_come_first(other, moment)
-  shared_rows_match(one, other, shared, moment, shared, period, horizon, lookback)
-  later_rows_are_outside(one, shared, moment, one.size, period, horizon, lookback)
-  later_rows_are_outside(other, shared, moment, other.size, period, horizon, lookback)
+  shared_rows_match(one, other, shared, moment, shared, period, timing)
+  later_rows_are_outside(one, shared, moment, one.size, period, timing)
+  later_rows_are_outside(other, shared, moment, other.size, period, timing)
 }
