@@ -10,7 +10,7 @@ rate, log loss, calibration and weights.
 
 Pick features from the list with Space and Enter. The prompt then offers a line of settings:
 
-    > features=imb10,flow horizon=10s lookback=30s train=auto test=auto folds=5 min_rows=30
+    > features=imb10,flow horizon=10s lookback=30s train=auto test=auto folds=5 min_rows=30 max_age=1m
 
 Edit it, or add a word such as `folds=2` at its end, and press Enter. After each run the line comes
 back for another change. End it with `pick` for the list again, or with `help` or `quit`. From a

@@ -15,7 +15,7 @@ pub data Row {
 }
 
 // The lengths of time that decide what row a snapshot becomes.
-pub data Timing { horizon: Length, lookback: Length }
+pub data Timing { horizon: Length, lookback: Length, max_age: Length }
 
 // Only snapshots whose mid-price went up or down become rows.
 pub type Dataset {

@@ -3,7 +3,7 @@ import ./samples { recording_of, snapshot_at }
 // Takes a second and a bid for each snapshot.
 fn dataset_of(points: [(Int, Int)], horizon: Length) -> Dataset {
   recorded = recording_of(points.map(((second, bid)) => snapshot_at(second, bid)))
-  Dataset.new(recorded, Timing { horizon, lookback: 1s })
+  Dataset.new(recorded, Timing { horizon, lookback: 1s, max_age: 1m })
 }
 
 fn Dataset.labels(self) -> List<(Int, Move)> { @rows.map(row => (row.time.seconds(), row.move)) }

@@ -9,7 +9,13 @@ import ./scores { Scores, scores_for }
 
 pub type MinRows = Int where it >= 1
 
-pub data Experiment { chosen: List<Feature>, lookback: Length, layout: Layout, min_rows: MinRows }
+pub data Experiment {
+  chosen: List<Feature>,
+  lookback: Length,
+  layout: Layout,
+  min_rows: MinRows,
+  max_age: Length,
+}
 
 // The baseline ignores the book, and always forecasts the training rows' share of ups.
 pub data Trained { fitted: Model, scored: Scores, baseline: Scores }
@@ -119,9 +125,11 @@ fn run_fold(labeled: Dataset, fold: Fold, experiment: Experiment) -> FoldResult 
 }
 
 fn Experiment.timing(self) -> Timing {
-  claim result.horizon == @layout.horizon and result.lookback == @lookback
+  claim result.horizon == @layout.horizon
+    and result.lookback == @lookback
+    and result.max_age == @max_age
 
-  Timing { horizon: @layout.horizon, lookback: @lookback }
+  Timing { horizon: @layout.horizon, lookback: @lookback, max_age: @max_age }
 }
 
 spec fn Experiment.rows(self, recorded: Recording) -> [Row] {

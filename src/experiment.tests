@@ -19,7 +19,7 @@ fn market(seed: Int, obedience: F64) -> List<Snapshot> {
 // The test periods begin at 400, 600 and 800 seconds.
 fn three_folds(horizon: Length = 1s, min_rows: MinRows = 10) -> Experiment {
   layout = Layout { horizon, training: 300s, testing: 200s, count: 3 }
-  Experiment { chosen: Feature.all, lookback: 5s, layout, min_rows }
+  Experiment { chosen: Feature.all, lookback: 5s, layout, min_rows, max_age: 1m }
 }
 
 fn results_of(snapshots: [Snapshot], experiment: Experiment) -> List<FoldResult> {

@@ -138,6 +138,21 @@ test "help lists only the features that the recording has" with scenarios {
   })
 }
 
+test "max_age comes last in the help's settings" with scenarios {
+  with_tool(() => {
+    (settings, _) = run_command("all.csv", input: "help").stdout.cut_text("This recording has")
+    expect settings.trim().lines().last()?.starts_with("  max_age ") == true
+  })
+}
+
+test "max_age can't be auto" with scenarios {
+  with_tool(() => {
+    reason = "max_age has to be a length of time above 0, such as 500ms, 10s, 5m, 2h or 7d"
+    expect run_command("all.csv", input: "max_age=auto\n")
+      == CommandResult { exit_code: 1, stdout: "{summary}\n", stderr: "predict: {reason}\n" }
+  })
+}
+
 test "a refused line stops a script with 1" with scenarios {
   with_tool(() => {
     reason = "train + horizon + folds * test has to fit in the recording, which covers 13m21s"
@@ -191,7 +206,7 @@ test "a script can't open the menu" with scenarios {
 }
 
 fn screen(tool: HostProcess) -> Text {
-  var pane = tui.Pane.new(120, 200, 0)
+  var pane = tui.Pane.new(140, 200, 0)
   _ = pane.push(tool.terminal_output().bytes)
   pane.frame(0).text().trim()
 }
@@ -210,27 +225,29 @@ fn press_for_prompt(tool: HostProcess, keys: Str, line: Str) {
 
 fn start_at_menu() -> HostProcess {
   tool = start_command("all.csv", has_terminal: true)
-  tool.resize(120, 200)
+  tool.resize(140, 200)
   press(tool, "", "[x] momentum")
   tool
 }
 
 const down = "\u{1b}[B"
 const control_c = "\u{3}"
-const defaults = "horizon=10s lookback=30s train=auto test=auto folds=5 min_rows=30"
+const defaults = "horizon=10s lookback=30s train=auto test=auto folds=5 min_rows=30 max_age=1m"
 
 test "features are picked from a list, and each run's line is offered for the next" with scenarios {
   with_tool(() => {
     tool = start_at_menu()
     press_for_prompt(tool, " \r", "features=imb1,momentum {defaults}")
 
-    rest = "lookback=30s train=auto test=auto folds=5 min_rows=30"
+    rest = "lookback=30s train=auto test=auto folds=5 min_rows=30 max_age=1m"
     press_for_prompt(tool, "horizon=1s\r", "features=imb1,momentum horizon=1s {rest}")
     expect screen(tool).contains("in 5 of 5 trained folds")
 
     press(tool, "horizon=3s pick\r", "[x] momentum")
     press_for_prompt(tool, "{down}{down} \r", "features=imb1 horizon=3s {rest}")
-    press(tool, "\u{7f}\u{7f}00\r", "each need 300 up and 300 down")
+
+    // This rubs out " max_age=1m " and the 0 before it, and types 00 in their place.
+    press(tool, "{"\u{7f}".repeat(13)}00\r", "each need 300 up and 300 down")
 
     tool.type_text("quit\r")
     expect tool.wait_for_exit(1s) == 0

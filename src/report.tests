@@ -13,7 +13,7 @@ fn zigzag() -> Recording {
 
 fn report_for(chosen: [Feature], min_rows: Int) -> Text {
   layout = Layout { horizon: 1s, training: 18s, testing: 20s, count: 2 }
-  asked = Experiment { chosen, lookback: 5s, layout, min_rows }
+  asked = Experiment { chosen, lookback: 5s, layout, min_rows, max_age: 1m }
   describe_results(experiment.run(zigzag(), asked) else panic("the folds fit"), asked)
 }
 

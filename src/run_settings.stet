@@ -14,6 +14,7 @@ pub data Settings {
   testing: Length? = none,
   folds: FoldCount = 5,
   min_rows: MinRows = 30,
+  max_age: Length = 1m,
 }
 
 pub table Key | description: Str {
@@ -24,6 +25,7 @@ pub table Key | description: Str {
   test        | "the length of each test period, or auto"
   folds       | "the number of walk-forward folds"
   min_rows    | "the fewest ups, and downs, that a fold needs to train and to test"
+  max_age     | "how old the book may be, a horizon after a row and a lookback before it"
 }
 
 // Why a line can't be run, in words for the user.
@@ -44,6 +46,7 @@ fn Settings.value(self, key: Key) -> Text {
     :test => window_text(@testing)
     :folds => "{@folds}"
     :min_rows => "{@min_rows}"
+    :max_age => durations.format(@max_age)
   }
 }
 
@@ -93,6 +96,7 @@ pub fn Settings.changed_by(self, words: [Str], available: [Feature]) -> Settings
       :test => changed.testing = parse_window(key, text)
       :folds => changed.folds = parse_count(key, text)
       :min_rows => changed.min_rows = parse_count(key, text)
+      :max_age => changed.max_age = parse_length(key, text)
     }
   }
 
@@ -135,6 +139,7 @@ pub fn Settings.experiment(self, recorded: Recording) -> Experiment {
     result.chosen == @chosen
       and result.lookback == @lookback
       and result.min_rows == @min_rows
+      and result.max_age == @max_age
       and result.layout.horizon == @horizon
       and result.layout.count == @folds
       and (@training is none or @training == result.layout.training)
@@ -146,5 +151,11 @@ pub fn Settings.experiment(self, recorded: Recording) -> Experiment {
 
   if @folds > recorded.snapshots.size { fail refusal("there are more folds than snapshots") }
   layout = @layout(recorded.span()) else fail too_short(recorded)
-  Experiment { chosen: @chosen, lookback: @lookback, layout, min_rows: @min_rows }
+  Experiment {
+    chosen: @chosen,
+    lookback: @lookback,
+    layout,
+    min_rows: @min_rows,
+    max_age: @max_age,
+  }
 }

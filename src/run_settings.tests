@@ -13,7 +13,7 @@ fn reason(line: Str) -> Text {
 
 test "words change only their own settings, and the last one wins" {
   expect typed("folds=2 features=flow,spread,flow train=1.5h folds=8 lookback=2m").line()
-    == "features=spread,flow horizon=10s lookback=2m train=1h30m test=auto folds=8 min_rows=30"
+    == "features=spread,flow horizon=10s lookback=2m train=1h30m test=auto folds=8 min_rows=30 max_age=1m"
   expect typed("train=1d train=auto") == typed("")
 }
 
@@ -33,7 +33,7 @@ test "a mistyped word is refused with the reason" {
 }
 
 test "a length has to have a unit, and be above 0" {
-  key = each("horizon", "lookback", "train", "test")
+  key = each("horizon", "lookback", "train", "test", "max_age")
   expect reason("{key}={each("", "10", "0s", "-5s", "1ns", "soon")}").starts_with("{key} has to be")
 }
 
