@@ -35,11 +35,26 @@ spec fn labeling_book(snapshots: [Snapshot], now: Moment, horizon: Length) -> Sn
   snapshots.last_where(other => other.time - now <= horizon)
 }
 
+// How old the book is at a moment, both in microseconds. It's none if there's no book yet.
+spec fn age_at(snapshots: [Snapshot], moment: Int) -> Int? {
+  book = try snapshots.last_where(other => other.time.micros() <= moment)
+  moment - book.time.micros()
+}
+
+// Whether the book is more than max_age old a horizon after `now`, or a lookback before it.
+spec fn is_stale(snapshots: [Snapshot], now: Moment, timing: Timing) -> Bool {
+  after = age_at(snapshots, now.micros() + timing.horizon.micros())
+  before = age_at(snapshots, now.micros() - timing.lookback.micros())
+  (after is some(age) and age > timing.max_age.micros())
+    or (before is some(age) and age > timing.max_age.micros())
+}
+
 // The row that a snapshot becomes, if any. Its features come from the snapshots up to it, and its
 // move from the book a horizon later.
 spec fn row_at(snapshots: [Snapshot], index: Int, timing: Timing) -> Row? {
   now = try snapshots.get(index)
   later = try labeling_book(snapshots, now.time, timing.horizon)
+  if is_stale(snapshots, now.time, timing) { return none }
   change = (later.bid.units + later.ask.units) - (now.bid.units + now.ask.units)
   if change == 0 { return none }
   Row {
@@ -81,6 +96,9 @@ pub fn Dataset.new(recorded: Recording, timing: Timing) -> Dataset {
   spec snapshots = recorded.snapshots
   claim result.horizon == timing.horizon
   claim identical(result.rows, rows_of(snapshots, snapshots.size, timing))
+
+  // No label falls short of its horizon by more than max_age.
+  claim every row in result.rows { row.label_time - row.time >= timing.horizon - timing.max_age }
 
   var history = History.new(timing.lookback), rows = List<Row>(), flat_count = 0
   for index, now in recorded.snapshots {

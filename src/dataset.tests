@@ -1,9 +1,12 @@
 import ./samples { recording_of, snapshot_at }
 
 // Takes a second and a bid for each snapshot.
+fn recording_at(points: [(Int, Int)]) -> Recording {
+  recording_of(points.map(((second, bid)) => snapshot_at(second, bid)))
+}
+
 fn dataset_of(points: [(Int, Int)], horizon: Length) -> Dataset {
-  recorded = recording_of(points.map(((second, bid)) => snapshot_at(second, bid)))
-  Dataset.new(recorded, Timing { horizon, lookback: 1s, max_age: 1m })
+  Dataset.new(recording_at(points), Timing { horizon, lookback: 1s, max_age: 1m })
 }
 
 fn Dataset.labels(self) -> List<(Int, Move)> { @rows.map(row => (row.time.seconds(), row.move)) }
@@ -36,25 +39,40 @@ test "a period has the rows from its start up to its end" {
 }
 
 type Small = Int where 0 <= it <= 3
+type Pause = Int where 0 <= it <= 8
+type Seconds = Int where 1 <= it <= 6
 
-test "labels match a search of the future" (steps: List<(Small, Small)>, extra_seconds: Small) {
+test "rows match a search of the future and the past" (
+  steps: List<(Pause, Small)>,
+  horizon: Seconds,
+  lookback: Seconds,
+  max_age: Seconds,
+) {
   var points = List<(Int, Int)>(), last_second = 0
-  for (seconds, price) in steps {
-    last_second += seconds
+  for (pause, price) in steps {
+    last_second += pause
     points.push((last_second, 100 + price))
   }
 
-  horizon = 1 + extra_seconds
-  var expected = List<(Int, Move)>(), flat_count = 0
+  var expected = List<(Int, Move)>(), momenta = List<F64>(), flat_count = 0
   for (second, bid) in points.filter(point => point.0 + horizon <= last_second) {
-    (_, later_bid) =
+    (later_second, later_bid) =
       points.last_where(point => point.0 <= second + horizon) else panic("the point itself matches")
-    if later_bid > bid { expected.push((second, :up)) }
-    if later_bid < bid { expected.push((second, :down)) }
-    if later_bid == bid { flat_count += 1 }
+    (opening_second, opening_bid) =
+      points.last_where(point => point.0 <= second - lookback) else points[0]
+    if second + horizon - later_second > max_age or second - lookback - opening_second > max_age {
+      continue
+    } else if later_bid == bid {
+      flat_count += 1
+    } else {
+      expected.push((second, if later_bid > bid { :up } else { :down }))
+      momenta.push(F64(bid - opening_bid) / (F64(opening_bid) + 0.5))
+    }
   }
 
-  labeled = dataset_of(points, Duration.from_seconds(horizon))
+  timing = Timing { horizon: horizon * 1s, lookback: lookback * 1s, max_age: max_age * 1s }
+  labeled = Dataset.new(recording_at(points), timing)
   expect labeled.labels() == expected
+  expect labeled.rows.map(row => row.features.get(:momentum)) == momenta
   expect labeled.flat_count == flat_count
 }
