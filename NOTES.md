@@ -11,9 +11,6 @@
 - **Is a gap of exactly one horizon enough?** The spec allows it, but that row's label would read the
   test period's first snapshot, which the spec forbids. So the gap is always more than the horizon.
 - **What does a recording look like?** The spec gives no format. README.md describes the one chosen.
-- **What's the label when the recording has a gap?** Here it's read from the last snapshot before the
-  gap, so a one-hour label may reflect one second. The first momentum after a gap reaches across it.
-  The alternative leaves such rows out, which needs a setting for how long a gap is.
 - **Should the test periods stop a horizon before the recording does?** Here they run to its end, but
   the last horizon has no labels. So the last fold has fewer rows, and is always skipped if `test` is
   no longer than `horizon`. The alternative moves every fold one horizon earlier.
@@ -34,6 +31,9 @@
 4. A fold with too few ups or too few downs is reported as skipped, and is never trained.
 5. A row's features never use a later snapshot, and its label never looks past the horizon.
 6. A damaged recording or a mistyped setting is refused with the reason, and never guessed at.
+7. No row's label, and no start of its lookback, is read from a book more than `max_age` old, and no
+   other row is left out for age.
+8. No snapshot from a fold's test period on can change that fold's model, whatever `max_age` is.
 
 ## Other rules that a user would notice
 - A crossed book, or one whose best bid or ask is empty or 0, is left out and counted. Its trades go
@@ -46,9 +46,13 @@
 - Each file has to be valid CSV in UTF-8, even in columns that aren't used, and has to have a snapshot.
 - A leap second is read as the second after it, so snapshots on both sides may be out of order.
 - Levels are read up to the first that's missing.
-- The book at any moment is the last kept snapshot up to then, however old.
-- Snapshots in the recording's last horizon have no label, and aren't used.
-- In the recording's first lookback, flow and momentum use as much of the past as there is.
+- The book's age matters only one horizon after a snapshot and one lookback before it, whichever
+  features are chosen. So a gap that lies wholly between those moments leaves the row in.
+- A snapshot that's left out for age isn't counted as a row without a move. It still serves as the
+  book, and gives its trades, for other rows, and the folds' periods don't depend on `max_age`.
+- Snapshots in the recording's last horizon have no label, and are neither used nor counted.
+- In the recording's first lookback, flow and momentum use as much of the past as there is, and only
+  the book's age a horizon later matters.
 - A test row's label may look past the end of its test period.
 - Each training period has the same length, and may include the test periods of earlier folds.
 - If both windows are `auto`, a training period is three test periods long. An `auto` window is

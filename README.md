@@ -48,6 +48,13 @@ number suggests.
 | `train`, `test` | The length of each fold's periods. `auto` sizes them to about fill the recording |
 | `folds` | The number of folds. Their test periods run back to back, up to the recording's end |
 | `min_rows` | A fold is skipped unless its training rows and its test rows each have this many ups and this many downs |
+| `max_age` | A snapshot makes no row if the book is more than this old one horizon after it, or one lookback before it |
+
+The book at a moment is the last kept snapshot up to then, and its age is the time since that
+snapshot. So `max_age`, which is `1m` by default, leaves out the rows that would be read across a
+night or an outage, and the report counts them. Raise it if an old book is still the true one: for a
+recorder that writes less often than once a minute, or only when a quiet book changes. Keep it
+shorter than the real gaps.
 
 ## Your own recording
 
@@ -69,12 +76,16 @@ five-fold run then takes 6 seconds, and the program uses about 1 GB.
 Proved, for every recording and every setting, of each run that finishes:
 - **Training never sees the future.** Change any snapshots from the start of a fold's test period
   on, even ones that are left out. If the fold has the same periods and is still trained, its
-  scaling and weights are exactly the same. (The periods are laid out from the recording's end.)
+  scaling and weights are exactly the same, whatever `max_age` is. (The periods are laid out from
+  the recording's end.)
 - A snapshot is refused as out of order if, to the microsecond, it's earlier than one before it, kept
   or left out, and only then. The trades of one that's left out go to the next that's kept, and never
   to an earlier one.
 - A row's features come from its own snapshot and those before it. Whether it's up or down comes
   from its mid-price and that of the last kept snapshot within the horizon.
+- A snapshot makes no row if the book is more than `max_age` old one horizon after it, or one
+  lookback before it. No other is left out for age, and each is counted once, unless it's in the
+  recording's last horizon. That momentum starts from that earlier book is only tested.
 - In each fold, every training row is earlier than every test row by more than the horizon, and the
   snapshot that labels it is earlier than every test row.
 - There are as many folds as you asked for, unless they don't fit in the recording. Their test

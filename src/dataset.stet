@@ -17,11 +17,12 @@ pub data Row {
 // The lengths of time that decide what row a snapshot becomes.
 pub data Timing { horizon: Length, lookback: Length, max_age: Length }
 
-// Only snapshots whose mid-price went up or down become rows.
+// Only snapshots whose mid-price went up or down, by books that aren't too old, become rows.
 pub type Dataset {
   pub readonly horizon: Length,
   pub readonly rows: List<Row>,
-  pub readonly flat_count: Size,  // snapshots whose mid-price was the same a horizon later
+  pub readonly flat_count: Size,   // snapshots whose mid-price was the same a horizon later
+  pub readonly stale_count: Size,  // snapshots that were left out for the age of a book
 }
   // No label looks past the horizon.
   claim every row in @rows { row.label_time - row.time <= @horizon }
@@ -72,6 +73,14 @@ pub spec fn rows_of(snapshots: [Snapshot], count: Int, timing: Timing) -> [Row] 
   if row_at(snapshots, count - 1, timing) is some(row) { earlier + [row] } else { earlier }
 }
 
+// How many of the first `count` snapshots are left out for age. Those in the last horizon aren't.
+pub spec fn count_stale(snapshots: [Snapshot], count: Int, timing: Timing) -> Int {
+  now = snapshots.get(count - 1) else return 0
+  is_counted = labeling_book(snapshots, now.time, timing.horizon) is not none
+    and is_stale(snapshots, now.time, timing)
+  count_stale(snapshots, count - 1, timing) + if is_counted { 1 } else { 0 }
+}
+
 // Returns the book as it stood one horizon after snapshot `now`, which is the last snapshot up to
 // then. Returns none if the recording stops sooner.
 fn book_after(recorded: Recording, now: Size, horizon: Length) -> Snapshot? {
@@ -86,6 +95,28 @@ fn book_after(recorded: Recording, now: Size, horizon: Length) -> Snapshot? {
   recorded.snapshots[within_horizon - 1]
 }
 
+// Returns the book as it stood one lookback before snapshot `now`, or none if there was none yet.
+// `passed` counts the snapshots up to that moment. It goes on from the call before, since a search
+// for each row would slow a run by a tenth.
+fn book_before(recorded: Recording, now: Size, lookback: Length, edit passed: Size) -> Snapshot? {
+  spec snapshots = recorded.snapshots
+  require passed <= now < recorded.snapshots.size
+  proved require passed == 0 or snapshots[now].time - snapshots[passed - 1].time >= lookback
+
+  spec moment = snapshots[now].time.micros() - lookback.micros()
+  claim identical(result, snapshots.last_where(other => other.time.micros() <= moment))
+
+  start = recorded.snapshots[now].time
+  while start - recorded.snapshots[passed].time >= lookback { passed += 1 }
+  recorded.snapshots[..passed].last()
+}
+
+// Whether either of the books that a row at `now` would be read from is more than max_age old.
+fn Timing.rejects(self, now: Moment, earlier: Snapshot?, later: Snapshot) -> Bool {
+  @horizon - (later.time - now) > @max_age
+    or (earlier is some(book) and (now - book.time) - @lookback > @max_age)
+}
+
 // Returns none if the mid-price is the same.
 fn move_between(now: Snapshot, later: Snapshot) -> Move? {
   change = later.doubled_mid() - now.doubled_mid()
@@ -96,15 +127,21 @@ pub fn Dataset.new(recorded: Recording, timing: Timing) -> Dataset {
   spec snapshots = recorded.snapshots
   claim result.horizon == timing.horizon
   claim identical(result.rows, rows_of(snapshots, snapshots.size, timing))
+  claim result.stale_count == count_stale(snapshots, snapshots.size, timing)
 
   // No label falls short of its horizon by more than max_age.
   claim every row in result.rows { row.label_time - row.time >= timing.horizon - timing.max_age }
 
-  var history = History.new(timing.lookback), rows = List<Row>(), flat_count = 0
+  var history = History.new(timing.lookback), rows = List<Row>(), flat_count = 0, stale_count = 0
+  var passed: Size = 0
   for index, now in recorded.snapshots {
     invariant features.replay(snapshots[..index], timing.lookback) is some(seen)
       and identical(seen.0, history)
     invariant identical(rows, rows_of(snapshots, index, timing))
+    invariant stale_count == count_stale(snapshots, index, timing)
+    invariant passed == 0
+      or (passed < index
+        and snapshots[index - 1].time - snapshots[passed - 1].time >= timing.lookback)
 
     vector = history.observe(now)
     prove identical(features.replay(snapshots[..index + 1], timing.lookback), (history, vector))
@@ -112,19 +149,23 @@ pub fn Dataset.new(recorded: Recording, timing: Timing) -> Dataset {
       // The remaining snapshots are in the last horizon too, so they have no rows.
       prove every count in index..=snapshots.size {
         identical(rows, rows_of(snapshots, count, timing))
+          and stale_count == count_stale(snapshots, count, timing)
       }
 
       break
     }
 
-    if move_between(now, later) is some(move) {
+    earlier = book_before(recorded, index, timing.lookback, edit passed)
+    if timing.rejects(now.time, earlier, later) {
+      stale_count += 1
+    } else if move_between(now, later) is some(move) {
       rows.push(Row { time: now.time, features: vector, move, label_time: later.time })
     } else {
       flat_count += 1
     }
   }
 
-  Dataset { horizon: timing.horizon, rows, flat_count }
+  Dataset { horizon: timing.horizon, rows, flat_count, stale_count }
 }
 
 // Returns the start and the end of the run of `rows` that falls in the period.

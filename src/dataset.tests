@@ -54,14 +54,14 @@ test "rows match a search of the future and the past" (
     points.push((last_second, 100 + price))
   }
 
-  var expected = List<(Int, Move)>(), momenta = List<F64>(), flat_count = 0
+  var expected = List<(Int, Move)>(), momenta = List<F64>(), flat_count = 0, stale_count = 0
   for (second, bid) in points.filter(point => point.0 + horizon <= last_second) {
     (later_second, later_bid) =
       points.last_where(point => point.0 <= second + horizon) else panic("the point itself matches")
     (opening_second, opening_bid) =
       points.last_where(point => point.0 <= second - lookback) else points[0]
     if second + horizon - later_second > max_age or second - lookback - opening_second > max_age {
-      continue
+      stale_count += 1
     } else if later_bid == bid {
       flat_count += 1
     } else {
@@ -74,5 +74,5 @@ test "rows match a search of the future and the past" (
   labeled = Dataset.new(recording_at(points), timing)
   expect labeled.labels() == expected
   expect labeled.rows.map(row => row.features.get(:momentum)) == momenta
-  expect labeled.flat_count == flat_count
+  expect labeled.flat_count == flat_count and labeled.stale_count == stale_count
 }

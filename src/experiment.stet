@@ -27,7 +27,12 @@ pub data FoldResult {
   trained: Trained?,  // none if the fold was skipped
 }
 
-pub data Results { fold_results: List<FoldResult>, row_count: Size, flat_count: Size }
+pub data Results {
+  fold_results: List<FoldResult>,
+  row_count: Size,
+  flat_count: Size,
+  stale_count: Size,
+}
 
 // Every training row is earlier than every test row by more than the horizon, and its label was
 // settled before any test row.
@@ -148,6 +153,11 @@ pub fn run(recorded: Recording, experiment: Experiment) -> Results? {
     }
   }
 
+  claim if result is some(results) {
+    results.stale_count
+      == dataset.count_stale(recorded.snapshots, recorded.snapshots.size, experiment.timing())
+  }
+
   claim if result is some(results) and recorded.period() is some(period) {
     every outcome in results.fold_results {
       period.start <= outcome.fold.training.start and outcome.fold.testing.end <= period.end
@@ -177,6 +187,7 @@ pub fn run(recorded: Recording, experiment: Experiment) -> Results? {
     fold_results: parallel.map(planned, fold => run_fold(labeled, fold, experiment)),
     row_count: labeled.rows.size,
     flat_count: labeled.flat_count,
+    stale_count: labeled.stale_count,
   }
 }
 

@@ -44,12 +44,19 @@ fn heading(results: Results, asked: Experiment) -> Text {
   testing = durations.format(asked.layout.testing)
   moved = counted(results.row_count, "row")
   flat = results.flat_count.with_commas()
-  """
+  var text = """
     Predicting the mid-price {horizon} ahead, from {features.names(asked.chosen).join(", ")}
     {counted(asked.layout.count, "fold")}, each with {training} of training and {testing} of testing
     The recording has {moved} with a move, and {flat} without, which aren't used
 
     """
+  if results.stale_count > 0 {
+    stale = counted(results.stale_count, "row")
+    max_age = durations.format(asked.max_age)
+    text.add("Left out {stale} where the book was more than {max_age} old (max_age)\n")
+  }
+
+  text
 }
 
 fn period_line(label: Str, period: Period, counts: ClassCounts) -> Text {

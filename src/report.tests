@@ -52,6 +52,14 @@ test "a report with a trained fold and a skipped one" {
   expect report_for([:spread, :imb1], 5) == expected
 }
 
+test "a large count of rows that were left out for age has commas" {
+  layout = Layout { horizon: 1s, training: 1s, testing: 1s, count: 1 }
+  asked = Experiment { chosen: [:spread], lookback: 1s, layout, min_rows: 1, max_age: 90s }
+  results = Results { fold_results: [], row_count: 0, flat_count: 0, stale_count: 1200 }
+  expect heading(results, asked)
+    .ends_with("used\nLeft out 1,200 rows where the book was more than 1m30s old (max_age)\n")
+}
+
 test "a model with nothing to go on doesn't beat the baseline" {
   expect report_for([:spread], 5).ends_with("in 0 of 1 trained fold.\n")
 }
