@@ -73,6 +73,17 @@ test "rewriting the test period and all after it doesn't change a fold's model" 
   expect after.scored != before.scored
 }
 
+test "a gap that ends in the test period doesn't change a fold's model, whatever max_age is" {
+  experiment = Experiment { ..three_folds(7s), max_age: each(1s, 4s, 1m) }
+
+  // The recording stops 10 seconds before the first test period, and resumes at its start or later.
+  snapshots = market(1, 0.9)
+  before = results_of(snapshots[..390] + snapshots[400..], experiment)[0]
+  after = results_of(snapshots[..390] + snapshots[each(401, 480)..], experiment)[0]
+  expect after.training == before.training
+  expect after.unskipped().fitted == before.unskipped().fitted
+}
+
 test "a fold is skipped if its training or its test rows lack a class" {
   // The price zigzags, except that it only rises from 300 to 695 seconds.
   snapshots = List.filled_by(1001, second => {

@@ -8,7 +8,8 @@ import subprocess
 import sys
 
 HORIZON, LOOKBACK, TRAIN, TEST, FOLDS = 5_000, 20_000, 600_000, 240_000, 2  # times are in ms
-SETTINGS = "horizon=5s lookback=20s train=10m test=4m folds=2\n"
+MAX_AGE = 2_000
+SETTINGS = "horizon=5s lookback=20s train=10m test=4m folds=2 max_age=2s\n"
 
 
 def make_recording():
@@ -58,13 +59,22 @@ def features(past):
     ]
 
 
+def is_stale(books, book):
+    """Whether the book is too old a horizon after this snapshot, or a lookback before it."""
+    for moment in (book["time_ms"] + HORIZON, book["time_ms"] - LOOKBACK):
+        ages = [moment - other["time_ms"] for other in books if other["time_ms"] <= moment]
+        if ages and min(ages) > MAX_AGE:
+            return True
+    return False
+
+
 def rows_between(books, start, end):
     rows = []
     for index, book in enumerate(books):
         due = book["time_ms"] + HORIZON
         if start <= book["time_ms"] < end and due <= books[-1]["time_ms"]:
             later = [other for other in books if other["time_ms"] <= due][-1]
-            if mid(later) != mid(book):
+            if mid(later) != mid(book) and not is_stale(books, book):
                 rows.append((features(books[: index + 1]), mid(later) > mid(book)))
     return rows
 
@@ -111,6 +121,12 @@ def score_line(label, model, baseline):
 def expected_lines(recorded):
     books = usable(recorded)
     yield f"Left out {len(recorded) - len(books)} crossed or one-sided snapshots"
+    labeled = [book for book in books if book["time_ms"] + HORIZON <= books[-1]["time_ms"]]
+    stale = sum(is_stale(books, book) for book in labeled)
+    moved = len(rows_between(books, 0, math.inf))
+    flat = len(labeled) - stale - moved
+    yield f"has {moved:,} rows with a move, and {flat:,} without, which aren't used"
+    yield f"Left out {stale:,} rows where the book was more than 2s old (max_age)"
 
     all_model, all_baseline = [], []
     for fold in range(1, FOLDS + 1):
