@@ -324,6 +324,18 @@ test "a recording that can't be used ends the tool with 2" with scenarios {
   })
 }
 
+test "a file whose levels count from 0 is refused" with scenarios {
+  zero = """
+    time_ms,bid_price_0,ask_price_0,bid_price_1,ask_price_1
+    0,100,101,99,102
+    1000,101,102,100,103
+
+    """
+  reason = "the header has a column named bid_price_0, but levels count from 1"
+  expect run_on([("zero.csv", zero)])
+    == CommandResult { exit_code: 2, stderr: "predict: zero.csv: {reason}\n" }
+}
+
 test "time can't go backward after a crossed snapshot, in one file or in two" with scenarios {
   with_tool(() => {
     reason = "this snapshot is earlier than the one before it"
