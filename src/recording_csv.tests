@@ -52,9 +52,47 @@ test "a column that's used can't be there twice, however it's spelled" {
 }
 
 test "a column that isn't used may be there twice" {
-  name = each("symbol", "bid_price_2", "bid_size_3", "time_us")
+  name = each("symbol", "bid_price_2", "bid_size_3", "time_us", "trade_0")
   expect read_files(["{name},{header.trim()},{name}\nx,1,1,2,3,1,y"]).snapshots
     == read_files(["{header}1,1,2,3,1"]).snapshots
+}
+
+// Each kind of column, with its cells for the best level and the second.
+table Kind  | best: Int | second: Int {
+  bid_price | 100       | 99
+  ask_price | 101       | 102
+  bid_size  | 3         | 1
+  ask_size  | 1         | 7
+}
+
+test "the best level is read as the best, or else the file is refused" (
+  from_zero: List<Kind>,
+  shift: u8,
+  is_shouted: Bool,
+) {
+  var names: List<Text> = ["time_ms"], cells: List<Text> = ["0"], misnumbered = List<Text>()
+  for index in 0..4 {
+    kind = Kind.all[(index + Int(shift)) % 4]
+    first = if from_zero.has(kind) { 0 } else { 1 }
+    best = "{kind.name}_{first}"
+    if first == 0 { misnumbered.push(best) }
+    names += [if is_shouted { " {best.upper_ascii()} " } else { best }, "{kind.name}_{first + 1}"]
+    cells += ["{kind.best}", "{kind.second}"]
+  }
+
+  file = "{names.join(",")}\n{cells.join(",")}"
+  if misnumbered.first() is some(name) {
+    expect refusal(file) == "the header has a column named {name}, but levels count from 1"
+  } else {
+    book = read_files([file]).snapshots[0]
+    expect book.bid == 100 and book.ask == 101 and book.imbalances[0] == 0.5
+  }
+}
+
+test "a level 0 is the reason that's given, whatever else the file lacks" {
+  names = each("ask_size_0,bid_price_0", "{header.trim()},ask_size_0")
+  expect refusal("{names}{each("", "\n1", "\n1,2", "\n\"")}")
+    == "the header has a column named ask_size_0, but levels count from 1"
 }
 
 test "an empty best price is a one-sided book, and not a mistake" {
