@@ -14,8 +14,6 @@
 - **Should the test periods stop a horizon before the recording does?** Here they run to its end, but
   the last horizon has no labels. So the last fold has fewer rows, and is always skipped if `test` is
   no longer than `horizon`. The alternative moves every fold one horizon earlier.
-- **Should a header with `bid_price_0` be refused?** Here it's ignored like any other column, so in a
-  file that counts levels from 0, the second level is taken for the best.
 - **Should a last line with no line ending be refused?** CSV allows it, so here it's read. But if a
   crash cut its last cell from 103 to 10, that's taken as 10.
 - **Does order within a microsecond matter?** Times are cut to the microsecond, so finer times that go
@@ -45,7 +43,8 @@
 - Column names ignore case and surrounding spaces, and a column that's used may be there only once.
 - Each file has to be valid CSV in UTF-8, even in columns that aren't used, and has to have a snapshot.
 - A leap second is read as the second after it, so snapshots on both sides may be out of order.
-- Levels are read up to the first that's missing.
+- Levels are read up to the first that's missing. A header with a level 0 is refused before any of
+  its rows is read, and the message names the first such column, in lower case.
 - The book's age matters only one horizon after a snapshot and one lookback before it, whichever
   features are chosen. So a gap that lies wholly between those moments leaves the row in.
 - A snapshot that's left out for age isn't counted as a row without a move. It still serves as the

@@ -59,7 +59,8 @@ shorter than the real gaps.
 ## Your own recording
 
 Name one or more CSV files, oldest first. Each has a header, and then its snapshots in time order.
-Other columns are ignored, and a feature is offered only if every file has its columns.
+Other columns are ignored, and a feature is offered only if every file has its columns. Levels count
+from 1, so a file with `bid_price_0`, `ask_price_0`, `bid_size_0` or `ask_size_0` is refused.
 
 | Columns | Contents |
 |-|-|

@@ -12,6 +12,7 @@ pub type Problem =
   | no_time_column
   | missing_column(Text)
   | repeated_column(Text)
+  | level_zero(column: Text)
   | bad_cell(column: Text, expected: Text)
   | out_of_order
 
@@ -23,6 +24,7 @@ fn Problem.message(self, line: Int) -> Text {
     :no_time_column => "the header has no column named time, time_ms or time_us"
     :missing_column(name) => "the header has no column named {name}"
     :repeated_column(name) => "the header has more than one column named {name}"
+    :level_zero(name) => "the header has a column named {name}, but levels count from 1"
     :bad_cell(column, expected) => "line {line}: {column} has to be {expected}"
     :out_of_order => "line {line}: this snapshot is earlier than the one before it"
   }
@@ -60,6 +62,17 @@ fn required_column(names: [Text], name: Str) -> Column {
 fn find_pair(names: [Text], first: Str, second: Str) -> (Column, Column)? {
   if find_column(names, first) is none and find_column(names, second) is none { return none }
   (required_column(names, first), required_column(names, second))
+}
+
+const level_zero_names: List<Text> = ["bid_price_0", "ask_price_0", "bid_size_0", "ask_size_0"]
+
+// If these columns were ignored like any other, the second level would be taken for the best.
+fn refuse_level_zero(names: [Text]) {
+  for header in names {
+    for name in level_zero_names {
+      if is_named(header, name) { fail Problem.level_zero(name) }
+    }
+  }
 }
 
 // An empty cell is an empty side of the book, and reads as 0.
@@ -163,7 +176,7 @@ pub fn FileReader.explain(self, problem: Problem) -> Text { problem.message(@row
 
 fn FileReader.handle(edit self, outcome: csv.LineResult, edit into: Recording) {
   match outcome {
-    :need_input => {}
+    :need_input => if @columns is none { refuse_level_zero(@rows.names) }
     :invalid(kind) => fail Problem.not_csv(kind)
     :row => @add_row(edit into)
   }
