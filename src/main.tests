@@ -336,6 +336,32 @@ test "a file whose levels count from 0 is refused" with scenarios {
     == CommandResult { exit_code: 2, stderr: "predict: zero.csv: {reason}\n" }
 }
 
+test "two stray quotes refuse the recording" with scenarios {
+  quotes = """
+    time_ms,bid_price_1,ask_price_1,note
+    0,100,101,
+    1000,101,102,"
+    2000,102,103,
+    3000,103,104,"
+    4000,100,101,
+
+    """
+  reason = "line 3: a quote isn't closed by the end of its line"
+  expect run_on([("quotes.csv", quotes)])
+    == CommandResult { exit_code: 2, stderr: "predict: quotes.csv: {reason}\n" }
+}
+
+test "quoted cells within a line are read, and so is a last line with no ending" with scenarios {
+  notes = """
+    time_ms,bid_price_1,ask_price_1,note,trade_0
+    0,100,101,"open, ""thin\"\"",7
+    1000,101,102,"",8
+    2000,102,103,"last",9
+    """
+  stdout = "3 snapshots over 2s, from 1970-01-01T00:00:00.000Z to 1970-01-01T00:00:02.000Z\n\n"
+  expect run_on([("notes.csv", notes)]) == CommandResult { stdout }
+}
+
 test "time can't go backward after a crossed snapshot, in one file or in two" with scenarios {
   with_tool(() => {
     reason = "this snapshot is earlier than the one before it"
