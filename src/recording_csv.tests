@@ -116,6 +116,40 @@ test "a row that was cut short is refused" {
   expect read_files(["{header}1,1,2,1,\"1"]) fails :not_csv(:unclosed_quote)
 }
 
+// What may be in a column that's ignored.
+table Note | cell: Str    | runs_on: Bool {
+  empty    | ""           | false
+  plain    | "a"          | false
+  quoted   | `"a, ""b"""` | false
+  stray    | `"`          | true
+  opened   | `"a,""`      | true
+}
+
+data Line { note: Note, is_crossed: Bool, is_after_blank: Bool }
+
+test "each line is kept, left out, or refuses the file" (heading: Note, lines: List<Line>) {
+  var file = "time_ms,bid_price_1,ask_price_1,{heading.cell}"
+  var first_bad: Int? = if heading.runs_on { 1 } else { none }
+  for index, line in lines {
+    if line.is_after_blank { file.add("\n") }
+    file.add("\n{index},2,{if line.is_crossed { 1 } else { 3 }},{line.note.cell}")
+    if line.note.runs_on and first_bad is none { first_bad = 1 + file.count("\n") }
+  }
+
+  var recorded = Recording.new(), reader = FileReader.new()
+  for line in file.lines() {
+    reader.add_line(line, edit recorded) catch Problem(problem) {
+      number = first_bad else panic("a sound file was refused")
+      expect reader.explain(problem) == "line {number}: a quote isn't closed by the end of its line"
+      return
+    }
+  }
+
+  expect first_bad is none
+  expect recorded.snapshots.size == lines.count(line => not line.is_crossed)
+  expect recorded.left_out == lines.count(line => line.is_crossed)
+}
+
 test "a damaged file is read or refused, without a panic" (position: u16, new_byte: u8?) {
   var bytes = copy full_file.bytes
   index = Int(position) % bytes.size
