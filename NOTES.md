@@ -32,6 +32,8 @@
 7. No row's label, and no start of its lookback, is read from a book more than `max_age` old, and no
    other row is left out for age.
 8. No snapshot from a fold's test period on can change that fold's model, whatever `max_age` is.
+9. Every line of a recording that holds a snapshot is kept, counted as left out, or refuses the
+   recording.
 
 ## Other rules that a user would notice
 - A crossed book, or one whose best bid or ask is empty or 0, is left out and counted. Its trades go

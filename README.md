@@ -62,6 +62,9 @@ Name one or more CSV files, oldest first. Each has a header, and then its snapsh
 Other columns are ignored, and a feature is offered only if every file has its columns. Levels count
 from 1, so a file with `bid_price_0`, `ask_price_0`, `bid_size_0` or `ask_size_0` is refused.
 
+There's one snapshot to a line. A cell may be quoted, but one that runs past the end of its line
+refuses the recording, even in the header or in a column that's ignored.
+
 | Columns | Contents |
 |-|-|
 | `time`, `time_ms` or `time_us` | A time such as `2026-03-01T09:30:00.250Z`, or whole milliseconds or microseconds since 1970 |

@@ -25,7 +25,7 @@ fn load_file(file: cli.File, edit into: Recording) {
   var reader = FileReader.new()
   {
     io.reader(file.path()).each_line(line => reader.add_line(line, edit into))
-    reader.finish(edit into)
+    reader.finish()
   } catch Problem(problem) {
     fail BadFile { name: file.text(), reason: reader.explain(problem) }
   }

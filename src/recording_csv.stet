@@ -16,9 +16,10 @@ pub type Problem =
   | bad_cell(column: Text, expected: Text)
   | out_of_order
 
-// `line` is where the row that was being read begins.
+// `line` is the one that was being read.
 fn Problem.message(self, line: Int) -> Text {
   match self {
+    :not_csv(:unclosed_quote) => "line {line}: a quote isn't closed by the end of its line"
     :not_csv(kind) => "line {line}: {kind.message()}"
     :no_rows => "the file has no snapshots"
     :no_time_column => "the header has no column named time, time_ms or time_us"
@@ -163,24 +164,21 @@ pub fn FileReader.new() -> FileReader {
 }
 
 pub fn FileReader.add_line(edit self, line: [u8], edit into: Recording) {
-  @handle(@rows.add_line(line), edit into)
-}
-
-pub fn FileReader.finish(edit self, edit into: Recording) {
-  @handle(@rows.end(), edit into)
-  if @columns is none { fail Problem.no_rows }
-}
-
-// Words a problem that `add_line` or `finish` just failed with.
-pub fn FileReader.explain(self, problem: Problem) -> Text { problem.message(@rows.line) }
-
-fn FileReader.handle(edit self, outcome: csv.LineResult, edit into: Recording) {
-  match outcome {
+  match @rows.add_line(line) {
+    // CSV lets a quoted cell run on, but then two stray quotes would swallow the lines between.
+    :need_input if @rows.is_mid_row() => fail Problem.not_csv(:unclosed_quote)
     :need_input => if @columns is none { refuse_level_zero(@rows.names) }
     :invalid(kind) => fail Problem.not_csv(kind)
     :row => @add_row(edit into)
   }
 }
+
+pub fn FileReader.finish(self) {
+  if @columns is none { fail Problem.no_rows }
+}
+
+// Words a problem that `add_line` or `finish` just failed with.
+pub fn FileReader.explain(self, problem: Problem) -> Text { problem.message(@rows.line) }
 
 fn FileReader.add_row(edit self, edit into: Recording) {
   if @columns is none {

@@ -26,7 +26,7 @@ pub fn read_files(files: [Str]) -> Recording {
   for file in files {
     var reader = FileReader.new()
     for line in file.split('\n') { reader.add_line(concat([line, "\n"]), edit recorded) }
-    reader.finish(edit recorded)
+    reader.finish()
   }
 
   recorded
