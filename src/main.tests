@@ -281,6 +281,34 @@ test "help lists only the features that the recording has" with scenarios {
   })
 }
 
+test "a feature that only the newest file has isn't offered" with scenarios {
+  older = price_file([(0, 100), (1, 101)])
+  newer = """
+    time_ms,bid_price_1,ask_price_1,bid_size_1,ask_size_1,buy_volume,sell_volume
+    2000,100,101,3,1,5,0
+    3000,101,102,1,3,0,5
+
+    """
+  stdout = """
+    4 snapshots over 3s, from 1970-01-01T00:00:00.000Z to 1970-01-01T00:00:03.000Z
+
+    Predicting the mid-price 1s ahead, from spread, momentum
+    1 fold, each with 1s500ms of training and 500ms of testing
+    The recording has 3 rows with a move, and 0 without, which aren't used
+
+    Fold 1
+      train  1970-01-01T00:00:00.000Z to 1970-01-01T00:00:01.500Z  1 up, 1 down
+      test   1970-01-01T00:00:02.500Z to 1970-01-01T00:00:03.000Z  0 up, 0 down
+      skipped: train and test each need 30 up and 30 down (min_rows)
+
+    Every fold was skipped. Try a longer horizon, longer windows or fewer folds.
+
+
+    """
+  expect run_on([("old.csv", older), ("new.csv", newer)], "horizon=1s folds=1\n")
+    == CommandResult { stdout }
+}
+
 test "max_age comes last in the help's settings" with scenarios {
   with_tool(() => {
     (settings, _) = run_command("all.csv", input: "help").stdout.cut_text("This recording has")

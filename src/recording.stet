@@ -97,6 +97,13 @@ pub fn Recording.new() -> Recording {
 pub fn Recording.limit_to(edit self, coverage: Coverage) {
   claim identical(@added, old @added)
 
+  // A level, or the trades, are covered if they were before and are here too, and only then.
+  claim every level: Int {
+    (level <= @coverage.levels) == (level <= old @coverage.levels and level <= coverage.levels)
+  }
+
+  claim @coverage.has_trades == (old @coverage.has_trades and coverage.has_trades)
+
   @coverage = Coverage {
     levels: min(@coverage.levels, coverage.levels),
     has_trades: @coverage.has_trades and coverage.has_trades,
@@ -106,6 +113,7 @@ pub fn Recording.limit_to(edit self, coverage: Coverage) {
 pub fn Recording.add(edit self, snapshot: Snapshot) {
   claim fails == any earlier in old @added { snapshot.time < earlier.time }
   claim if fails { identical(self, old self) } else { identical(@added, old @added + [snapshot]) }
+  claim @coverage == old @coverage
 
   // A snapshot that's left out counts too, or its trades could be carried back in time.
   if @latest is some(latest) and snapshot.time < latest { fail OutOfOrder {} }

@@ -1,3 +1,4 @@
+import ./features
 import ./samples { read_files }
 
 fn refusal(file: Str) -> Text {
@@ -30,6 +31,28 @@ test "several files make one recording, which covers what they all have" {
   expect recorded.snapshots.map(snapshot => snapshot.time.micros()) == [2_500_000, 3_000_001]
   expect recorded.coverage == Coverage { levels: 0, has_trades: false }
   expect read_files([later, full_file]) fails :out_of_order
+}
+
+type Levels = Int where 0 <= it <= 11
+
+test "a feature is offered if every file has its columns, and only then" (
+  first: (Levels, Bool),
+  rest: List<(Levels, Bool)>,
+) {
+  var files = List<Text>(), expected = copy features.Feature.all[..]
+  for (levels, has_trades) in [first] + rest {
+    var names: List<Text> = ["time_ms", "bid_price_1", "ask_price_1"]
+    for level in 1..=levels { names += ["bid_size_{level}", "ask_size_{level}"] }
+    if has_trades { names += ["buy_volume", "sell_volume"] }
+    files.push("{names.join(",")}\n{names.map(_ => "1").join(",")}")
+
+    expected.retain(feature => match feature.name.strip_prefix("imb") {
+      some(depth) => names.has("bid_size_{depth}")
+      none => feature != :flow or names.has("buy_volume")
+    })
+  }
+
+  expect features.available(read_files(files.map(file => file[..])).coverage) == expected
 }
 
 const header = "time_ms,bid_price_1,ask_price_1,bid_size_1,ask_size_1\n"
