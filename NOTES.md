@@ -1,25 +1,7 @@
 # Notes
 
 ## Open questions about the spec
-- **What is "the next move"?** Here it's the mid-price one horizon later, against the mid-price now.
-  The other reading is the first change of the mid-price within the horizon.
-- **What about rows where the mid-price doesn't move?** The spec speaks of two classes, so these
-  rows are left out and counted. The scores therefore say "if it moves, which way?".
-- **Which rows count for "too few of either class"?** Here the training rows and the test rows each
-  need `min_rows` ups and `min_rows` downs. So a test period in which the price only fell is skipped
-  with hindsight, and is missing from the overall scores. The alternative counts training rows alone.
-- **Is a gap of exactly one horizon enough?** The spec allows it, but that row's label would read the
-  test period's first snapshot, which the spec forbids. So the gap is always more than the horizon.
-- **What does a recording look like?** The spec gives no format. README.md describes the one chosen.
-- **Should the test periods stop a horizon before the recording does?** Here they run to its end, but
-  the last horizon has no labels. So the last fold has fewer rows, and is always skipped if `test` is
-  no longer than `horizon`. The alternative moves every fold one horizon earlier.
-- **Should a last line with no line ending be refused?** CSV allows it, so here it's read. But if a
-  crash cut its last cell from 103 to 10, that's taken as 10.
-- **Does order within a microsecond matter?** Times are cut to the microsecond, so finer times that go
-  backward within one count as a tie. That can't leak into a fold's training. The alternative refuses.
-- **Should several time columns have to agree?** Here the first of `time`, `time_ms` and `time_us` is
-  used and the others are ignored, since one may be the exchange's and another the recorder's.
+None.
 
 ## Rules that must always hold
 1. In every fold, every training row is earlier than every test row by at least the horizon, so no
@@ -36,6 +18,17 @@
    recording.
 
 ## Other rules that a user would notice
+- The next move is the mid-price one horizon later, against the mid-price now. Rows where it's the
+  same are left out and counted, so the scores say "if it moves, which way?".
+- The training rows and the test rows each need `min_rows` ups and `min_rows` downs.
+- A training row is more than the horizon before every test row, since at exactly one horizon its
+  label would read the test period's first snapshot.
+- The test periods run to the recording's end, so the last fold has fewer rows. If `test` equals
+  `horizon`, it has only those at its very first moment. So it's skipped, unless snapshots that share
+  that time make enough ups and downs.
+- A recording has the format that README.md gives. Its last line needs no line ending.
+- Of `time`, `time_ms` and `time_us`, the first that a file has is used, and the others are ignored.
+- Times are cut to the microsecond, so finer times that go backward within one count as a tie.
 - A crossed book, or one whose best bid or ask is empty or 0, is left out and counted. Its trades go
   to the next snapshot that's kept. A book whose bid equals its ask is kept.
 - An empty size or volume is 0, and neither may be above 1e30. Any other bad cell, or a time that goes

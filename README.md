@@ -38,6 +38,10 @@ sorts the forecasts into ten bins, and compares each bin's mean forecast with ho
 went up. Rows less than a horizon apart share their future, so they're less evidence than their
 number suggests.
 
+A fold that's skipped for its test rows is missing from the overall scores, so they say nothing of a
+period in which the price only fell. The last fold is skipped if `test` is no longer than `horizon`,
+because the recording's last horizon has no labels.
+
 ## Settings and features
 
 | Setting | Meaning |
@@ -63,7 +67,8 @@ Other columns are ignored, and a feature is offered only if every file has its c
 from 1, so a file with `bid_price_0`, `ask_price_0`, `bid_size_0` or `ask_size_0` is refused.
 
 There's one snapshot to a line. A cell may be quoted, but one that runs past the end of its line
-refuses the recording, even in the header or in a column that's ignored.
+refuses the recording, even in the header or in a column that's ignored. A last line with no line
+ending is read as it stands, even if a crash cut it, so a last cell that was cut from 103 is 10.
 
 | Columns | Contents |
 |-|-|
