@@ -40,7 +40,8 @@ number suggests.
 
 A fold that's skipped for its test rows is missing from the overall scores, so they say nothing of a
 period in which the price only fell. The last fold is skipped if `test` is no longer than `horizon`,
-because the recording's last horizon has no labels.
+because the recording's last horizon has no labels. (If the two are equal, snapshots that share the
+period's very first moment have labels, and can be enough for a low `min_rows`.)
 
 ## Settings and features
 
@@ -112,9 +113,9 @@ Proved, for every recording and every setting, of each run that finishes:
 The proofs begin with the snapshots and settings that have been read, and end with the results that
 the report is given. They say which data each number comes from, and not that its formula is right.
 
-Only tested: reading the files and the settings, which features are offered, the size of an `auto`
-window, the features' formulas, the arithmetic of scaling, training and scoring, the count of rows
-without a move, the printed report, and the prompt.
+Only tested: reading the files and the settings, that no line of a file is lost, which features are
+offered, the size of an `auto` window, the features' formulas, the arithmetic of scaling, training
+and scoring, the count of rows without a move, the printed report, and the prompt.
 test/reference.py checks the counts, weights and scores against a separate, plain version, on a
 recording with gaps, shared times and crossed books.
 
