@@ -16,6 +16,11 @@ None.
 8. No snapshot from a fold's test period on can change that fold's model, whatever `max_age` is.
 9. Every line of a recording that holds a snapshot is kept, counted as left out, or refuses the
    recording.
+10. In a trained fold with given periods, no later snapshot changes whether a snapshot begins a
+    trade, or which way.
+11. Every trade that's begun is closed and counted.
+12. Two trades are never open at once, even across folds.
+13. `trade`, `fee` and `delay` change no model and no score.
 
 ## Other rules that a user would notice
 - The next move is the mid-price one horizon later, against the mid-price now. Rows where it's the
@@ -40,11 +45,11 @@ None.
 - A leap second is read as the second after it, so snapshots on both sides may be out of order.
 - Levels are read up to the first that's missing. A header with a level 0 is refused before any of
   its rows is read, and the message names the first such column, in lower case.
-- The book's age matters only one horizon after a snapshot and one lookback before it, whichever
-  features are chosen. So a gap that lies wholly between those moments leaves the row in.
+- For a row, the book's age matters only one horizon after its snapshot and one lookback before it,
+  whichever features are chosen. So a gap that lies wholly between those moments leaves the row in.
 - A snapshot that's left out for age isn't counted as a row without a move. It still serves as the
   book, and gives its trades, for other rows, and the folds' periods don't depend on `max_age`.
-- Snapshots in the recording's last horizon have no label, and are neither used nor counted.
+- Snapshots in the recording's last horizon have no label, and are neither rows nor counted.
 - In the recording's first lookback, flow and momentum use as much of the past as there is, and only
   the book's age a horizon later matters.
 - A test row's label may look past the end of its test period.
@@ -57,6 +62,16 @@ None.
   That includes an imbalance or a flow whose standard deviation is 1e-9 or less, which is rounding.
 - A forecast of exactly 50% counts as a call of up.
 - A fold beats the baseline only if its log loss is lower by 0.0001 or more.
+- `trade` and `fee` are written as digits, with at most two after a point, and then the unit. So
+  `60.000%`, `+60%` and `6e1%` are refused. `delay` needs a unit too, even for 0.
+- `delay` is compared with `horizon` only when a line is run with `trade` on, so not at `pick`.
+- A forecast is compared with `trade` unrounded. At `trade=50%`, a forecast of exactly 50% buys.
+- In the recording's first lookback there's no earlier book to be too old, so a snapshot may trade.
+- A fill that waits takes the very next kept snapshot, even if others share its time, and even if
+  it's after the test period. If both fills wait for the same one, the trade pays its spread.
+- A trade counts once as having waited, even if both of its fills did.
+- One trade may close at the same moment, and on the same book, as the next opens. Both pay in full.
+- Whether a trade won is worked out exactly, from the prices and the fee.
 - An empty line runs the current settings. With no input at all, the tool only describes the recording.
 - The settings on a line are applied if it ends with `pick`, but not if it ends with `help`. Where
   there's no menu, as in a pipe or on a dumb terminal, `pick` is refused.
