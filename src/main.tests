@@ -309,10 +309,11 @@ test "a feature that only the newest file has isn't offered" with scenarios {
     == CommandResult { stdout }
 }
 
-test "max_age comes last in the help's settings" with scenarios {
+test "the help's settings end with max_age, trade, fee and delay" with scenarios {
   with_tool(() => {
     (settings, _) = run_command("all.csv", input: "help").stdout.cut_text("This recording has")
-    expect settings.trim().lines().last()?.starts_with("  max_age ") == true
+    names = settings.trim().lines().map(line => "{line.trim().cut(' ').0}")
+    expect names.last_items(4).join(" ") == "max_age trade fee delay"
   })
 }
 
@@ -415,7 +416,7 @@ test "a script can't open the menu" with scenarios {
 }
 
 fn screen(tool: HostProcess) -> Text {
-  var pane = tui.Pane.new(140, 200, 0)
+  var pane = tui.Pane.new(170, 200, 0)
   _ = pane.push(tool.terminal_output().bytes)
   pane.frame(0).text().trim()
 }
@@ -434,29 +435,31 @@ fn press_for_prompt(tool: HostProcess, keys: Str, line: Str) {
 
 fn start_at_menu() -> HostProcess {
   tool = start_command("all.csv", has_terminal: true)
-  tool.resize(140, 200)
+  tool.resize(170, 200)
   press(tool, "", "[x] momentum")
   tool
 }
 
 const down = "\u{1b}[B"
 const control_c = "\u{3}"
-const defaults = "horizon=10s lookback=30s train=auto test=auto folds=5 min_rows=30 max_age=1m"
+const line_end = "max_age=1m trade=off fee=0bp delay=0s"
+const defaults = "horizon=10s lookback=30s train=auto test=auto folds=5 min_rows=30 {line_end}"
 
 test "features are picked from a list, and each run's line is offered for the next" with scenarios {
   with_tool(() => {
     tool = start_at_menu()
     press_for_prompt(tool, " \r", "features=imb1,momentum {defaults}")
 
-    rest = "lookback=30s train=auto test=auto folds=5 min_rows=30 max_age=1m"
+    rest = "lookback=30s train=auto test=auto folds=5 min_rows=30 {line_end}"
     press_for_prompt(tool, "horizon=1s\r", "features=imb1,momentum horizon=1s {rest}")
     expect screen(tool).contains("in 5 of 5 trained folds")
 
     press(tool, "horizon=3s pick\r", "[x] momentum")
     press_for_prompt(tool, "{down}{down} \r", "features=imb1 horizon=3s {rest}")
 
-    // This rubs out " max_age=1m " and the 0 before it, and types 00 in their place.
-    press(tool, "{"\u{7f}".repeat(13)}00\r", "each need 300 up and 300 down")
+    // This rubs out the line's end, with its two spaces and the 0 before it, and types 00 in their
+    // place.
+    press(tool, "{"\u{7f}".repeat(line_end.size + 3)}00\r", "each need 300 up and 300 down")
 
     tool.type_text("quit\r")
     expect tool.wait_for_exit(1s) == 0

@@ -5,6 +5,7 @@ import ./experiment { Experiment, MinRows }
 import ./features { Feature }
 import ./folds { FoldCount, Layout, Length }
 import ./recording { Recording }
+import ./terms { Delay, Fee, Threshold, TwoPlaces }
 
 pub data Settings {
   chosen: List<Feature>,
@@ -15,6 +16,9 @@ pub data Settings {
   folds: FoldCount = 5,
   min_rows: MinRows = 30,
   max_age: Length = 1m,
+  threshold: Threshold? = none,  // none is "off"
+  fee: Fee = 0,
+  delay: Delay = 0s,
 }
 
 pub table Key | description: Str {
@@ -26,6 +30,9 @@ pub table Key | description: Str {
   folds       | "the number of walk-forward folds"
   min_rows    | "the fewest ups, and downs, that a fold needs to train and to test"
   max_age     | "how old the book may be, a horizon after a row and a lookback before it"
+  trade       | "the least forecast to paper-trade, from 50% to 99%, or off"
+  fee         | "the fee on each fill's price, from 0bp to 1000bp, where 1bp is 0.01%"
+  delay       | "how long after its snapshot a trade opens, such as 0s or 250ms"
 }
 
 // Why a line can't be run, in words for the user.
@@ -47,6 +54,9 @@ fn Settings.value(self, key: Key) -> Text {
     :folds => "{@folds}"
     :min_rows => "{@min_rows}"
     :max_age => durations.format(@max_age)
+    :trade => @threshold.map(threshold => terms.format_threshold(threshold)) else "off"
+    :fee => terms.format_fee(@fee)
+    :delay => durations.format(@delay)
   }
 }
 
@@ -79,6 +89,35 @@ fn parse_count(key: Key, text: Str) -> Int {
   fail refusal("{key.name} has to be a whole number, 1 or more")
 }
 
+// Reads digits, with at most two after a point, and then the unit. `read` alone would also take a
+// sign, an exponent and any number of zeros.
+fn parse_amount(text: Str, unit: Str) -> TwoPlaces? {
+  number = try text.strip_suffix(unit)
+  if not number.bytes.all(byte => byte.is_digit() or byte == '.') { return none }
+  if number.cut('.').1 is some(decimals) and decimals.size > 2 { return none }
+  TwoPlaces.read(number)
+}
+
+fn parse_threshold(text: Str) -> Threshold? {
+  if text == "off" { return none }
+  if parse_amount(text, "%") is some(amount) and Threshold.of(amount) is some(threshold) {
+    return threshold
+  }
+
+  fail refusal("trade has to be off, or from 50% to 99%, with at most two decimals")
+}
+
+fn parse_fee(text: Str) -> Fee {
+  if parse_amount(text, "bp") is some(amount) and Fee.of(amount) is some(fee) { return fee }
+  fail refusal("fee has to be from 0bp to 1000bp, with at most two decimals")
+}
+
+fn parse_delay(text: Str) -> Delay {
+  // 0 is the one length that `parse_duration` takes without a unit.
+  if text != "0" and time.parse_duration(text) is some(length) and length >= 0s { return length }
+  fail refusal("delay has to be 0s or a length of time, such as 250ms or 2s")
+}
+
 // Returns these settings with each word applied in turn, so the last word for a setting wins.
 pub fn Settings.changed_by(self, words: [Str], available: [Feature]) -> Settings {
   var changed = copy self
@@ -97,6 +136,9 @@ pub fn Settings.changed_by(self, words: [Str], available: [Feature]) -> Settings
       :folds => changed.folds = parse_count(key, text)
       :min_rows => changed.min_rows = parse_count(key, text)
       :max_age => changed.max_age = parse_length(key, text)
+      :trade => changed.threshold = parse_threshold(text)
+      :fee => changed.fee = parse_fee(text)
+      :delay => changed.delay = parse_delay(text)
     }
   }
 

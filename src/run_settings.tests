@@ -13,7 +13,7 @@ fn reason(line: Str) -> Text {
 
 test "words change only their own settings, and the last one wins" {
   expect typed("folds=2 features=flow,spread,flow train=1.5h folds=8 lookback=2m").line()
-    == "features=spread,flow horizon=10s lookback=2m train=1h30m test=auto folds=8 min_rows=30 max_age=1m"
+    == "features=spread,flow horizon=10s lookback=2m train=1h30m test=auto folds=8 min_rows=30 max_age=1m trade=off fee=0bp delay=0s"
   expect typed("train=1d train=auto") == typed("")
 }
 
@@ -41,6 +41,35 @@ test "a count has to be 1 or more" {
   key = each("folds", "min_rows")
   expect reason("{key}={each("", "0", "-1", "2.5", "99999999999999999999")}")
     == "{key} has to be a whole number, 1 or more"
+}
+
+test "trade, fee and delay come last on the line, without trailing zeros" {
+  (line, printed) = each(
+    ("trade=50% fee=1000bp delay=1.5s", "trade=50% fee=1000bp delay=1s500ms"),
+    ("trade=99.00% fee=0.00bp delay=0ms", "trade=99% fee=0bp delay=0s"),
+    ("trade=62.50% fee=.25bp", "trade=62.5% fee=0.25bp delay=0s"),
+    ("trade=60.01% fee=10bp trade=off", "trade=off fee=10bp delay=0s"),
+  )
+  expect typed(line).line().ends_with("max_age=1m {printed}")
+}
+
+test "trade has to be off, or a percentage in range with two decimals at most" {
+  text = each([
+    "", "on", "%", ".%", "60", "0.6", "60bp", "60%%", "49.99%", "99.01%",
+    "60.001%", "60.000%", "+60%", "6e1%", "60.0.%", "99999999999999999999%",
+  ])
+  expect reason("trade={text}")
+    == "trade has to be off, or from 50% to 99%, with at most two decimals"
+}
+
+test "a fee has to be basis points in range, with two decimals at most" {
+  text = each("", "off", "bp", "0", "1%", "1bps", "-1bp", "-0bp", "1000.01bp", "0.125bp", "1e-2bp")
+  expect reason("fee={text}") == "fee has to be from 0bp to 1000bp, with at most two decimals"
+}
+
+test "a delay has to have a unit, and can't be negative" {
+  expect reason("delay={each("", "0", "5", "-1s", "-1ns", "off", "auto")}")
+    == "delay has to be 0s or a length of time, such as 250ms or 2s"
 }
 
 fn windows(line: Str) -> (Duration, Duration)? {
