@@ -27,6 +27,8 @@ pub data Forecast { log_odds: F64 }
 
 pub fn Forecast.chance_of_up(self) -> F64 { 1.0 / (1.0 + (-@log_odds).exp()) }
 
+pub fn Forecast.chance_of_down(self) -> F64 { 1.0 / (1.0 + @log_odds.exp()) }
+
 // An even chance counts as a call of up.
 pub fn Forecast.call(self) -> Move {
   if @log_odds >= 0.0 { :up } else { :down }
