@@ -1,0 +1,47 @@
+import ./samples { recording_of, snapshot_at }
+
+// Returns the trade that the first snapshot begins, with a horizon of 10s and a max_age of 2s.
+fn first_trade(seconds: [Int], delay: Delay = 0s) -> Trade {
+  recorded = recording_of(seconds.map(second => snapshot_at(second, 100)))
+  signal = Signal { index: 0, time: recorded.snapshots[0].time, side: :buy }
+  Trade.new(recorded, signal, Timing { horizon: 10s, lookback: 1s, max_age: 2s }, delay)
+}
+
+fn on_time(second: Int, book: Size) -> Fill {
+  Fill { time: Moment.from_seconds(second), book, has_waited: false }
+}
+
+fn late(second: Int, book: Size) -> Fill { Fill { ..on_time(second, book), has_waited: true } }
+
+test "a trade opens after the delay, and closes a horizon after its snapshot" {
+  trade = first_trade([0, 2, 4, 9, 11], delay: 3s)
+  expect trade.opening == on_time(3, 1) and trade.closing == on_time(10, 3)
+  expect not trade.has_waited()
+}
+
+test "of snapshots that share a time, the last is the book, even with no delay" {
+  trade = first_trade([0, 0, 10, 10])
+  expect trade.opening == on_time(0, 1) and trade.closing == on_time(10, 3)
+}
+
+test "a book may be exactly max_age old" {
+  expect first_trade([0, 10], delay: 2s).opening == on_time(2, 0)
+  expect first_trade([0, 10], delay: 2s + 1us).opening == late(10, 1)
+}
+
+test "a fill waits for the very next snapshot, however long that takes" {
+  trade = first_trade([0, 7, 9000, 9000])
+  expect trade.opening == on_time(0, 0) and trade.closing == late(9000, 2)
+  expect trade.has_waited()
+}
+
+test "a trade that opens late still closes a horizon after its snapshot" {
+  trade = first_trade([0, 9, 12], delay: 3s)
+  expect trade.opening == late(9, 1) and trade.closing == on_time(10, 1)
+  expect trade.has_waited()
+}
+
+test "both fills may wait for the same snapshot" {
+  trade = first_trade([0, 50], delay: 3s)
+  expect trade.opening == late(50, 1) and trade.closing == late(50, 1)
+}
