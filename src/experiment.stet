@@ -129,7 +129,7 @@ fn run_fold(labeled: Dataset, fold: Fold, experiment: Experiment) -> FoldResult 
   FoldResult { fold, training, testing, trained }
 }
 
-fn Experiment.timing(self) -> Timing {
+pub fn Experiment.timing(self) -> Timing {
   claim result.horizon == @layout.horizon
     and result.lookback == @lookback
     and result.max_age == @max_age

@@ -1,20 +1,5 @@
-import random
-import ./recording { Snapshot, Volumes }
-import ./samples { recording_of, snapshot_at }
-
-// Returns a snapshot for each second from 0 to 1,000. The price follows the sign of the best
-// level's imbalance with this chance, and everything else is noise.
-fn market(seed: Int, obedience: F64) -> List<Snapshot> {
-  var rng = random.new(seed), bid = 5000, snapshots = List<Snapshot>()
-  for second in 0..=1000 {
-    imbalances = [rng.float() - 0.5, rng.float(), rng.float(), rng.float()]
-    traded = Volumes { bought: rng.float(), sold: rng.float() }
-    snapshots.push(Snapshot { ..snapshot_at(second, bid), imbalances, traded })
-    bid += if (imbalances[0] > 0.0) == rng.chance(obedience) { 1 } else { -1 }
-  }
-
-  snapshots
-}
+import ./recording { Snapshot }
+import ./samples { market, recording_of, snapshot_at }
 
 // The test periods begin at 400, 600 and 800 seconds.
 fn three_folds(horizon: Length = 1s, min_rows: MinRows = 10) -> Experiment {

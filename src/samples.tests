@@ -1,4 +1,5 @@
 // Snapshots, recordings and rows for the tests of several modules.
+import random
 import ./dataset { Move, Row }
 import ./features { FeatureVector }
 import ./recording { Price, Recording, Snapshot, Volumes }
@@ -13,6 +14,20 @@ pub fn snapshot_at(second: Int, bid: Int) -> Snapshot {
     imbalances: [0.0; 4],
     traded: Volumes {},
   }
+}
+
+// Returns a snapshot for each second from 0 to 1,000. The price follows the sign of the best
+// level's imbalance with this chance, and everything else is noise.
+pub fn market(seed: Int, obedience: F64) -> List<Snapshot> {
+  var rng = random.new(seed), bid = 5000, snapshots = List<Snapshot>()
+  for second in 0..=1000 {
+    imbalances = [rng.float() - 0.5, rng.float(), rng.float(), rng.float()]
+    traded = Volumes { bought: rng.float(), sold: rng.float() }
+    snapshots.push(Snapshot { ..snapshot_at(second, bid), imbalances, traded })
+    bid += if (imbalances[0] > 0.0) == rng.chance(obedience) { 1 } else { -1 }
+  }
+
+  snapshots
 }
 
 pub fn recording_of(snapshots: [Snapshot]) -> Recording {

@@ -11,6 +11,8 @@ pub type Fee = TwoPlaces where 0 <= it <= 1000
 // The time from a snapshot to the opening of the trade that it begins.
 pub type Delay = Duration where it >= 0s
 
+pub data Terms { threshold: Threshold, fee: Fee, delay: Delay }
+
 pub fn format_threshold(threshold: Threshold) -> Text {
   "{threshold.text().without_trailing_zeros()}%"
 }
