@@ -267,6 +267,15 @@ test "rows beside a gap are neither trained on nor scored, until max_age is rais
   expect run_on([("hours.csv", hours)], input) == CommandResult { stdout }
 }
 
+test "trade, fee and delay only add a last section to the report" with scenarios {
+  with_tool(() => {
+    plain = run_command("all.csv", input: "horizon=1s").stdout
+    expect run_command("all.csv", input: "horizon=1s fee=5bp delay=1h").stdout == plain
+    traded = run_command("all.csv", input: "horizon=1s trade=60% fee=5bp delay=500ms").stdout
+    expect traded.starts_with("{plain}Paper trades") and traded.ends_with("lost money.\n\n")
+  })
+}
+
 test "crossed snapshots are counted" with scenarios {
   with_tool(() => {
     expect run_command("crossed.csv all.csv").stdout
@@ -514,5 +523,13 @@ test "on a dumb terminal, a line that's refused for asking for the menu changes 
     press(tool, "horizon=1s pick\r", "there's no menu here")
     press(tool, "\r", "Predicting the mid-price")
     expect screen(tool).contains("Predicting the mid-price 10s ahead")
+  })
+}
+
+test "a line that's refused for its delay changes nothing" with scenarios {
+  with_tool(() => {
+    tool = start_command("TERM=dumb all.csv", has_terminal: true)
+    press(tool, "horizon=1s trade=60% delay=1s\r", "delay has to be shorter than horizon")
+    press(tool, "\r", "Predicting the mid-price 10s ahead")
   })
 }

@@ -1,12 +1,15 @@
-// Words the results of a run. The scores come last, so that they stay on the screen.
+// Words the results of a run. The scores and any trades come last, so that they stay on the screen.
 import unicode
 import ./dataset { ClassCounts }
 import ./durations
 import ./experiment { Experiment, FoldResult, Results, Trained }
 import ./features { Feature }
 import ./folds { Period }
+import ./profits { Tally }
 import ./recording { Recording }
 import ./scores { Scores }
+import ./terms { Terms }
+import ./trading { Ledger }
 
 fn percent(share: F64) -> Text { "{(share * 100.0).to_fixed(1)}%" }
 
@@ -164,4 +167,47 @@ pub fn describe_results(results: Results, asked: Experiment) -> Text {
   }
 
   sections.join("\n")
+}
+
+// A figure that rounds to zero has no minus sign.
+fn gain(basis_points: F64) -> Text {
+  digits = basis_points.abs().to_fixed(4)
+  if basis_points < 0.0 and digits != "0.0000" { "-{digits}" } else { "+{digits}" }
+}
+
+fn trade_cells(tally: Tally) -> List<Text> {
+  counts: List<Text> = [tally.buys.with_commas(), tally.sells.with_commas()]
+  if tally.count() == 0 { return counts }
+  counts + [
+    percent(tally.share_won()),
+    gain(tally.mean.move),
+    tally.mean.spread.to_fixed(4),
+    tally.mean.fee.to_fixed(4),
+    gain(tally.mean.net),
+    tally.margin().map(margin => margin.to_fixed(4)) else "-",
+  ]
+}
+
+// Returns the section that follows the results, which is empty if no fold was trained.
+pub fn describe_trades(ledger: Ledger, given: Terms) -> Text {
+  if ledger.by_fold.all(tally => tally is none) { return "" }
+
+  var rows: List<List<Text>> = [
+    ["fold", "buys", "sells", "won", "move", "spread", "fee", "net", "margin"],
+  ]
+  for index, traded in ledger.by_fold {
+    rows.push(["{index + 1}"] + (traded.map(tally => trade_cells(tally)) else ["skipped"]))
+  }
+
+  rows.push(["all"] + trade_cells(ledger.all))
+
+  threshold = terms.format_threshold(given.threshold)
+  fee = terms.format_fee(given.fee)
+  settings = "trade={threshold} fee={fee} delay={durations.format(given.delay)}"
+  var text = "\nPaper trades, in basis points per trade ({settings})\n{grid(rows)}"
+  if ledger.all.waits > 0 {
+    text.add("{counted(ledger.all.waits, "trade")} waited for a book (max_age)\n")
+  }
+
+  "{text}{ledger.all.verdict().sentence}\n"
 }

@@ -1,5 +1,6 @@
 import ./folds { Layout }
 import ./model
+import ./profits { Profit }
 import ./recording { Snapshot }
 import ./samples { recording_of, snapshot_at }
 
@@ -77,4 +78,45 @@ test "a run with no trained fold has no scores" {
   expect text.ends_with(
     "Every fold was skipped. Try a longer horizon, longer windows or fewer folds.\n"
   )
+}
+
+const at_60 = Terms { threshold: 60, fee: 0, delay: 0s }
+
+test "a figure that rounds to zero has no minus sign" {
+  expect gain(each(0.0, -0.0, -0.000049, 0.000049)) == "+0.0000"
+  expect gain(-0.000051) == "-0.0001"
+}
+
+test "large counts of trades have commas" {
+  mean = Profit { move: 0.5, spread: 1.0, fee: 0.25, net: -0.75 }
+  all = Tally { buys: 1500, sells: 1000, wins: 500, waits: 1200, mean, squares: 2499.0 }
+  expected = """
+
+    Paper trades, in basis points per trade (trade=60% fee=0bp delay=0s)
+      fold   buys  sells    won     move  spread     fee      net  margin
+      1     1,500  1,000  20.0%  +0.5000  1.0000  0.2500  -0.7500  0.0400
+      all   1,500  1,000  20.0%  +0.5000  1.0000  0.2500  -0.7500  0.0400
+    1,200 trades waited for a book (max_age)
+    The trades lost money.
+
+    """
+  expect describe_trades(Ledger { by_fold: [all], all }, at_60) == expected
+}
+
+test "with no trades at all, the pooled row has only its counts too" {
+  expected = """
+
+    Paper trades, in basis points per trade (trade=60% fee=0bp delay=0s)
+      fold     buys  sells  won  move  spread  fee  net  margin
+      1     skipped
+      2           0      0
+      all         0      0
+    There are too few trades to judge.
+
+    """
+  expect describe_trades(Ledger { by_fold: [none, Tally {}], all: Tally {} }, at_60) == expected
+}
+
+test "a run with no trained fold has no section on trades" {
+  expect describe_trades(Ledger { by_fold: [none, none], all: Tally {} }, at_60) == ""
 }

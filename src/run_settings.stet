@@ -5,7 +5,7 @@ import ./experiment { Experiment, MinRows }
 import ./features { Feature }
 import ./folds { FoldCount, Layout, Length }
 import ./recording { Recording }
-import ./terms { Delay, Fee, Threshold, TwoPlaces }
+import ./terms { Delay, Fee, Terms, Threshold, TwoPlaces }
 
 pub data Settings {
   chosen: List<Feature>,
@@ -200,4 +200,14 @@ pub fn Settings.experiment(self, recorded: Recording) -> Experiment {
     min_rows: @min_rows,
     max_age: @max_age,
   }
+}
+
+// Returns none if trading is off.
+pub fn Settings.trading_terms(self) -> Terms? {
+  threshold = try @threshold
+  if @delay >= @horizon {
+    fail refusal("delay has to be shorter than horizon, unless trade is off")
+  }
+
+  Terms { threshold, fee: @fee, delay: @delay }
 }

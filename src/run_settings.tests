@@ -111,3 +111,12 @@ test "there can't be more folds than snapshots" {
     message: "there are more folds than snapshots",
   }
 }
+
+test "delay has to be shorter than horizon, but only while trade is on" {
+  expect typed("trade=60% fee=2bp delay=9s999ms999us").trading_terms()
+    == Terms { threshold: 60, fee: 2, delay: 10s - 1us }
+  expect typed("delay=1h").trading_terms() is none
+  expect typed("trade=60% delay={each("10s", "1h")}").trading_terms() fails Refusal {
+    message: "delay has to be shorter than horizon, unless trade is off",
+  }
+}

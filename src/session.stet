@@ -5,6 +5,7 @@ import ./features { Feature }
 import ./recording { Recording }
 import ./report
 import ./run_settings { Key, Refusal, Settings }
+import ./trading
 
 // A command is a line's last word, so it can be typed after the settings that the prompt offers.
 table Command | description: Str {
@@ -30,17 +31,27 @@ pub fn Session.choose(edit self, take chosen: List<Feature>) {
   @settings.chosen = chosen
 }
 
-// Whether `text` is the report of a run of this recording with the current settings.
+// Whether `text` is the report of a run of this recording with the current settings. Any trades
+// come after the results, which aren't given the terms.
 spec fn Session.is_report(self, text: Str) -> Bool {
   @settings.experiment(@recorded) returns asked
     and experiment.run(@recorded, asked) is some(results)
-    and text == report.describe_results(results, asked)
+    and @settings.trading_terms() returns trading_terms
+    and match trading_terms {
+      none => text == report.describe_results(results, asked)
+      some(given) => text
+        == report.describe_results(results, asked) + report.describe_trades(
+          trading.run(@recorded, results.fold_results, asked.timing(), given),
+          given,
+        )
+    }
 }
 
 // Whether the words are valid settings with no command, and their folds fit in the recording.
 spec fn Session.can_run(self, words: [Str]) -> Bool {
   Command.from_name(words.last() else "") is none
     and @settings.changed_by(words, @available()) returns changed
+    and (changed.threshold is none or changed.delay < changed.horizon)
     and changed.experiment(@recorded) returns asked
     and @recorded.period() is some(period)
     and asked.layout.fits(period)
@@ -84,9 +95,14 @@ pub fn Session.respond(edit self, line: Str, has_menu: Bool) -> Reply {
 fn Session.run(edit self, words: [Str]) -> Text {
   changed = @settings.changed_by(words, @available())
   asked = changed.experiment(@recorded)
+  trading_terms = changed.trading_terms()
   results = experiment.run(@recorded, asked) else fail run_settings.too_short(@recorded)
   @settings = changed
-  report.describe_results(results, asked)
+
+  scores = report.describe_results(results, asked)
+  given = trading_terms else return scores
+  ledger = trading.run(@recorded, results.fold_results, asked.timing(), given)
+  scores + report.describe_trades(ledger, given)
 }
 
 fn help_row(name: Str, description: Str) -> List<Text> { ["  {name}", description] }
