@@ -7,7 +7,14 @@ folder=$(mktemp -d)
 trap 'rm -r "$folder"' EXIT
 python3 "$(dirname "$0")/../examples/make_sample.py" 90 > "$folder/sample.csv"
 
-printf '\nfolds=50 train=30d horizon=1m\n' | "$PROGRAM" "$folder/sample.csv" > "$folder/out"
+# The last run trades every second of 89 days.
+"$PROGRAM" "$folder/sample.csv" > "$folder/out" <<END
+
+folds=50 train=30d horizon=1m
+folds=1 train=1h test=89d horizon=1s trade=50%
+END
 grep -F '7,776,000 snapshots' "$folder/out"
 grep -F 'in 5 of 5 trained folds' "$folder/out"
 grep -F 'in 50 of 50 trained folds' "$folder/out"
+awk '$1 == "all" { gsub(",", ""); trades = $2 + $3 } END { exit trades != 89 * 86400 }' "$folder/out"
+grep -F 'The trades lost money.' "$folder/out"

@@ -1,15 +1,21 @@
 #!/usr/bin/env python3
-"""Checks the built program's counts, weights and scores against a slow, plain version."""
+"""Checks the built program's counts, weights, scores and trades against a slow, plain version."""
 import csv
 import math
 import os
 import random
+import statistics
 import subprocess
 import sys
+from fractions import Fraction
 
 HORIZON, LOOKBACK, TRAIN, TEST, FOLDS = 5_000, 20_000, 600_000, 240_000, 2  # times are in ms
 MAX_AGE = 2_000
-SETTINGS = "horizon=5s lookback=20s train=10m test=4m folds=2 max_age=2s\n"
+TRADE, FEE, DELAY = 0.575, Fraction("0.01") / 10_000, 2_250
+SETTINGS = (
+    "horizon=5s lookback=20s train=10m test=4m folds=2 max_age=2s"
+    " trade=57.5% fee=0.01bp delay=2250ms\n"
+)
 
 
 def make_recording():
@@ -59,13 +65,14 @@ def features(past):
     ]
 
 
+def is_old(books, moment):
+    ages = [moment - other["time_ms"] for other in books if other["time_ms"] <= moment]
+    return bool(ages) and min(ages) > MAX_AGE
+
+
 def is_stale(books, book):
     """Whether the book is too old a horizon after this snapshot, or a lookback before it."""
-    for moment in (book["time_ms"] + HORIZON, book["time_ms"] - LOOKBACK):
-        ages = [moment - other["time_ms"] for other in books if other["time_ms"] <= moment]
-        if ages and min(ages) > MAX_AGE:
-            return True
-    return False
+    return is_old(books, book["time_ms"] + HORIZON) or is_old(books, book["time_ms"] - LOOKBACK)
 
 
 def rows_between(books, start, end):
@@ -118,6 +125,51 @@ def score_line(label, model, baseline):
     return f"{label} {hits} {log_loss(model)} {log_loss(baseline)} {error:.1%}"
 
 
+def fill(books, moment):
+    """Returns the exact bid and ask that a fill gets."""
+    if is_old(books, moment):
+        book = next(other for other in books if other["time_ms"] > moment)
+    else:
+        book = [other for other in books if other["time_ms"] <= moment][-1]
+    return Fraction(str(book["bid_price_1"])), Fraction(str(book["ask_price_1"]))
+
+
+def trade(books, began, is_buy):
+    moments = began + DELAY, began + HORIZON
+    (bid, ask), (later_bid, later_ask) = (fill(books, moment) for moment in moments)
+    paid, got = (ask, later_bid) if is_buy else (later_ask, bid)
+    amounts = {
+        "move": (later_bid + later_ask - bid - ask) / (2 if is_buy else -2),
+        "spread": (ask - bid) / 2 + (later_ask - later_bid) / 2,
+        "fee": FEE * (paid + got),
+        "net": got * (1 - FEE) - paid * (1 + FEE),
+    }
+    points = {name: 10_000 * amount / ((bid + ask) / 2) for name, amount in amounts.items()}
+    return {**points, "is_buy": is_buy, "waited": any(is_old(books, when) for when in moments)}
+
+
+def trades_between(books, start, end, forecast):
+    trades, last = [], -math.inf
+    for index, book in enumerate(books):
+        now = book["time_ms"]
+        if now < start or now - last < HORIZON or now + HORIZON > end:
+            continue
+        up = forecast(features(books[: index + 1]))
+        if max(up, 1 - up) >= TRADE and not is_old(books, now - LOOKBACK):
+            trades.append(trade(books, now, up >= TRADE))
+            last = now
+    return trades
+
+
+def trade_line(label, trades):
+    mean = lambda name: float(statistics.mean(each[name] for each in trades))
+    buys, nets = sum(each["is_buy"] for each in trades), [each["net"] for each in trades]
+    won = sum(net > 0 for net in nets) / len(nets)
+    margin = 2 * statistics.stdev(nets) / math.sqrt(len(nets))
+    figures = f"{mean('move'):+.4f} {mean('spread'):.4f} {mean('fee'):.4f} {mean('net'):+.4f}"
+    return f"{label} {buys} {len(trades) - buys} {won:.1%} {figures} {margin:.4f}"
+
+
 def expected_lines(recorded):
     books = usable(recorded)
     yield f"Left out {len(recorded) - len(books)} crossed or one-sided snapshots"
@@ -128,7 +180,7 @@ def expected_lines(recorded):
     yield f"has {moved:,} rows with a move, and {flat:,} without, which aren't used"
     yield f"Left out {stale:,} rows where the book was more than 2s old (max_age)"
 
-    all_model, all_baseline = [], []
+    all_model, all_baseline, all_trades = [], [], []
     for fold in range(1, FOLDS + 1):
         start = books[-1]["time_ms"] - (FOLDS - fold + 1) * TEST
         training = rows_between(books, start - HORIZON - TRAIN, start - HORIZON)
@@ -150,7 +202,13 @@ def expected_lines(recorded):
         yield score_line(fold, model, baseline)
         all_model += model
         all_baseline += baseline
+
+        trades = trades_between(books, start, start + TEST, lambda raw: chance(weights, scale(raw)))
+        yield trade_line(fold, trades)
+        all_trades += trades
     yield score_line("all", all_model, all_baseline)
+    yield trade_line("all", all_trades)
+    yield f"{sum(each['waited'] for each in all_trades)} trades waited for a book (max_age)"
 
 
 text, books = make_recording()

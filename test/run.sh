@@ -16,3 +16,8 @@ expect_text 'in 5 of 5 trained folds'
 # No snapshot follows another within half a second, so no price has moved by then.
 echo 'horizon=500ms' | "$PROGRAM" sample.csv > out
 expect_text 'Every fold was skipped'
+
+# The forecasts are right more often than not, but the spread costs more than they gain.
+echo 'features=imb10,flow folds=2 trade=50%' | "$PROGRAM" sample.csv > out
+expect_text 'in 2 of 2 trained folds'
+expect_text 'The trades lost money.'
