@@ -37,7 +37,7 @@ spec fn labeling_book(snapshots: [Snapshot], now: Moment, horizon: Length) -> Sn
 }
 
 // How old the book is at a moment, both in microseconds. It's none if there's no book yet.
-spec fn age_at(snapshots: [Snapshot], moment: Int) -> Int? {
+pub spec fn age_at(snapshots: [Snapshot], moment: Int) -> Int? {
   book = try snapshots.last_where(other => other.time.micros() <= moment)
   moment - book.time.micros()
 }

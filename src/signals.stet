@@ -1,10 +1,12 @@
 // Decides which snapshots begin a trade, and which way. It reads the snapshots and not the rows,
 // since whether a snapshot becomes a row depends on its future.
+part proofs/signals
+
 import ./dataset { Timing }
 import ./features { History }
 import ./folds { Length, Period }
 import ./model { Forecast, Model }
-import ./recording { Recording }
+import ./recording { Recording, Snapshot }
 import ./terms { Threshold }
 
 pub type Side = buy | sell
@@ -14,6 +16,31 @@ pub data Signal { index: Size, time: Moment, side: Side }
 
 // How one fold trades during its test period.
 pub data Strategy { fitted: Model, period: Period, timing: Timing, threshold: Threshold }
+
+// The side that the last snapshot of `past` trades on, given the signals before it.
+spec fn side_at(past: [Snapshot], earlier: [Signal], strategy: Strategy) -> Side? {
+  now = (try past.last()).time.micros()
+  horizon = strategy.timing.horizon.micros()
+  if now < strategy.period.start.micros() or now + horizon > strategy.period.end.micros() {
+    return none
+  }
+
+  if earlier.last() is some(last) and now < last.time.micros() + horizon { return none }
+  age = dataset.age_at(past, now - strategy.timing.lookback.micros()) else 0
+  if age > strategy.timing.max_age.micros() { return none }
+  vector = (try features.replay(past, strategy.timing.lookback)).1
+  side_for(strategy.fitted.forecast(vector), strategy.threshold)
+}
+
+// The signals of these snapshots. Each is decided by the snapshots up to it.
+pub spec fn signals_of(past: [Snapshot], strategy: Strategy) -> [Signal] {
+  claim every signal in result { signal.index < past.size }
+
+  now = past.last() else return []
+  earlier = signals_of(past[..past.size - 1], strategy)
+  side = side_at(past, earlier, strategy) else return earlier
+  earlier + [Signal { index: past.size - 1, time: now.time, side }]
+}
 
 // Returns none if the forecast isn't sure enough either way.
 fn side_for(forecast: Forecast, threshold: Threshold) -> Side? {
@@ -40,15 +67,59 @@ fn has_stale_lookback(recorded: Recording, now: Moment, timing: Timing) -> Bool 
 // dataset does, so that a snapshot has exactly the features of its row.
 pub type Scanner { history: History, seen: Size }
 
+// Whether it has been shown a run of these snapshots from their start, all earlier than `moment`.
+pub spec fn Scanner.is_before(
+  self,
+  snapshots: [Snapshot],
+  lookback: Length,
+  moment: Moment,
+) -> Bool {
+  @seen <= snapshots.size
+    and (@seen == 0 or snapshots[@seen - 1].time < moment)
+    and features.replay(snapshots[..@seen], lookback) is some(replayed)
+    and identical(replayed.0, @history)
+}
+
 pub fn Scanner.new(lookback: Length) -> Scanner {
   Scanner { history: History.new(lookback), seen: 0 }
 }
 
-// Returns the signals of the strategy's period, which has to be after any that was scanned before.
+// Returns the signals of the strategy's period.
 pub fn Scanner.scan(edit self, recorded: Recording, strategy: Strategy) -> List<Signal> {
+  spec snapshots = recorded.snapshots
+  spec lookback = strategy.timing.lookback
+  proved require @is_before(snapshots, lookback, strategy.period.start)
+  proved require strategy.period.start <= strategy.period.end
+
+  claim result == signals_of(snapshots, strategy)
+  claim @is_before(snapshots, lookback, strategy.period.end)
+
+  // Each trade's horizon lies within the period, and is over when the next one begins.
+  claim every signal in result {
+    strategy.period.start <= signal.time
+      and strategy.period.end - signal.time >= strategy.timing.horizon
+  }
+
+  claim every later, after in result {
+    every before in result[..later] { after.time - before.time >= strategy.timing.horizon }
+  }
+
+  proof none_before_period(snapshots[..@seen], strategy)
   var found = List<Signal>()
   while recorded.snapshots.get(@seen) is some(now) and now.time < strategy.period.end {
+    invariant @is_before(snapshots, lookback, strategy.period.end)
+    invariant found == signals_of(snapshots[..@seen], strategy)
+    invariant every signal in found {
+      strategy.period.start <= signal.time
+        and strategy.period.end - signal.time >= strategy.timing.horizon
+    }
+
+    invariant every later, after in found {
+      every before in found[..later] { after.time - before.time >= strategy.timing.horizon }
+    }
+
     vector = @history.observe(now)
+    prove identical(features.replay(snapshots[..@seen + 1], lookback), (@history, vector))
     if strategy.has_room(now.time, found.last())
         and side_for(strategy.fitted.forecast(vector), strategy.threshold) is some(side)
         and not has_stale_lookback(recorded, now.time, strategy.timing) {
@@ -58,5 +129,6 @@ pub fn Scanner.scan(edit self, recorded: Recording, strategy: Strategy) -> List<
     @seen += 1
   }
 
+  proof none_after_period(snapshots, @seen, strategy)
   found
 }

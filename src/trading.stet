@@ -1,16 +1,46 @@
 // Paper-trades each trained fold's forecasts through its test period. It begins from a run's
 // finished results, so it can't change a model or a score.
+part proofs/trading
+
 import ./dataset { Timing }
-import ./experiment { FoldResult }
+import ./experiment { Experiment, FoldResult, Results }
 import ./profits { Profit, Tally }
-import ./recording { Recording }
-import ./signals { Scanner, Strategy }
+import ./recording { Recording, Snapshot, kept_from }
+import ./signals { Scanner, Signal, Strategy, among_first, signals_of }
 import ./terms { Fee, Terms }
 import ./trades { Trade }
 
 pub data Ledger {
   by_fold: List<Tally?>,  // none for a fold that was skipped
   all: Tally,
+}
+
+// A trained fold trades with its own model, in its own test period. A skipped one doesn't trade.
+spec fn fold_signals(
+  snapshots: [Snapshot],
+  outcome: FoldResult,
+  timing: Timing,
+  given: Terms,
+) -> [Signal] {
+  fitted = outcome.trained?.fitted else return []
+  signals_of(snapshots, Strategy {
+    fitted,
+    period: outcome.fold.testing,
+    timing,
+    threshold: given.threshold,
+  })
+}
+
+// Whether the test periods are in time order, and within the recording.
+spec fn are_laid_out(outcomes: [FoldResult], snapshots: [Snapshot]) -> Bool {
+  every later, after in outcomes {
+    snapshots.size > 0
+      and snapshots[0].time
+        <= after.fold.testing.start
+        <= after.fold.testing.end
+        <= snapshots[snapshots.size - 1].time
+      and every before in outcomes[..later] { before.fold.testing.end <= after.fold.testing.start }
+  }
 }
 
 // Returns each fold's trades, of which a skipped fold has none.
@@ -20,8 +50,23 @@ fn trade_folds(
   timing: Timing,
   given: Terms,
 ) -> List<List<Trade>> {
+  spec snapshots = recorded.snapshots
+  proved require are_laid_out(outcomes, snapshots)
+
+  claim result.size == outcomes.size
+  claim every index, traded in result {
+    traded.map(trade => trade.signal) == fold_signals(snapshots, outcomes[index], timing, given)
+  }
+
   var scanner = Scanner.new(timing.lookback), made = List<List<Trade>>()
-  for outcome in outcomes {
+  for done, outcome in outcomes {
+    invariant made.size == done
+    invariant done == outcomes.size
+      or scanner.is_before(snapshots, timing.lookback, outcomes[done].fold.testing.start)
+    invariant every index, traded in made {
+      traded.map(trade => trade.signal) == fold_signals(snapshots, outcomes[index], timing, given)
+    }
+
     if outcome.trained is some(trained) {
       period = outcome.fold.testing
       strategy = Strategy { fitted: trained.fitted, period, timing, threshold: given.threshold }
@@ -45,6 +90,8 @@ fn count_trades(edit tally: Tally, recorded: Recording, made: [Trade], fee: Fee)
 }
 
 pub fn run(recorded: Recording, outcomes: [FoldResult], timing: Timing, given: Terms) -> Ledger {
+  proved require are_laid_out(outcomes, recorded.snapshots)
+
   var by_fold = List<Tally?>(), all = Tally {}
   for index, made in trade_folds(recorded, outcomes, timing, given) {
     var tally = Tally {}
@@ -54,4 +101,45 @@ pub fn run(recorded: Recording, outcomes: [FoldResult], timing: Timing, given: T
   }
 
   Ledger { by_fold, all }
+}
+
+// Whether the outcome is that of one of the trained folds in these results.
+spec fn is_trained_in(outcome: FoldResult, results: Results) -> Bool {
+  outcome.trained is not none and any other in results.fold_results { identical(other, outcome) }
+}
+
+// Trading never sees the future. Replace all that follows the first `shared` snapshots, including
+// those that are left out. If a fold has the same periods and is still trained, the same ones of
+// the shared snapshots begin trades, and the same way.
+pub proof fn future_changes_no_signal(
+  one: Recording,
+  other: Recording,
+  shared: Int,
+  asked: Experiment,
+  given: Terms,
+  was: FoldResult,
+  now: FoldResult,
+) {
+  require 0 <= shared <= min(one.added.size, other.added.size)
+  require identical(one.added[..shared], other.added[..shared])
+  require was.fold == now.fold
+
+  spec kept = kept_from(one.added[..shared]).size
+  claim if experiment.run(one, asked) returns some(before) and is_trained_in(was, before) {
+    if experiment.run(other, asked) returns some(after) and is_trained_in(now, after) {
+      among_first(fold_signals(one.snapshots, was, asked.timing(), given), kept)
+        == among_first(fold_signals(other.snapshots, now, asked.timing(), given), kept)
+    }
+  }
+
+  shared_signals_stand(one, shared, was, asked.timing(), given)
+  shared_signals_stand(other, shared, now, asked.timing(), given)
+
+  // If any shared snapshot is in the test period, so that it could trade, the models are the same.
+  start = was.fold.testing.start
+  if shared > 0 and one.added[shared - 1].time >= start {
+    recording.earlier_are_among_first(one.added, shared, start)
+    recording.earlier_are_among_first(other.added, shared, start)
+    experiment.future_changes_no_model(one, other, asked, was.fold)
+  }
 }

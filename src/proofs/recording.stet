@@ -30,3 +30,32 @@ pub proof fn earlier_come_first(snapshots: [Snapshot], moment: Moment) {
     earlier_come_first(before, moment)
   }
 }
+
+// What's kept of the first `count` snapshots depends on no later one.
+pub proof fn kept_come_first(added: [Snapshot], count: Int) {
+  require 0 <= count <= added.size
+
+  spec kept = kept_from(added[..count])
+  claim kept.size <= kept_from(added).size and identical(kept_from(added)[..kept.size], kept)
+
+  if count < added.size { kept_come_first(added[..added.size - 1], count) }
+}
+
+// Once the first `count` snapshots have reached a moment, no later one is before it.
+pub proof fn earlier_are_among_first(added: [Snapshot], count: Int, moment: Moment) {
+  require is_in_order(added), 0 < count <= added.size, added[count - 1].time >= moment
+
+  claim identical(earlier_than(added, moment), earlier_than(added[..count], moment))
+
+  if count < added.size {
+    earlier_are_among_first(added[..added.size - 1], count, moment)
+  }
+}
+
+pub proof fn kept_are_no_later(added: [Snapshot], moment: Moment) {
+  require every snapshot in added { snapshot.time < moment }
+
+  claim every kept in kept_from(added) { kept.time < moment }
+
+  if not added.is_empty() { kept_are_no_later(added[..added.size - 1], moment) }
+}
