@@ -4,10 +4,11 @@ part proofs/trading
 
 import ./dataset { Timing }
 import ./experiment { Experiment, FoldResult, Results }
+import ./folds { Period }
 import ./profits { Profit, Tally }
 import ./recording { Recording, Snapshot, kept_from }
 import ./signals { Scanner, Signal, Strategy, among_first, signals_of }
-import ./terms { Fee, Terms }
+import ./terms { Delay, Fee, Terms }
 import ./trades { Trade }
 
 pub data Ledger {
@@ -43,6 +44,19 @@ spec fn are_laid_out(outcomes: [FoldResult], snapshots: [Snapshot]) -> Bool {
   }
 }
 
+// Whether each trade closes before any later one opens, in its own fold or in a later one.
+spec fn are_one_at_a_time(made: [List<Trade>]) -> Bool {
+  every fold, traded in made {
+    every index, trade in traded {
+      trade.opening.precedes(trade.closing)
+        and (every before in traded[..index] { before.closing.precedes(trade.opening) })
+        and every earlier in made[..fold] {
+          every before in earlier { before.closing.precedes(trade.opening) }
+        }
+    }
+  }
+}
+
 // Returns each fold's trades, of which a skipped fold has none.
 fn trade_folds(
   recorded: Recording,
@@ -51,12 +65,18 @@ fn trade_folds(
   given: Terms,
 ) -> List<List<Trade>> {
   spec snapshots = recorded.snapshots
-  proved require are_laid_out(outcomes, snapshots)
+  proved require are_laid_out(outcomes, snapshots), given.delay < timing.horizon
 
   claim result.size == outcomes.size
   claim every index, traded in result {
     traded.map(trade => trade.signal) == fold_signals(snapshots, outcomes[index], timing, given)
   }
+
+  claim every traded in result {
+    every trade in traded { trade.is_filled(snapshots, timing, given.delay) }
+  }
+
+  claim are_one_at_a_time(result)
 
   var scanner = Scanner.new(timing.lookback), made = List<List<Trade>>()
   for done, outcome in outcomes {
@@ -65,6 +85,10 @@ fn trade_folds(
       or scanner.is_before(snapshots, timing.lookback, outcomes[done].fold.testing.start)
     invariant every index, traded in made {
       traded.map(trade => trade.signal) == fold_signals(snapshots, outcomes[index], timing, given)
+    }
+
+    invariant every index, traded in made {
+      are_kept_to(traded, outcomes[index].fold.testing, snapshots, timing, given.delay)
     }
 
     if outcome.trained is some(trained) {
@@ -77,6 +101,7 @@ fn trade_folds(
     }
   }
 
+  proof never_overlap(made, outcomes, snapshots, timing, given.delay)
   made
 }
 
@@ -90,7 +115,7 @@ fn count_trades(edit tally: Tally, recorded: Recording, made: [Trade], fee: Fee)
 }
 
 pub fn run(recorded: Recording, outcomes: [FoldResult], timing: Timing, given: Terms) -> Ledger {
-  proved require are_laid_out(outcomes, recorded.snapshots)
+  proved require are_laid_out(outcomes, recorded.snapshots), given.delay < timing.horizon
 
   var by_fold = List<Tally?>(), all = Tally {}
   for index, made in trade_folds(recorded, outcomes, timing, given) {

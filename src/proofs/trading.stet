@@ -28,3 +28,48 @@ proof fn shared_signals_stand(
     }
   }
 }
+
+// Whether the trades are filled by the rules, and their horizons follow one another in the period.
+spec fn are_kept_to(
+  traded: [Trade],
+  period: Period,
+  snapshots: [Snapshot],
+  timing: Timing,
+  delay: Delay,
+) -> Bool {
+  every index, trade in traded {
+    trade.is_filled(snapshots, timing, delay)
+      and trade.opening.precedes(trade.closing)
+      and period.start <= trade.signal.time
+      and period.end - trade.signal.time >= timing.horizon
+      and every before in traded[..index] {
+        trade.signal.time - before.signal.time >= timing.horizon
+      }
+  }
+}
+
+proof fn never_overlap(
+  made: [List<Trade>],
+  outcomes: [FoldResult],
+  snapshots: [Snapshot],
+  timing: Timing,
+  delay: Delay,
+) {
+  require recording.is_in_order(snapshots), are_laid_out(outcomes, snapshots)
+  require made.size == outcomes.size
+  require every index, traded in made {
+    are_kept_to(traded, outcomes[index].fold.testing, snapshots, timing, delay)
+  }
+
+  claim are_one_at_a_time(made)
+
+  prove every one: Trade, next: Trade {
+    if one.is_filled(snapshots, timing, delay)
+        and next.is_filled(snapshots, timing, delay)
+        and next.signal.time - one.signal.time >= timing.horizon {
+      one.closing.precedes(next.opening)
+    }
+  } by {
+    trades.closes_first(snapshots, one, next, timing, delay)
+  }
+}
