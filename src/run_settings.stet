@@ -204,10 +204,28 @@ pub fn Settings.experiment(self, recorded: Recording) -> Experiment {
 
 // Returns none if trading is off.
 pub fn Settings.trading_terms(self) -> Terms? {
+  claim fails == (@threshold is not none and @delay >= @horizon)
+  claim if succeeds {
+    match result {
+      some(given) => @threshold == given.threshold and @fee == given.fee and @delay == given.delay
+      none => @threshold is none
+    }
+  }
+
   threshold = try @threshold
   if @delay >= @horizon {
     fail refusal("delay has to be shorter than horizon, unless trade is off")
   }
 
   Terms { threshold, fee: @fee, delay: @delay }
+}
+
+// A run's models and scores come from its experiment, which trade, fee and delay don't change.
+pub proof fn trading_changes_no_experiment(one: Settings, other: Settings, recorded: Recording) {
+  require other
+    == Settings { ..one, threshold: other.threshold, fee: other.fee, delay: other.delay }
+
+  claim if one.experiment(recorded) returns before {
+    if other.experiment(recorded) returns after { before == after }
+  }
 }

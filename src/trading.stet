@@ -7,7 +7,7 @@ import ./experiment { Experiment, FoldResult, Results }
 import ./folds { Period }
 import ./profits { Profit, Tally }
 import ./recording { Recording, Snapshot, kept_from }
-import ./signals { Scanner, Signal, Strategy, among_first, signals_of }
+import ./signals { Scanner, Side, Signal, Strategy, among_first, signals_of }
 import ./terms { Delay, Fee, Terms }
 import ./trades { Trade }
 
@@ -105,7 +105,14 @@ fn trade_folds(
   made
 }
 
+spec fn count_side(found: [Signal], side: Side) -> Int {
+  found.count(signal => signal.side == side)
+}
+
 fn count_trades(edit tally: Tally, recorded: Recording, made: [Trade], fee: Fee) {
+  claim tally.buys == old tally.buys + count_side(made.map(trade => trade.signal), :buy)
+  claim tally.sells == old tally.sells + count_side(made.map(trade => trade.signal), :sell)
+
   for trade in made {
     opening = recorded.snapshots[trade.opening.book]
     closing = recorded.snapshots[trade.closing.book]
@@ -115,10 +122,28 @@ fn count_trades(edit tally: Tally, recorded: Recording, made: [Trade], fee: Fee)
 }
 
 pub fn run(recorded: Recording, outcomes: [FoldResult], timing: Timing, given: Terms) -> Ledger {
-  proved require are_laid_out(outcomes, recorded.snapshots), given.delay < timing.horizon
+  spec snapshots = recorded.snapshots
+  proved require are_laid_out(outcomes, snapshots), given.delay < timing.horizon
+
+  // Every trade that's begun is counted once in its fold, and once in all.
+  spec begun = outcomes.map(outcome => fold_signals(snapshots, outcome, timing, given))
+  claim result.by_fold.size == outcomes.size
+  claim every index, traded in result.by_fold {
+    (traded is none) == (outcomes[index].trained is none)
+      and if traded is some(tally) {
+        tally.buys == count_side(begun[index], :buy)
+          and tally.sells == count_side(begun[index], :sell)
+      }
+  }
+
+  claim result.all.buys == begun.sum(found => count_side(found, :buy))
+  claim result.all.sells == begun.sum(found => count_side(found, :sell))
 
   var by_fold = List<Tally?>(), all = Tally {}
   for index, made in trade_folds(recorded, outcomes, timing, given) {
+    invariant all.buys == begun[..index].sum(found => count_side(found, :buy))
+    invariant all.sells == begun[..index].sum(found => count_side(found, :sell))
+
     var tally = Tally {}
     count_trades(edit tally, recorded, made, given.fee)
     count_trades(edit all, recorded, made, given.fee)
