@@ -2,7 +2,7 @@
 
 Does the shape of an order book predict where its mid-price goes next? Give this tool your recorded
 snapshots. It trains a small logistic model for each walk-forward fold, and reports the fold's hit
-rate, log loss, calibration and weights.
+rate, log loss, calibration and weights. It can also paper-trade the forecasts, to see if they pay.
 
     stet build -o tmp/predict
     python3 examples/make_sample.py 3 > tmp/sample.csv    # three days of made-up snapshots
@@ -10,7 +10,7 @@ rate, log loss, calibration and weights.
 
 Pick features from the list with Space and Enter. The prompt then offers a line of settings:
 
-    > features=imb10,flow horizon=10s lookback=30s train=auto test=auto folds=5 min_rows=30 max_age=1m
+    > features=imb10,flow horizon=10s lookback=30s train=auto test=auto folds=5 min_rows=30 max_age=1m trade=off fee=0bp delay=0s
 
 Edit it, or add a word such as `folds=2` at its end, and press Enter. After each run the line comes
 back for another change. End it with `pick` for the list again, or with `help` or `quit`. From a
@@ -43,6 +43,50 @@ period in which the price only fell. The last fold is skipped if `test` is no lo
 because the recording's last horizon has no labels. (If the two are equal, snapshots that share the
 period's very first moment have labels, and can be enough for a low `min_rows`.)
 
+## Paper trading
+
+A hit rate doesn't say whether forecasts pay. Set `trade`, and the report gains a last section:
+
+    echo 'features=imb10,flow folds=2 trade=50%' | tmp/predict tmp/sample.csv
+
+    Paper trades, in basis points per trade (trade=50% fee=0bp delay=0s)
+      fold   buys  sells    won     move  spread     fee      net  margin
+      1     2,613  2,565  22.4%  +0.0029  0.0120  0.0000  -0.0091  0.0005
+      2     2,462  2,716  22.9%  +0.0034  0.0121  0.0000  -0.0087  0.0005
+      all   5,075  5,281  22.6%  +0.0031  0.0120  0.0000  -0.0089  0.0004
+    The trades lost money.
+
+These are the models that hit 57.7% above, and the spread costs about four times what they gain.
+
+Each trained fold trades one unit with its own model. It goes through its test period's kept
+snapshots, even those that made no row. It buys if the forecast of up is at least `trade`, or else
+sells if the forecast of down is. It passes over a snapshot that's less than a horizon after the one
+that began the last trade, whose horizon ends after the test period does, or whose book one lookback
+before is more than `max_age` old.
+
+A trade opens `delay` after its snapshot, and closes one horizon after that snapshot. Each fill buys
+at the ask, or sells at the bid, of the book at that moment. If that book is more than `max_age` old,
+the fill waits for the next kept snapshot, whatever that costs, and the report counts such trades.
+
+| Column | Meaning |
+|-|-|
+| `won` | The share of trades whose net is above zero. Breaking even isn't winning |
+| `move` | The mid-price's change in the trade's favor |
+| `spread` | Half of each fill's spread, added |
+| `fee` | The fee on both fills |
+| `net` | The move, less the spread and the fee |
+| `margin` | Two standard errors of the mean net |
+
+Each trade is measured in basis points (0.01%) of its opening book's mid-price, and then they're
+averaged. With 30 trades or more in `all`, the last line says that they made or lost money if the net
+is further from zero than the margin, and otherwise that the result could be luck.
+
+**Fills ignore the book's sizes.** Each gets the best price however little was offered there, and
+never moves the market, so real orders may do worse.
+
+**Trying many settings finds luck.** The margin allows for one try. Try enough features, horizons and
+thresholds on one recording, and some will "make money" by chance. Check those on a newer recording.
+
 ## Settings and features
 
 | Setting | Meaning |
@@ -54,6 +98,9 @@ period's very first moment have labels, and can be enough for a low `min_rows`.)
 | `folds` | The number of folds. Their test periods run back to back, up to the recording's end |
 | `min_rows` | A fold is skipped unless its training rows and its test rows each have this many ups and this many downs |
 | `max_age` | A snapshot makes no row if the book is more than this old one horizon after it, or one lookback before it |
+| `trade` | The least forecast that's paper-traded, from `50%` to `99%` with at most two decimals, or `off` |
+| `fee` | What each fill is charged on its price, from `0bp` to `1000bp` with at most two decimals |
+| `delay` | How long after its snapshot a trade opens: a length, or `0s`. While `trade` is on, it has to be shorter than `horizon` |
 
 The book at a moment is the last kept snapshot up to then, and its age is the time since that
 snapshot. So `max_age`, which is `1m` by default, leaves out the rows that would be read across a
@@ -79,7 +126,8 @@ ending is read as it stands, even if a crash cut it, so a last cell that was cut
 | `buy_volume`, `sell_volume` | Optional: how much takers bought and sold since the snapshot before |
 
 On four cores, 90 days at one snapshot a second (7.8 million rows, 820 MB) load in 6 seconds. A
-five-fold run then takes 6 seconds, and the program uses about 1 GB.
+five-fold run then takes 6 seconds, and the program uses about 1 GB. Paper trading adds 1 to 3
+seconds.
 
 ## What's proved, and what's tested
 
@@ -104,19 +152,32 @@ Proved, for every recording and every setting, of each run that finishes:
   Its scores are that model's, on each row of its test period once. The baseline is scored on the
   same rows, and its forecast comes from the training rows alone.
 - A fold is skipped if it has fewer than `min_rows` ups or downs, and only then.
+- **Trading never sees the future.** Change any snapshots after a given one, even ones that share its
+  time or are left out. If its fold has the same periods and is still trained, that changes neither
+  whether it begins a trade, nor which way.
+- A trained fold passes over just the snapshots described above, and decides on each of the others by
+  its own model's forecast. A skipped fold doesn't trade. Comparing a forecast with `trade` is only
+  tested.
+- Every trade that's begun is opened and closed, on the books described above. It's counted once, as
+  a buy or a sell, in its fold and in `all`.
+- Two trades are never open at once, even across folds, and however long a fill waits.
+- `trade`, `fee` and `delay` change no model and no score.
 - The results that a line gets are those of a run with the settings that were read from it.
 - Once a line's settings are read and its windows are sized, it's run if its folds fit in the
-  recording, unless there are more folds than snapshots.
+  recording, unless there are more folds than snapshots, or `trade` is on and `delay` isn't shorter
+  than `horizon`. A line with such a `delay` is never run.
 - A line that's refused, or that asks for help, changes no setting. Spotting a bad setting is only
   tested.
 
 The proofs begin with the snapshots and settings that have been read, and end with the results that
 the report is given. They say which data each number comes from, and not that its formula is right.
+Of the paper trades' figures, they cover only the counts of buys and sells.
 
 Only tested: reading the files and the settings, that no line of a file is lost, which features are
 offered, the size of an `auto` window, the features' formulas, the arithmetic of scaling, training
-and scoring, the count of rows without a move, the printed report, and the prompt.
-test/reference.py checks the counts, weights and scores against a separate, plain version, on a
-recording with gaps, shared times and crossed books.
+and scoring, the count of rows without a move, what each trade made, the trades' averages, margin
+and verdict, the count of those that waited, the printed report, and the prompt. test/reference.py
+checks the counts, weights, scores and trades against a separate, plain version, on a recording with
+gaps, shared times and crossed books.
 
 Checked as the program runs: each cell's range, and the guards against overflow and bad indexes.
