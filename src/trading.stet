@@ -83,10 +83,8 @@ fn trade_folds(
     invariant made.size == done
     invariant done == outcomes.size
       or scanner.is_before(snapshots, timing.lookback, outcomes[done].fold.testing.start)
-    invariant every index, traded in made {
-      traded.map(trade => trade.signal) == fold_signals(snapshots, outcomes[index], timing, given)
-    }
 
+    // No trade is due after its own period, so the folds needn't know of each other's trades.
     invariant every index, traded in made {
       are_kept_to(traded, outcomes[index].fold.testing, snapshots, timing, given.delay)
     }
@@ -141,8 +139,9 @@ pub fn run(recorded: Recording, outcomes: [FoldResult], timing: Timing, given: T
 
   var by_fold = List<Tally?>(), all = Tally {}
   for index, made in trade_folds(recorded, outcomes, timing, given) {
+    // `all` has the trades of the folds so far.
     invariant all.buys == begun[..index].sum(found => count_side(found, :buy))
-    invariant all.sells == begun[..index].sum(found => count_side(found, :sell))
+      and all.sells == begun[..index].sum(found => count_side(found, :sell))
 
     var tally = Tally {}
     count_trades(edit tally, recorded, made, given.fee)

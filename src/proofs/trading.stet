@@ -63,6 +63,7 @@ proof fn never_overlap(
 
   claim are_one_at_a_time(made)
 
+  // Any two signals are at least a horizon apart, since each one's horizon lies within its period.
   prove every one: Trade, next: Trade {
     if one.is_filled(snapshots, timing, delay)
         and next.is_filled(snapshots, timing, delay)
