@@ -81,6 +81,9 @@ Each trade is measured in basis points (0.01%) of its opening book's mid-price, 
 averaged. With 30 trades or more in `all`, the last line says that they made or lost money if the net
 is further from zero than the margin, and otherwise that the result could be luck.
 
+A skipped fold doesn't trade, even if it was skipped for its test rows, which you couldn't have known
+in advance. So `all` says nothing of a period in which the price only fell.
+
 **Fills ignore the book's sizes.** Each gets the best price however little was offered there, and
 never moves the market, so real orders may do worse.
 
