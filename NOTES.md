@@ -1,7 +1,10 @@
 # Notes
 
 ## Open questions about the spec
-None.
+Should `max_age=auto` be allowed to look ahead? The ticket takes the median step of the whole
+recording, test periods included. That lets later snapshots decide which rows a fold trains on, and
+which snapshots trade, against rules 8 and 10. The rules are kept, so where that would happen the
+median comes from the recording's opening instead, as set out below.
 
 ## Rules that must always hold
 1. In every fold, every training row is earlier than every test row by at least the horizon, so no
@@ -21,6 +24,8 @@ None.
 11. Every trade that's begun is closed and counted.
 12. Two trades are never open at once, even across folds.
 13. `trade`, `fee` and `delay` change no model and no score.
+14. Apart from the line that says what was chosen, a run with `max_age=auto` reports exactly what a
+    run with the printed length does.
 
 ## Other rules that a user would notice
 - The next move is the mid-price one horizon later, against the mid-price now. Rows where it's the
@@ -49,6 +54,18 @@ None.
   whichever features are chosen. So a gap that lies wholly between those moments leaves the row in.
 - A snapshot that's left out for age isn't counted as a row without a move. It still serves as the
   book, and gives its trades, for other rows, and the folds' periods don't depend on `max_age`.
+- `max_age=auto` is ten times the median step between kept snapshots, unrounded. Steps of zero don't
+  count, and of two middle steps it takes the shorter. A run has one length, for rows and trades.
+- That median is the whole recording's, unless its length and the opening's disagree on whether a
+  snapshot is left out of training for age, or passed over by trading for age. Then it's the opening's.
+- The opening is the snapshots less than `train` + `horizon` after the first. It doesn't run up to
+  the first test period, since a longer recording would move that, and change a fold that stays put.
+- The two lengths are compared on every snapshot from the first training period to the last, and
+  from the first test period to the last horizon, even if it has no move, its fold is skipped or
+  `trade` is off. So `features`, `min_rows` and `trade` never change the length.
+- An opening with no step sets no limit. If the whole recording's length disagrees with that, the
+  line is refused, naming `max_age`.
+- The `auto` length stops at about 36,000 years, which no book's age can pass.
 - Snapshots in the recording's last horizon have no label, and are neither rows nor counted.
 - In the recording's first lookback, flow and momentum use as much of the past as there is, and only
   the book's age a horizon later matters.
