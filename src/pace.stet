@@ -1,6 +1,11 @@
 // Works out max_age=auto from the recorder's usual time between snapshots.
-import ./folds { Length }
-import ./recording { Snapshot }
+import ./folds { Layout, Length, Period }
+import ./recording { Recording, Snapshot }
+
+// No book is ever older than this, which is the longest Duration.
+const no_limit = Duration.from_seconds(Int.max_value())
+
+pub fn max_age_for(usual_step: Length) -> Length { usual_step * 10 }
 
 // Returns the median time from one snapshot to the next, and the shorter of two middle ones. Steps
 // of zero don't count, so it's none if all of the snapshots share a time.
@@ -15,4 +20,59 @@ fn median_step(snapshots: [Snapshot]) -> Length? {
   if steps.is_empty() { return none }
   steps.sort_by_int(step => step.micros())
   steps[(steps.size - 1) / 2]
+}
+
+// Returns the snapshots of the recording's first train + horizon. They come before every test
+// period, however far the recording goes on.
+fn opening(recorded: Recording, layout: Layout) -> [Snapshot] {
+  first = recorded.snapshots.first() else return []
+  end = first.time + layout.training + layout.horizon
+  recorded.snapshots[..recorded.snapshots.partition_point(other => other.time < end)]
+}
+
+// Returns how old the book is at a moment, both in microseconds, or 0 if there's no book yet.
+fn book_age(recorded: Recording, moment: Int) -> Int {
+  passed = recorded.snapshots.partition_point(other => other.time.micros() <= moment)
+  book = recorded.snapshots[..passed].last() else return 0
+  moment - book.time.micros()
+}
+
+// Whether the two limits leave the same snapshots out of the training periods, and have trading
+// pass over the same ones in the test periods.
+fn limits_agree(
+  recorded: Recording,
+  layout: Layout,
+  lookback: Length,
+  one: Length,
+  other: Length,
+) -> Bool {
+  end = recorded.period()?.end else return true
+  first_test = end - layout.testing * layout.count
+  training = Period {
+    start: first_test - layout.horizon - layout.training,
+    end: end - layout.testing - layout.horizon,
+  }
+
+  recorded.snapshots.all(now => {
+    before = book_age(recorded, now.time.micros() - lookback.micros())
+    older = max(before, book_age(recorded, now.time.micros() + layout.horizon.micros()))
+    may_trade = now.time >= first_test and end - now.time >= layout.horizon
+    (not training.has(now.time) or (older > one.micros()) == (older > other.micros()))
+      and (not may_trade or (before > one.micros()) == (before > other.micros()))
+  })
+}
+
+// Returns the whole recording's median step, unless that would let later snapshots change a model
+// or an earlier trade. Then it returns the opening's, which is none if the opening has no step.
+pub fn usual_step(recorded: Recording, layout: Layout, lookback: Length) -> Length? {
+  overall = try median_step(recorded.snapshots)
+  early = median_step(opening(recorded, layout))
+  if early == overall { return overall }
+
+  early_limit = early.map(step => max_age_for(step)) else no_limit
+  if limits_agree(recorded, layout, lookback, max_age_for(overall), early_limit) {
+    overall
+  } else {
+    early
+  }
 }
