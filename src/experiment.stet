@@ -15,6 +15,7 @@ pub data Experiment {
   layout: Layout,
   min_rows: MinRows,
   max_age: Length,
+  usual_step: Length? = none,  // what max_age was worked out from, if it was auto
 }
 
 // The baseline ignores the book, and always forecasts the training rows' share of ups.

@@ -696,11 +696,27 @@ test "the help's settings end with max_age, trade, fee and delay" with scenarios
   })
 }
 
-test "max_age can't be auto" with scenarios {
+test "max_age has to be auto or a length" with scenarios {
   with_tool(() => {
     reason = "max_age has to be a length of time above 0, such as 500ms, 10s, 5m, 2h or 7d"
-    expect run_command("all.csv", input: "max_age=auto\n")
+    expect run_command("all.csv", input: "max_age={each("automatic", "Auto", "off")}\n")
       == CommandResult { exit_code: 1, stdout: "{summary}\n", stderr: "predict: {reason}\n" }
+  })
+}
+
+test "the help says that max_age may be auto" with scenarios {
+  with_tool(() => {
+    expect run_command("all.csv", input: "help").stdout.contains("a lookback before it, or auto\n")
+  })
+}
+
+test "max_age=auto says what it chose, even if every fold is skipped" with scenarios {
+  with_tool(() => {
+    line = "max_age=auto is 10s, ten times the usual 1s between snapshots\n"
+    printed = run_command("all.csv", input: "max_age=auto\n").stdout
+    expect printed.contains(" of testing\n{line}The recording has")
+    expect printed.contains("Every fold was skipped")
+    expect printed.replace(line, "") == run_command("all.csv", input: "max_age=10s\n").stdout
   })
 }
 
@@ -857,6 +873,16 @@ test "a refused line stays to be mended, even after help, until Ctrl-C" with sce
 
     tool.type_text("\u{15}\u{4}")  // Ctrl-U clears the line, and then Ctrl-D ends the input.
     expect tool.wait_for_exit(1s) == 0
+  })
+}
+
+test "the prompt's line keeps max_age=auto" with scenarios {
+  with_tool(() => {
+    tool = start_at_menu()
+    line = "features=spread,imb1,momentum {defaults}"
+    press_for_prompt(tool, "\r", line)
+    press_for_prompt(tool, "max_age=auto\r", line.replace("max_age=1m", "max_age=auto"))
+    expect screen(tool).contains("max_age=auto is 10s")
   })
 }
 

@@ -45,17 +45,22 @@ fn heading(results: Results, asked: Experiment) -> Text {
   horizon = durations.format(asked.layout.horizon)
   training = durations.format(asked.layout.training)
   testing = durations.format(asked.layout.testing)
+  max_age = durations.format(asked.max_age)
   moved = counted(results.row_count, "row")
   flat = results.flat_count.with_commas()
   var text = """
     Predicting the mid-price {horizon} ahead, from {features.names(asked.chosen).join(", ")}
     {counted(asked.layout.count, "fold")}, each with {training} of training and {testing} of testing
-    The recording has {moved} with a move, and {flat} without, which aren't used
 
     """
+  if asked.usual_step is some(step) {
+    usual = durations.format(step)
+    text.add("max_age=auto is {max_age}, ten times the usual {usual} between snapshots\n")
+  }
+
+  text.add("The recording has {moved} with a move, and {flat} without, which aren't used\n")
   if results.stale_count > 0 {
     stale = counted(results.stale_count, "row")
-    max_age = durations.format(asked.max_age)
     text.add("Left out {stale} where the book was more than {max_age} old (max_age)\n")
   }
 

@@ -4,6 +4,7 @@ import ./durations
 import ./experiment { Experiment, MinRows }
 import ./features { Feature }
 import ./folds { FoldCount, Layout, Length }
+import ./pace
 import ./recording { Recording }
 import ./terms { Delay, Fee, Terms, Threshold, TwoPlaces }
 
@@ -15,7 +16,7 @@ pub data Settings {
   testing: Length? = none,
   folds: FoldCount = 5,
   min_rows: MinRows = 30,
-  max_age: Length = 1m,
+  max_age: Length? = 1m,         // none is "auto"
   threshold: Threshold? = none,  // none is "off"
   fee: Fee = 0,
   delay: Delay = 0s,
@@ -29,7 +30,7 @@ pub table Key | description: Str {
   test        | "the length of each test period, or auto"
   folds       | "the number of walk-forward folds"
   min_rows    | "the fewest ups, and downs, that a fold needs to train and to test"
-  max_age     | "how old the book may be, a horizon after a row and a lookback before it"
+  max_age     | "how old the book may be, a horizon after a row and a lookback before it, or auto"
   trade       | "the least forecast to paper-trade, from 50% to 99%, or off"
   fee         | "the fee on each fill's price, from 0bp to 1000bp, where 1bp is 0.01%"
   delay       | "how long after its snapshot a trade opens, such as 0s or 250ms"
@@ -40,8 +41,8 @@ pub data Refusal { message: Text }
 
 fn refusal(message: Str) -> Refusal { Refusal { message } }
 
-fn window_text(window: Length?) -> Text {
-  if window is some(length) { durations.format(length) } else { "auto" }
+fn auto_text(setting: Length?) -> Text {
+  if setting is some(length) { durations.format(length) } else { "auto" }
 }
 
 fn Settings.value(self, key: Key) -> Text {
@@ -49,11 +50,11 @@ fn Settings.value(self, key: Key) -> Text {
     :features => features.names(@chosen).join(",")
     :horizon => durations.format(@horizon)
     :lookback => durations.format(@lookback)
-    :train => window_text(@training)
-    :test => window_text(@testing)
+    :train => auto_text(@training)
+    :test => auto_text(@testing)
     :folds => "{@folds}"
     :min_rows => "{@min_rows}"
-    :max_age => durations.format(@max_age)
+    :max_age => auto_text(@max_age)
     :trade => @threshold.map(threshold => terms.format_threshold(threshold)) else "off"
     :fee => terms.format_fee(@fee)
     :delay => durations.format(@delay)
@@ -80,7 +81,7 @@ fn parse_length(key: Key, text: Str) -> Length {
   fail refusal("{key.name} has to be a length of time above 0, such as 500ms, 10s, 5m, 2h or 7d")
 }
 
-fn parse_window(key: Key, text: Str) -> Length? {
+fn parse_length_or_auto(key: Key, text: Str) -> Length? {
   if text == "auto" { none } else { parse_length(key, text) }
 }
 
@@ -131,11 +132,11 @@ pub fn Settings.changed_by(self, words: [Str], available: [Feature]) -> Settings
       :features => changed.chosen = parse_features(text, available)
       :horizon => changed.horizon = parse_length(key, text)
       :lookback => changed.lookback = parse_length(key, text)
-      :train => changed.training = parse_window(key, text)
-      :test => changed.testing = parse_window(key, text)
+      :train => changed.training = parse_length_or_auto(key, text)
+      :test => changed.testing = parse_length_or_auto(key, text)
       :folds => changed.folds = parse_count(key, text)
       :min_rows => changed.min_rows = parse_count(key, text)
-      :max_age => changed.max_age = parse_length(key, text)
+      :max_age => changed.max_age = parse_length_or_auto(key, text)
       :trade => changed.threshold = parse_threshold(text)
       :fee => changed.fee = parse_fee(text)
       :delay => changed.delay = parse_delay(text)
@@ -176,29 +177,57 @@ pub fn too_short(recorded: Recording) -> Refusal {
   refusal("train + horizon + folds * test has to fit in the recording, which covers {span}")
 }
 
+// If the folds don't fit, a length for max_age wouldn't help, so that's the reason to give.
+fn no_usual_step(recorded: Recording, layout: Layout) -> Refusal {
+  if not (recorded.period() is some(period) and layout.fits(period)) { return too_short(recorded) }
+  refusal(
+    "max_age=auto needs snapshots at two times in the recording's first train + horizon, so give max_age a length"
+  )
+}
+
 pub fn Settings.experiment(self, recorded: Recording) -> Experiment {
   claim if succeeds {
     result.chosen == @chosen
       and result.lookback == @lookback
       and result.min_rows == @min_rows
-      and result.max_age == @max_age
       and result.layout.horizon == @horizon
       and result.layout.count == @folds
       and (@training is none or @training == result.layout.training)
       and (@testing is none or @testing == result.layout.testing)
   }
 
+  claim if succeeds {
+    match @max_age {
+      some(length) => result.max_age == length and result.usual_step is none
+      none => pace.usual_step(recorded, result.layout, @lookback) is some(step)
+        and result.usual_step == step
+        and result.max_age == step * 10
+    }
+  }
+
   // Whether the windows fit is for the run to see.
-  claim fails == (@folds > recorded.snapshots.size or @layout(recorded.span()) is none)
+  claim succeeds
+    == (@folds <= recorded.snapshots.size
+      and @layout(recorded.span()) is some(sized)
+      and (@max_age is not none or pace.usual_step(recorded, sized, @lookback) is not none))
 
   if @folds > recorded.snapshots.size { fail refusal("there are more folds than snapshots") }
   layout = @layout(recorded.span()) else fail too_short(recorded)
+  (max_age, usual_step): (Length, Length?) = match @max_age {
+    some(length) => (length, none)
+    none => {
+      step = pace.usual_step(recorded, layout, @lookback) else fail no_usual_step(recorded, layout)
+      (pace.max_age_for(step), step)
+    }
+  }
+
   Experiment {
     chosen: @chosen,
     lookback: @lookback,
     layout,
     min_rows: @min_rows,
-    max_age: @max_age,
+    max_age,
+    usual_step,
   }
 }
 

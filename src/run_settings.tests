@@ -15,6 +15,8 @@ test "words change only their own settings, and the last one wins" {
   expect typed("folds=2 features=flow,spread,flow train=1.5h folds=8 lookback=2m").line()
     == "features=spread,flow horizon=10s lookback=2m train=1h30m test=auto folds=8 min_rows=30 max_age=1m trade=off fee=0bp delay=0s"
   expect typed("train=1d train=auto") == typed("")
+  expect typed("max_age=auto").line().contains(" max_age=auto ")
+  expect typed("max_age=auto max_age=1m") == typed("")
 }
 
 test "the line for any settings reads back as those settings" (drawn: Settings) {
@@ -110,6 +112,22 @@ test "there can't be more folds than snapshots" {
   expect typed("folds={each(3, Int.max_value())}").experiment(recorded) fails Refusal {
     message: "there are more folds than snapshots",
   }
+}
+
+test "max_age=auto is refused if it would have to come from the test period alone" {
+  recorded =
+    recording_of([snapshot_at(0, 100)] + List.filled_by(101, at => snapshot_at(100 + at, 100)))
+  expect typed("max_age=auto folds=1 train=90s test=100s").experiment(recorded) fails Refusal {
+    message: "max_age=auto needs snapshots at two times in the recording's first train + horizon, so give max_age a length",
+  }
+}
+
+test "with max_age=auto, a recording of one moment is too short" {
+  recorded = recording_of(List.filled(each(1, 3), snapshot_at(0, 100)))
+  expect typed("max_age=auto folds=1 {each("", "train=1s test=1s")}")
+    .experiment(recorded) fails Refusal {
+      message: "train + horizon + folds * test has to fit in the recording, which covers 0s",
+    }
 }
 
 test "delay has to be shorter than horizon, but only while trade is on" {
