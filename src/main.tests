@@ -1,6 +1,7 @@
 // These tests run the real main on a simulated machine.
 import extra/tui
 import server/scenarios { CommandResult, HostProcess, becomes_true, run_command, start_command }
+import ./paced_books
 import ./sample_books
 
 const header = "time_ms,bid_price_1,ask_price_1,bid_size_1,ask_size_1\n"
@@ -644,6 +645,112 @@ test "trade, fee and delay only add a last section to the report" with scenarios
     traded = run_command("all.csv", input: "horizon=1s trade=60% fee=5bp delay=500ms").stdout
     expect traded.starts_with("{plain}Paper trades") and traded.ends_with("lost money.\n\n")
   })
+}
+
+test "max_age=auto is longer for a slow recorder, and still leaves out a gap" with scenarios {
+  input =
+    "features=imb1 folds=1 min_rows=2 horizon=4m lookback=30m train=3h50m test=28m max_age=auto\n"
+  stdout = """
+    46 snapshots over 4h28m, from 2026-01-01T00:00:00.000Z to 2026-01-01T04:28:00.000Z
+
+    Predicting the mid-price 4m ahead, from imb1
+    1 fold, each with 3h50m of training and 28m of testing
+    max_age=auto is 20m, ten times the usual 2m between snapshots
+    The recording has 24 rows with a move, and 5 without, which aren't used
+    Left out 15 rows where the book was more than 20m old (max_age)
+
+    Fold 1
+      train  2026-01-01T00:06:00.000Z to 2026-01-01T03:56:00.000Z  5 up, 4 down
+      test   2026-01-01T04:00:00.000Z to 2026-01-01T04:28:00.000Z  7 up, 5 down
+      forecast up  44.0%  56.7%  64.5%
+      went up       0.0%  71.4%  50.0%
+      test rows        1      7      4
+
+    Weights, in log-odds of up per standard deviation
+      fold    bias    imb1
+      1     +0.226  +0.242
+
+    Scores on the test rows
+      fold  hit rate  baseline  log loss  baseline  calibration error
+      1        66.7%     58.3%    0.6674    0.6808              17.1%
+      all      66.7%     58.3%    0.6674    0.6808              17.1%
+    The model's log loss beat the baseline's in 1 of 1 trained fold.
+
+
+    """
+  expect run_on([("book.csv", paced_books.two_minutes)], input) == CommandResult { stdout }
+}
+
+test "max_age=auto is shorter for a fast recorder, and applies to trades too" with scenarios {
+  input = "features=imb1 folds=1 min_rows=2 horizon=1s500ms lookback=200ms train=3s test=8s400ms max_age=auto trade=50%\n"
+  stdout = """
+    82 snapshots over 13s, from 2026-01-01T00:00:00.000Z to 2026-01-01T00:00:13.000Z
+
+    Predicting the mid-price 1s500ms ahead, from imb1
+    1 fold, each with 3s of training and 8s400ms of testing
+    max_age=auto is 1s, ten times the usual 100ms between snapshots
+    The recording has 55 rows with a move, and 5 without, which aren't used
+    Left out 7 rows where the book was more than 1s old (max_age)
+
+    Fold 1
+      train  2026-01-01T00:00:00.100Z to 2026-01-01T00:00:03.100Z  17 up, 9 down
+      test   2026-01-01T00:00:04.600Z to 2026-01-01T00:00:13.000Z  4 up, 10 down
+      forecast up  65.7%  71.8%
+      went up      30.0%  25.0%
+      test rows       10      4
+
+    Weights, in log-odds of up per standard deviation
+      fold    bias    imb1
+      1     +0.642  +0.204
+
+    Scores on the test rows
+      fold  hit rate  baseline  log loss  baseline  calibration error
+      1        28.6%     28.6%    0.9298    0.8792              38.9%
+      all      28.6%     28.6%    0.9298    0.8792              38.9%
+    The model's log loss beat the baseline's in 0 of 1 trained fold.
+
+    Paper trades, in basis points per trade (trade=50% fee=0bp delay=0s)
+      fold  buys  sells    won     move  spread     fee      net   margin
+      1        2      0  50.0%  -0.4966  1.0003  0.0000  -1.4969  13.0023
+      all      2      0  50.0%  -0.4966  1.0003  0.0000  -1.4969  13.0023
+    1 trade waited for a book (max_age)
+    There are too few trades to judge.
+
+
+    """
+  expect run_on([("book.csv", paced_books.ten_a_second)], input) == CommandResult { stdout }
+}
+
+test "max_age=auto follows the median step" with scenarios {
+  input = "features=imb1 folds=1 min_rows=2 horizon=4s train=1m10s test=40s max_age=auto\n"
+  stdout = """
+    44 snapshots over 2m3s, from 2026-01-01T00:00:00.000Z to 2026-01-01T00:02:03.000Z
+
+    Predicting the mid-price 4s ahead, from imb1
+    1 fold, each with 1m10s of training and 40s of testing
+    max_age=auto is 20s, ten times the usual 2s between snapshots
+    The recording has 29 rows with a move, and 12 without, which aren't used
+
+    Fold 1
+      train  2026-01-01T00:00:09.000Z to 2026-01-01T00:01:19.000Z  6 up, 11 down
+      test   2026-01-01T00:01:23.000Z to 2026-01-01T00:02:03.000Z  4 up, 5 down
+      forecast up  35.7%
+      went up      44.4%
+      test rows        9
+
+    Weights, in log-odds of up per standard deviation
+      fold    bias    imb1
+      1     -0.606  -0.038
+
+    Scores on the test rows
+      fold  hit rate  baseline  log loss  baseline  calibration error
+      1        55.6%     55.6%    0.7272    0.7047               8.7%
+      all      55.6%     55.6%    0.7272    0.7047               8.7%
+    The model's log loss beat the baseline's in 0 of 1 trained fold.
+
+
+    """
+  expect run_on([("book.csv", paced_books.uneven_steps)], input) == CommandResult { stdout }
 }
 
 test "crossed snapshots are counted" with scenarios {

@@ -1,0 +1,191 @@
+// Small recordings, for the tests of max_age=auto in main.tests.
+
+// A snapshot every two minutes, with a gap of three hours.
+pub const two_minutes = """
+  time_ms,bid_price_1,ask_price_1,bid_size_1,ask_size_1
+  1767225600000,100.00,100.01,4,9
+  1767225720000,99.99,100.00,8,2
+  1767225840000,100.02,100.03,8,5
+  1767225960000,100.05,100.06,8,9
+  1767226080000,100.02,100.03,3,4
+  1767226200000,100.05,100.06,9,7
+  1767226320000,100.08,100.09,2,3
+  1767226440000,100.11,100.12,1,5
+  1767226560000,100.09,100.10,7,7
+  1767226680000,100.07,100.08,8,3
+  1767226800000,100.09,100.10,3,8
+  1767226920000,100.10,100.11,7,5
+  1767227040000,100.12,100.13,7,6
+  1767227160000,100.09,100.10,4,6
+  1767227280000,100.06,100.07,1,5
+  1767238080000,100.03,100.04,3,6
+  1767238200000,100.00,100.01,2,4
+  1767238320000,99.97,99.98,5,5
+  1767238440000,99.98,99.99,8,2
+  1767238560000,99.96,99.97,7,3
+  1767238680000,99.97,99.98,7,2
+  1767238800000,99.98,99.99,1,7
+  1767238920000,99.95,99.96,9,5
+  1767239040000,99.98,99.99,1,5
+  1767239160000,99.99,100.00,9,1
+  1767239280000,99.98,99.99,5,5
+  1767239400000,99.97,99.98,6,6
+  1767239520000,99.95,99.96,7,7
+  1767239640000,99.93,99.94,7,9
+  1767239760000,99.92,99.93,9,5
+  1767239880000,99.90,99.91,4,5
+  1767240000000,99.88,99.89,9,5
+  1767240120000,99.91,99.92,7,6
+  1767240240000,99.92,99.93,3,1
+  1767240360000,99.95,99.96,8,6
+  1767240480000,99.92,99.93,5,8
+  1767240600000,99.91,99.92,1,6
+  1767240720000,99.89,99.90,5,6
+  1767240840000,99.90,99.91,6,6
+  1767240960000,99.93,99.94,7,2
+  1767241080000,99.92,99.93,3,5
+  1767241200000,99.95,99.96,5,4
+  1767241320000,99.97,99.98,7,2
+  1767241440000,99.98,99.99,6,4
+  1767241560000,99.96,99.97,3,2
+  1767241680000,99.94,99.95,4,8
+
+  """
+
+// Ten snapshots a second, with a gap of five seconds.
+pub const ten_a_second = """
+  time_ms,bid_price_1,ask_price_1,bid_size_1,ask_size_1
+  1767225600000,100.00,100.01,6,8
+  1767225600100,100.02,100.03,4,8
+  1767225600200,100.01,100.02,5,4
+  1767225600300,100.04,100.05,5,5
+  1767225600400,100.02,100.03,5,1
+  1767225600500,100.01,100.02,5,1
+  1767225600600,100.00,100.01,1,8
+  1767225600700,99.98,99.99,5,4
+  1767225600800,100.00,100.01,7,2
+  1767225600900,100.02,100.03,9,3
+  1767225601000,100.05,100.06,1,5
+  1767225601100,100.04,100.05,1,9
+  1767225601200,100.02,100.03,3,5
+  1767225601300,100.04,100.05,8,2
+  1767225601400,100.05,100.06,1,8
+  1767225601500,100.07,100.08,8,2
+  1767225601600,100.05,100.06,2,8
+  1767225601700,100.08,100.09,3,4
+  1767225601800,100.06,100.07,1,9
+  1767225601900,100.05,100.06,7,6
+  1767225602000,100.07,100.08,2,4
+  1767225602100,100.09,100.10,2,9
+  1767225602200,100.08,100.09,7,1
+  1767225602300,100.09,100.10,1,7
+  1767225602400,100.08,100.09,5,4
+  1767225602500,100.07,100.08,4,9
+  1767225602600,100.06,100.07,2,3
+  1767225602700,100.08,100.09,1,7
+  1767225602800,100.06,100.07,8,8
+  1767225602900,100.08,100.09,1,4
+  1767225603000,100.06,100.07,9,7
+  1767225603100,100.05,100.06,2,7
+  1767225603200,100.08,100.09,2,8
+  1767225603300,100.10,100.11,7,4
+  1767225603400,100.09,100.10,7,7
+  1767225603500,100.12,100.13,3,6
+  1767225603600,100.09,100.10,3,7
+  1767225603700,100.08,100.09,1,8
+  1767225603800,100.06,100.07,2,2
+  1767225603900,100.04,100.05,4,9
+  1767225604000,100.01,100.02,8,9
+  1767225604100,100.00,100.01,2,2
+  1767225604200,99.97,99.98,1,8
+  1767225604300,99.96,99.97,1,9
+  1767225604400,99.94,99.95,2,6
+  1767225604500,99.92,99.93,2,4
+  1767225604600,99.91,99.92,1,1
+  1767225604700,99.92,99.93,4,1
+  1767225604800,99.90,99.91,1,7
+  1767225604900,99.93,99.94,9,4
+  1767225605000,99.94,99.95,9,5
+  1767225610000,99.97,99.98,9,4
+  1767225610100,99.99,100.00,6,3
+  1767225610200,100.02,100.03,3,2
+  1767225610300,100.03,100.04,6,5
+  1767225610400,100.00,100.01,2,3
+  1767225610500,100.01,100.02,2,4
+  1767225610600,100.03,100.04,7,2
+  1767225610700,100.02,100.03,8,2
+  1767225610800,100.03,100.04,3,3
+  1767225610900,100.04,100.05,6,2
+  1767225611000,100.01,100.02,7,5
+  1767225611100,100.00,100.01,4,6
+  1767225611200,99.97,99.98,7,1
+  1767225611300,99.99,100.00,2,4
+  1767225611400,99.97,99.98,1,4
+  1767225611500,99.95,99.96,9,6
+  1767225611600,99.96,99.97,7,6
+  1767225611700,99.95,99.96,7,4
+  1767225611800,99.97,99.98,1,7
+  1767225611900,99.96,99.97,8,1
+  1767225612000,99.95,99.96,1,3
+  1767225612100,99.92,99.93,4,5
+  1767225612200,99.89,99.90,7,1
+  1767225612300,99.90,99.91,9,9
+  1767225612400,99.89,99.90,6,2
+  1767225612500,99.92,99.93,8,3
+  1767225612600,99.95,99.96,5,7
+  1767225612700,99.98,99.99,3,1
+  1767225612800,100.00,100.01,8,6
+  1767225612900,99.99,100.00,5,7
+  1767225613000,99.97,99.98,8,1
+
+  """
+
+// Steps of half a second, two seconds and nine seconds.
+pub const uneven_steps = """
+  time_ms,bid_price_1,ask_price_1,bid_size_1,ask_size_1
+  1767225600000,100.00,100.01,1,2
+  1767225600500,99.99,100.00,3,5
+  1767225602500,99.97,99.98,1,3
+  1767225604500,99.95,99.96,9,6
+  1767225613500,99.92,99.93,9,5
+  1767225615500,99.91,99.92,6,8
+  1767225617500,99.89,99.90,7,9
+  1767225618000,99.88,99.89,4,4
+  1767225620000,99.89,99.90,3,3
+  1767225622000,99.86,99.87,9,9
+  1767225631000,99.85,99.86,8,7
+  1767225633000,99.88,99.89,6,6
+  1767225635000,99.86,99.87,8,3
+  1767225635500,99.84,99.85,8,9
+  1767225637500,99.83,99.84,8,9
+  1767225639500,99.80,99.81,6,8
+  1767225648500,99.82,99.83,9,8
+  1767225650500,99.80,99.81,6,3
+  1767225652500,99.83,99.84,8,5
+  1767225653000,99.81,99.82,9,9
+  1767225655000,99.78,99.79,7,5
+  1767225657000,99.81,99.82,9,6
+  1767225666000,99.78,99.79,2,6
+  1767225668000,99.81,99.82,4,2
+  1767225670000,99.82,99.83,1,5
+  1767225670500,99.79,99.80,2,9
+  1767225672500,99.78,99.79,4,4
+  1767225674500,99.79,99.80,1,1
+  1767225683500,99.81,99.82,4,1
+  1767225685500,99.82,99.83,2,1
+  1767225687500,99.81,99.82,1,6
+  1767225688000,99.83,99.84,3,3
+  1767225690000,99.80,99.81,7,1
+  1767225692000,99.81,99.82,1,1
+  1767225701000,99.79,99.80,2,5
+  1767225703000,99.77,99.78,5,8
+  1767225705000,99.74,99.75,1,5
+  1767225705500,99.72,99.73,3,8
+  1767225707500,99.73,99.74,6,2
+  1767225709500,99.74,99.75,3,9
+  1767225718500,99.71,99.72,8,9
+  1767225720500,99.73,99.74,6,5
+  1767225722500,99.71,99.72,7,1
+  1767225723000,99.74,99.75,3,1
+
+  """
