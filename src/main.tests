@@ -753,6 +753,161 @@ test "max_age=auto follows the median step" with scenarios {
   expect run_on([("book.csv", paced_books.uneven_steps)], input) == CommandResult { stdout }
 }
 
+test "max_age=auto doesn't count steps of zero" with scenarios {
+  input = "features=imb1 folds=1 min_rows=2 horizon=3s train=42s test=24s max_age=auto\n"
+  stdout = """
+    73 snapshots over 1m12s, from 2026-01-01T00:00:00.000Z to 2026-01-01T00:01:12.000Z
+
+    Predicting the mid-price 3s ahead, from imb1
+    1 fold, each with 42s of training and 24s of testing
+    max_age=auto is 30s, ten times the usual 3s between snapshots
+    The recording has 65 rows with a move, and 7 without, which aren't used
+
+    Fold 1
+      train  2026-01-01T00:00:03.000Z to 2026-01-01T00:00:45.000Z  12 up, 25 down
+      test   2026-01-01T00:00:48.000Z to 2026-01-01T00:01:12.000Z  14 up, 9 down
+      forecast up  27.9%  35.5%  42.8%
+      went up      62.5%  63.6%  50.0%
+      test rows        8     11      4
+
+    Weights, in log-odds of up per standard deviation
+      fold    bias    imb1
+      1     -0.745  +0.253
+
+    Scores on the test rows
+      fold  hit rate  baseline  log loss  baseline  calibration error
+      1        39.1%     39.1%    0.8130    0.8388              26.8%
+      all      39.1%     39.1%    0.8130    0.8388              26.8%
+    The model's log loss beat the baseline's in 1 of 1 trained fold.
+
+
+    """
+  expect run_on([("book.csv", paced_books.in_threes)], input) == CommandResult { stdout }
+}
+
+test "max_age=auto counts steps between kept snapshots" with scenarios {
+  input = "features=imb1 folds=1 min_rows=2 horizon=2s train=34s test=22s max_age=auto\n"
+  stdout = """
+    31 snapshots over 1m, from 2026-01-01T00:00:00.000Z to 2026-01-01T00:01:00.000Z
+    Left out 30 crossed or one-sided snapshots
+
+    Predicting the mid-price 2s ahead, from imb1
+    1 fold, each with 34s of training and 22s of testing
+    max_age=auto is 20s, ten times the usual 2s between snapshots
+    The recording has 30 rows with a move, and 0 without, which aren't used
+
+    Fold 1
+      train  2026-01-01T00:00:02.000Z to 2026-01-01T00:00:36.000Z  5 up, 12 down
+      test   2026-01-01T00:00:38.000Z to 2026-01-01T00:01:00.000Z  9 up, 2 down
+      forecast up    4.5%  11.2%  21.3%   37.9%   44.2%   55.6%   75.9%
+      went up      100.0%  50.0%   0.0%  100.0%  100.0%  100.0%  100.0%
+      test rows         2      2      1       1       1       1       3
+
+    Weights, in log-odds of up per standard deviation
+      fold    bias    imb1
+      1     -1.151  +1.240
+
+    Scores on the test rows
+      fold  hit rate  baseline  log loss  baseline  calibration error
+      1        54.5%     18.2%    1.1073    1.0646              47.7%
+      all      54.5%     18.2%    1.1073    1.0646              47.7%
+    The model's log loss beat the baseline's in 0 of 1 trained fold.
+
+
+    """
+  expect run_on([("book.csv", paced_books.half_crossed)], input) == CommandResult { stdout }
+}
+
+test "max_age=auto stays for later lines, until it's changed" with scenarios {
+  input = "features=imb1 folds=1 min_rows=2 horizon=12s lookback=1s train=52s test=30s max_age=auto\nmin_rows=1\nmax_age=1m\n"
+  stdout = """
+    82 snapshots over 1m34s, from 2026-01-01T00:00:00.000Z to 2026-01-01T00:01:34.000Z
+
+    Predicting the mid-price 12s ahead, from imb1
+    1 fold, each with 52s of training and 30s of testing
+    max_age=auto is 10s, ten times the usual 1s between snapshots
+    The recording has 60 rows with a move, and 7 without, which aren't used
+    Left out 3 rows where the book was more than 10s old (max_age)
+
+    Fold 1
+      train  2026-01-01T00:00:00.000Z to 2026-01-01T00:00:52.000Z  9 up, 22 down
+      test   2026-01-01T00:01:04.000Z to 2026-01-01T00:01:34.000Z  4 up, 14 down
+      forecast up  24.5%  34.4%  41.8%
+      went up      11.1%  33.3%  33.3%
+      test rows        9      6      3
+
+    Weights, in log-odds of up per standard deviation
+      fold    bias    imb1
+      1     -0.910  -0.281
+
+    Scores on the test rows
+      fold  hit rate  baseline  log loss  baseline  calibration error
+      1        77.8%     77.8%    0.5048    0.5416               8.4%
+      all      77.8%     77.8%    0.5048    0.5416               8.4%
+    The model's log loss beat the baseline's in 1 of 1 trained fold.
+
+    Predicting the mid-price 12s ahead, from imb1
+    1 fold, each with 52s of training and 30s of testing
+    max_age=auto is 10s, ten times the usual 1s between snapshots
+    The recording has 60 rows with a move, and 7 without, which aren't used
+    Left out 3 rows where the book was more than 10s old (max_age)
+
+    Fold 1
+      train  2026-01-01T00:00:00.000Z to 2026-01-01T00:00:52.000Z  9 up, 22 down
+      test   2026-01-01T00:01:04.000Z to 2026-01-01T00:01:34.000Z  4 up, 14 down
+      forecast up  24.5%  34.4%  41.8%
+      went up      11.1%  33.3%  33.3%
+      test rows        9      6      3
+
+    Weights, in log-odds of up per standard deviation
+      fold    bias    imb1
+      1     -0.910  -0.281
+
+    Scores on the test rows
+      fold  hit rate  baseline  log loss  baseline  calibration error
+      1        77.8%     77.8%    0.5048    0.5416               8.4%
+      all      77.8%     77.8%    0.5048    0.5416               8.4%
+    The model's log loss beat the baseline's in 1 of 1 trained fold.
+
+    Predicting the mid-price 12s ahead, from imb1
+    1 fold, each with 52s of training and 30s of testing
+    The recording has 62 rows with a move, and 8 without, which aren't used
+
+    Fold 1
+      train  2026-01-01T00:00:00.000Z to 2026-01-01T00:00:52.000Z  9 up, 24 down
+      test   2026-01-01T00:01:04.000Z to 2026-01-01T00:01:34.000Z  4 up, 14 down
+      forecast up  18.6%  24.1%  34.6%  42.3%
+      went up       0.0%  12.5%  40.0%  33.3%
+      test rows        2      8      5      3
+
+    Weights, in log-odds of up per standard deviation
+      fold    bias    imb1
+      1     -1.005  -0.328
+
+    Scores on the test rows
+      fold  hit rate  baseline  log loss  baseline  calibration error
+      1        77.8%     77.8%    0.4947    0.5364              10.2%
+      all      77.8%     77.8%    0.4947    0.5364              10.2%
+    The model's log loss beat the baseline's in 1 of 1 trained fold.
+
+
+    """
+  expect run_on([("book.csv", paced_books.short_outage)], input) == CommandResult { stdout }
+}
+
+test "a word that only begins with auto is refused" with scenarios {
+  input = "features=imb1 horizon=2s folds=1 max_age=automatic\n"
+  stdout = """
+    31 snapshots over 1m, from 2026-01-01T00:00:00.000Z to 2026-01-01T00:01:00.000Z
+    Left out 30 crossed or one-sided snapshots
+
+
+    """
+  reason = "max_age has to be a length of time above 0, such as 500ms, 10s, 5m, 2h or 7d"
+  expect run_on([("book.csv", paced_books.half_crossed)], input)
+    == CommandResult { exit_code: 1, stdout, stderr: "predict: {reason}\n" }
+}
+
 test "crossed snapshots are counted" with scenarios {
   with_tool(() => {
     expect run_command("crossed.csv all.csv").stdout

@@ -189,3 +189,237 @@ pub const uneven_steps = """
   1767225723000,99.74,99.75,3,1
 
   """
+
+// Three snapshots share each time.
+pub const in_threes = """
+  time_ms,bid_price_1,ask_price_1,bid_size_1,ask_size_1
+  1767225600000,100.00,100.01,3,2
+  1767225600000,100.02,100.03,8,8
+  1767225600000,100.05,100.06,4,2
+  1767225603000,100.07,100.08,7,7
+  1767225603000,100.04,100.05,1,8
+  1767225603000,100.02,100.03,4,2
+  1767225606000,100.04,100.05,1,9
+  1767225606000,100.03,100.04,7,4
+  1767225606000,100.01,100.02,9,4
+  1767225609000,99.99,100.00,9,4
+  1767225609000,100.01,100.02,4,8
+  1767225609000,99.99,100.00,7,9
+  1767225612000,100.02,100.03,5,2
+  1767225612000,100.05,100.06,9,7
+  1767225612000,100.02,100.03,4,5
+  1767225615000,100.00,100.01,8,9
+  1767225615000,99.98,99.99,1,8
+  1767225615000,99.97,99.98,7,7
+  1767225618000,100.00,100.01,9,6
+  1767225618000,100.01,100.02,9,2
+  1767225618000,100.02,100.03,7,6
+  1767225621000,100.00,100.01,8,1
+  1767225621000,100.02,100.03,7,3
+  1767225621000,100.03,100.04,1,4
+  1767225624000,100.00,100.01,9,4
+  1767225624000,100.02,100.03,6,8
+  1767225624000,100.00,100.01,1,7
+  1767225627000,99.97,99.98,3,9
+  1767225627000,100.00,100.01,1,8
+  1767225627000,99.98,99.99,4,9
+  1767225630000,99.96,99.97,6,7
+  1767225630000,99.98,99.99,9,6
+  1767225630000,99.96,99.97,4,3
+  1767225633000,99.93,99.94,2,9
+  1767225633000,99.95,99.96,2,2
+  1767225633000,99.96,99.97,5,4
+  1767225636000,99.98,99.99,3,6
+  1767225636000,100.00,100.01,3,5
+  1767225636000,99.97,99.98,5,5
+  1767225639000,99.95,99.96,8,8
+  1767225639000,99.96,99.97,7,6
+  1767225639000,99.94,99.95,5,2
+  1767225642000,99.92,99.93,9,4
+  1767225642000,99.95,99.96,1,4
+  1767225642000,99.94,99.95,1,3
+  1767225645000,99.92,99.93,7,9
+  1767225645000,99.91,99.92,9,8
+  1767225645000,99.92,99.93,1,7
+  1767225648000,99.89,99.90,6,7
+  1767225648000,99.88,99.89,3,4
+  1767225648000,99.89,99.90,2,5
+  1767225651000,99.87,99.88,7,5
+  1767225651000,99.88,99.89,1,4
+  1767225651000,99.85,99.86,9,1
+  1767225654000,99.87,99.88,2,4
+  1767225654000,99.84,99.85,7,4
+  1767225654000,99.86,99.87,7,5
+  1767225657000,99.89,99.90,6,7
+  1767225657000,99.91,99.92,4,6
+  1767225657000,99.88,99.89,6,7
+  1767225660000,99.89,99.90,2,7
+  1767225660000,99.86,99.87,9,8
+  1767225660000,99.89,99.90,1,2
+  1767225663000,99.90,99.91,9,4
+  1767225663000,99.88,99.89,9,5
+  1767225663000,99.90,99.91,2,5
+  1767225666000,99.89,99.90,8,3
+  1767225666000,99.92,99.93,2,6
+  1767225666000,99.91,99.92,7,3
+  1767225669000,99.92,99.93,7,2
+  1767225669000,99.95,99.96,2,5
+  1767225669000,99.93,99.94,9,2
+  1767225672000,99.91,99.92,2,1
+
+  """
+
+// A snapshot each second, of which every other one is crossed.
+pub const half_crossed = """
+  time_ms,bid_price_1,ask_price_1,bid_size_1,ask_size_1
+  1767225600000,100.00,100.01,7,7
+  1767225601000,100.01,100.00,9,8
+  1767225602000,100.01,100.02,7,5
+  1767225603000,100.03,100.02,4,9
+  1767225604000,100.03,100.04,3,5
+  1767225605000,100.02,100.01,5,9
+  1767225606000,100.02,100.03,3,5
+  1767225607000,100.01,100.00,6,8
+  1767225608000,100.01,100.02,9,2
+  1767225609000,100.03,100.02,4,9
+  1767225610000,100.03,100.04,8,8
+  1767225611000,100.06,100.05,9,1
+  1767225612000,100.06,100.07,2,7
+  1767225613000,100.03,100.02,1,8
+  1767225614000,100.03,100.04,6,4
+  1767225615000,100.06,100.05,2,4
+  1767225616000,100.06,100.07,4,4
+  1767225617000,100.05,100.04,8,2
+  1767225618000,100.05,100.06,2,6
+  1767225619000,100.02,100.01,8,2
+  1767225620000,100.02,100.03,5,9
+  1767225621000,100.00,99.99,9,6
+  1767225622000,100.00,100.01,9,4
+  1767225623000,100.03,100.02,5,8
+  1767225624000,100.03,100.04,2,7
+  1767225625000,100.01,100.00,5,3
+  1767225626000,100.01,100.02,4,3
+  1767225627000,100.00,99.99,5,8
+  1767225628000,100.00,100.01,2,2
+  1767225629000,99.97,99.96,3,1
+  1767225630000,99.97,99.98,2,9
+  1767225631000,99.94,99.93,9,5
+  1767225632000,99.94,99.95,9,4
+  1767225633000,99.93,99.92,7,5
+  1767225634000,99.93,99.94,8,8
+  1767225635000,99.90,99.89,6,2
+  1767225636000,99.90,99.91,6,2
+  1767225637000,99.92,99.91,6,4
+  1767225638000,99.92,99.93,4,1
+  1767225639000,99.95,99.94,4,6
+  1767225640000,99.95,99.96,3,6
+  1767225641000,99.93,99.92,2,3
+  1767225642000,99.93,99.94,4,1
+  1767225643000,99.96,99.95,9,2
+  1767225644000,99.96,99.97,1,2
+  1767225645000,99.99,99.98,2,7
+  1767225646000,99.99,100.00,2,6
+  1767225647000,100.00,99.99,1,4
+  1767225648000,100.00,100.01,3,2
+  1767225649000,100.02,100.01,1,1
+  1767225650000,100.02,100.03,9,7
+  1767225651000,100.05,100.04,5,2
+  1767225652000,100.05,100.06,4,2
+  1767225653000,100.08,100.07,7,3
+  1767225654000,100.08,100.09,1,9
+  1767225655000,100.10,100.09,2,7
+  1767225656000,100.10,100.11,4,5
+  1767225657000,100.08,100.07,8,3
+  1767225658000,100.08,100.09,4,1
+  1767225659000,100.11,100.10,3,6
+  1767225660000,100.11,100.12,9,5
+
+  """
+
+// A snapshot each second, with a gap of 14 seconds.
+pub const short_outage = """
+  time_ms,bid_price_1,ask_price_1,bid_size_1,ask_size_1
+  1767225600000,100.00,100.01,1,2
+  1767225601000,99.99,100.00,3,5
+  1767225602000,99.97,99.98,1,3
+  1767225603000,99.95,99.96,9,6
+  1767225604000,99.92,99.93,9,5
+  1767225605000,99.91,99.92,6,8
+  1767225606000,99.89,99.90,7,9
+  1767225607000,99.88,99.89,4,4
+  1767225608000,99.89,99.90,3,3
+  1767225609000,99.86,99.87,9,9
+  1767225610000,99.85,99.86,8,7
+  1767225611000,99.88,99.89,6,6
+  1767225612000,99.86,99.87,8,3
+  1767225613000,99.84,99.85,8,9
+  1767225614000,99.83,99.84,8,9
+  1767225615000,99.80,99.81,6,8
+  1767225616000,99.82,99.83,9,8
+  1767225617000,99.80,99.81,6,3
+  1767225618000,99.83,99.84,8,5
+  1767225619000,99.81,99.82,9,9
+  1767225620000,99.78,99.79,7,5
+  1767225621000,99.81,99.82,9,6
+  1767225622000,99.78,99.79,2,6
+  1767225623000,99.81,99.82,4,2
+  1767225624000,99.82,99.83,1,5
+  1767225625000,99.79,99.80,2,9
+  1767225626000,99.78,99.79,4,4
+  1767225627000,99.79,99.80,1,1
+  1767225628000,99.81,99.82,4,1
+  1767225629000,99.82,99.83,2,1
+  1767225630000,99.81,99.82,1,6
+  1767225644000,99.83,99.84,3,3
+  1767225645000,99.80,99.81,7,1
+  1767225646000,99.81,99.82,1,1
+  1767225647000,99.79,99.80,2,5
+  1767225648000,99.77,99.78,5,8
+  1767225649000,99.74,99.75,1,5
+  1767225650000,99.72,99.73,3,8
+  1767225651000,99.73,99.74,6,2
+  1767225652000,99.74,99.75,3,9
+  1767225653000,99.71,99.72,8,9
+  1767225654000,99.73,99.74,6,5
+  1767225655000,99.71,99.72,7,1
+  1767225656000,99.74,99.75,3,1
+  1767225657000,99.76,99.77,3,3
+  1767225658000,99.77,99.78,4,9
+  1767225659000,99.74,99.75,4,4
+  1767225660000,99.77,99.78,5,2
+  1767225661000,99.80,99.81,6,5
+  1767225662000,99.83,99.84,9,1
+  1767225663000,99.84,99.85,7,3
+  1767225664000,99.85,99.86,2,4
+  1767225665000,99.86,99.87,3,4
+  1767225666000,99.87,99.88,9,8
+  1767225667000,99.89,99.90,7,4
+  1767225668000,99.86,99.87,4,7
+  1767225669000,99.84,99.85,1,7
+  1767225670000,99.81,99.82,2,8
+  1767225671000,99.83,99.84,2,6
+  1767225672000,99.81,99.82,6,5
+  1767225673000,99.80,99.81,7,2
+  1767225674000,99.81,99.82,1,8
+  1767225675000,99.80,99.81,8,8
+  1767225676000,99.79,99.80,2,1
+  1767225677000,99.81,99.82,5,2
+  1767225678000,99.80,99.81,4,2
+  1767225679000,99.83,99.84,8,3
+  1767225680000,99.85,99.86,2,5
+  1767225681000,99.86,99.87,6,7
+  1767225682000,99.85,99.86,1,8
+  1767225683000,99.84,99.85,8,5
+  1767225684000,99.82,99.83,3,6
+  1767225685000,99.80,99.81,8,7
+  1767225686000,99.78,99.79,5,7
+  1767225687000,99.79,99.80,5,9
+  1767225688000,99.77,99.78,2,2
+  1767225689000,99.78,99.79,9,3
+  1767225690000,99.76,99.77,2,1
+  1767225691000,99.75,99.76,7,4
+  1767225692000,99.72,99.73,6,8
+  1767225693000,99.71,99.72,2,3
+  1767225694000,99.68,99.69,7,2
+
+  """
