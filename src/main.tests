@@ -908,6 +908,20 @@ test "a word that only begins with auto is refused" with scenarios {
     == CommandResult { exit_code: 1, stdout, stderr: "predict: {reason}\n" }
 }
 
+test "with max_age=auto, the test period's pace doesn't change the model" with scenarios {
+  // Training has a gap of 6 seconds, which the whole recording's 2s would leave out rows for.
+  past = zigzag(0, 40) + zigzag(45, 100).trim_prefix(header)
+  (step_ms, count) = each((1000, 100), (200, 500))
+  future = List.filled_by(count + 1, at => "{100_000 + at * step_ms},{100 + at % 2},103,1,1\n")
+  files: [(Str, [u8])] = [("book.csv", past + future.join(""))]
+
+  settings = "features=imb1 horizon=3s lookback=2s train=97s test=100s folds=1 min_rows=5"
+  printed = run_on(files, "{settings} max_age=auto").stdout
+  expect printed.contains("of 1 trained fold")
+  expect printed.replace("max_age=auto is 10s, ten times the usual 1s between snapshots\n", "")
+    == run_on(files, "{settings} max_age=10s").stdout
+}
+
 test "crossed snapshots are counted" with scenarios {
   with_tool(() => {
     expect run_command("crossed.csv all.csv").stdout

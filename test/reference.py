@@ -10,21 +10,17 @@ import sys
 from fractions import Fraction
 
 HORIZON, LOOKBACK, TRAIN, TEST, FOLDS = 5_000, 20_000, 600_000, 240_000, 2  # times are in ms
-MAX_AGE = 2_000
 TRADE, FEE, DELAY = 0.575, Fraction("0.01") / 10_000, 2_250
-SETTINGS = (
-    "horizon=5s lookback=20s train=10m test=4m folds=2 max_age=2s"
-    " trade=57.5% fee=0.01bp delay=2250ms\n"
-)
+SETTINGS = "horizon=5s lookback=20s train=10m test=4m folds=2 trade=57.5% fee=0.01bp delay=2250ms"
 
 
-def make_recording():
+def make_recording(steps_at):
     """Returns the sample as CSV and as records, with uneven gaps, repeated times and bad books."""
     maker = os.path.join(os.path.dirname(__file__), "..", "examples", "make_sample.py")
     lines = subprocess.check_output([sys.executable, maker, "0.02"], text=True).splitlines()
     rng, now = random.Random(2), 0
     for index in range(1, len(lines)):
-        now += rng.choice([0, 250, 1000, 1000, 2500])
+        now += rng.choice(steps_at(now))
         _, bid, ask, rest = lines[index].split(",", 3)
         if rng.random() < 0.1:
             bid, ask = rng.choice([(ask, bid), ("", ask), (bid, ""), ("0", ask)])
@@ -65,23 +61,49 @@ def features(past):
     ]
 
 
-def is_old(books, moment):
+def is_old(books, max_age, moment):
     ages = [moment - other["time_ms"] for other in books if other["time_ms"] <= moment]
-    return bool(ages) and min(ages) > MAX_AGE
+    return bool(ages) and min(ages) > max_age
 
 
-def is_stale(books, book):
+def is_stale(books, max_age, book):
     """Whether the book is too old a horizon after this snapshot, or a lookback before it."""
-    return is_old(books, book["time_ms"] + HORIZON) or is_old(books, book["time_ms"] - LOOKBACK)
+    return any(is_old(books, max_age, book["time_ms"] + shift) for shift in (HORIZON, -LOOKBACK))
 
 
-def rows_between(books, start, end):
+def median_step(books):
+    steps = [after["time_ms"] - before["time_ms"] for before, after in zip(books, books[1:])]
+    return statistics.median_low(step for step in steps if step > 0)
+
+
+def usual_step(books):
+    """The whole recording's, unless it judges training or trading otherwise than the opening's."""
+    end = books[-1]["time_ms"]
+    first_test = end - FOLDS * TEST
+    between = lambda start, stop: [book for book in books if start <= book["time_ms"] < stop]
+    training = between(first_test - HORIZON - TRAIN, end - TEST - HORIZON)
+    trading = between(first_test, end - HORIZON + 1)
+    verdicts = lambda step: (
+        [is_stale(books, 10 * step, book) for book in training],
+        [is_old(books, 10 * step, book["time_ms"] - LOOKBACK) for book in trading],
+    )
+    overall = median_step(books)
+    early = median_step(between(0, books[0]["time_ms"] + TRAIN + HORIZON))
+    return overall if verdicts(overall) == verdicts(early) else early
+
+
+def length(ms):
+    seconds, rest = divmod(int(ms), 1000)
+    return (f"{seconds}s" if seconds else "") + (f"{rest}ms" if rest else "")
+
+
+def rows_between(books, max_age, start, end):
     rows = []
     for index, book in enumerate(books):
         due = book["time_ms"] + HORIZON
         if start <= book["time_ms"] < end and due <= books[-1]["time_ms"]:
             later = [other for other in books if other["time_ms"] <= due][-1]
-            if mid(later) != mid(book) and not is_stale(books, book):
+            if mid(later) != mid(book) and not is_stale(books, max_age, book):
                 rows.append((features(books[: index + 1]), mid(later) > mid(book)))
     return rows
 
@@ -125,18 +147,18 @@ def score_line(label, model, baseline):
     return f"{label} {hits} {log_loss(model)} {log_loss(baseline)} {error:.1%}"
 
 
-def fill(books, moment):
+def fill(books, max_age, moment):
     """Returns the exact bid and ask that a fill gets."""
-    if is_old(books, moment):
+    if is_old(books, max_age, moment):
         book = next(other for other in books if other["time_ms"] > moment)
     else:
         book = [other for other in books if other["time_ms"] <= moment][-1]
     return Fraction(str(book["bid_price_1"])), Fraction(str(book["ask_price_1"]))
 
 
-def trade(books, began, is_buy):
+def trade(books, max_age, began, is_buy):
     moments = began + DELAY, began + HORIZON
-    (bid, ask), (later_bid, later_ask) = (fill(books, moment) for moment in moments)
+    (bid, ask), (later_bid, later_ask) = (fill(books, max_age, moment) for moment in moments)
     paid, got = (ask, later_bid) if is_buy else (later_ask, bid)
     amounts = {
         "move": (later_bid + later_ask - bid - ask) / (2 if is_buy else -2),
@@ -145,18 +167,19 @@ def trade(books, began, is_buy):
         "net": got * (1 - FEE) - paid * (1 + FEE),
     }
     points = {name: 10_000 * amount / ((bid + ask) / 2) for name, amount in amounts.items()}
-    return {**points, "is_buy": is_buy, "waited": any(is_old(books, when) for when in moments)}
+    waited = any(is_old(books, max_age, when) for when in moments)
+    return {**points, "is_buy": is_buy, "waited": waited}
 
 
-def trades_between(books, start, end, forecast):
+def trades_between(books, max_age, start, end, forecast):
     trades, last = [], -math.inf
     for index, book in enumerate(books):
         now = book["time_ms"]
         if now < start or now - last < HORIZON or now + HORIZON > end:
             continue
         up = forecast(features(books[: index + 1]))
-        if max(up, 1 - up) >= TRADE and not is_old(books, now - LOOKBACK):
-            trades.append(trade(books, now, up >= TRADE))
+        if max(up, 1 - up) >= TRADE and not is_old(books, max_age, now - LOOKBACK):
+            trades.append(trade(books, max_age, now, up >= TRADE))
             last = now
     return trades
 
@@ -170,21 +193,26 @@ def trade_line(label, trades):
     return f"{label} {buys} {len(trades) - buys} {won:.1%} {figures} {margin:.4f}"
 
 
-def expected_lines(recorded):
+def expected_lines(recorded, max_age):
     books = usable(recorded)
+    if max_age is None:
+        step = usual_step(books)
+        max_age = 10 * step
+        usual = f"ten times the usual {length(step)} between snapshots"
+        yield f"max_age=auto is {length(max_age)}, {usual}"
     yield f"Left out {len(recorded) - len(books)} crossed or one-sided snapshots"
     labeled = [book for book in books if book["time_ms"] + HORIZON <= books[-1]["time_ms"]]
-    stale = sum(is_stale(books, book) for book in labeled)
-    moved = len(rows_between(books, 0, math.inf))
+    stale = sum(is_stale(books, max_age, book) for book in labeled)
+    moved = len(rows_between(books, max_age, 0, math.inf))
     flat = len(labeled) - stale - moved
     yield f"has {moved:,} rows with a move, and {flat:,} without, which aren't used"
-    yield f"Left out {stale:,} rows where the book was more than 2s old (max_age)"
+    yield f"Left out {stale:,} rows where the book was more than {length(max_age)} old (max_age)"
 
     all_model, all_baseline, all_trades = [], [], []
     for fold in range(1, FOLDS + 1):
         start = books[-1]["time_ms"] - (FOLDS - fold + 1) * TEST
-        training = rows_between(books, start - HORIZON - TRAIN, start - HORIZON)
-        testing = rows_between(books, start, start + TEST)
+        training = rows_between(books, max_age, start - HORIZON - TRAIN, start - HORIZON)
+        testing = rows_between(books, max_age, start, start + TEST)
         for rows in (training, testing):
             yield f"{sum(up for _, up in rows)} up, {sum(not up for _, up in rows)} down"
 
@@ -203,7 +231,8 @@ def expected_lines(recorded):
         all_model += model
         all_baseline += baseline
 
-        trades = trades_between(books, start, start + TEST, lambda raw: chance(weights, scale(raw)))
+        forecast = lambda raw: chance(weights, scale(raw))
+        trades = trades_between(books, max_age, start, start + TEST, forecast)
         yield trade_line(fold, trades)
         all_trades += trades
     yield score_line("all", all_model, all_baseline)
@@ -211,11 +240,22 @@ def expected_lines(recorded):
     yield f"{sum(each['waited'] for each in all_trades)} trades waited for a book (max_age)"
 
 
-text, books = make_recording()
-with open("uneven.csv", "w") as file:
-    file.write(text)
-report = subprocess.check_output([os.environ["PROGRAM"], "uneven.csv"], input=SETTINGS, text=True)
-printed = [" " + " ".join(line.split()) for line in report.splitlines()]
-for expected in expected_lines(books):
-    if not any(line.endswith(" " + expected) for line in printed):
-        sys.exit(f"expected a line that ends with: {expected}\n{report}")
+def check(steps_at, max_age):
+    """Takes the steps that may follow each time, and a max_age that's None for auto."""
+    text, books = make_recording(steps_at)
+    with open("uneven.csv", "w") as file:
+        file.write(text)
+    settings = f"{SETTINGS} " + (f"max_age={length(max_age)}" if max_age else "max_age=auto min_rows=1")
+    command = [os.environ["PROGRAM"], "uneven.csv"]
+    report = subprocess.check_output(command, input=settings, text=True)
+    printed = [" " + " ".join(line.split()) for line in report.splitlines()]
+    for expected in expected_lines(books, max_age):
+        if not any(line.endswith(" " + expected) for line in printed):
+            sys.exit(f"expected a line that ends with: {expected}\n{report}")
+
+
+check(lambda now: [0, 250, 1000, 1000, 2500], 2_000)
+check(lambda now: [0, 100, 250, 250, 250, 400, 4000], None)
+
+# The recorder speeds up after its opening, so the whole recording's median can't be used.
+check(lambda now: [0, 300, 300, 300, 4000] if now < 610_000 else [150] * 6 + [4000], None)
