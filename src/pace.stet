@@ -1,4 +1,6 @@
 // Works out max_age=auto from the recorder's usual time between snapshots.
+part proofs/pace
+
 import ./folds { Layout, Length, Period }
 import ./recording { Recording, Snapshot }
 
@@ -7,11 +9,30 @@ const no_limit = Duration.from_seconds(Int.max_value())
 
 pub fn max_age_for(usual_step: Length) -> Length { usual_step * 10 }
 
+// The times from each snapshot to the next, other than zero.
+spec fn steps_of(snapshots: [Snapshot]) -> [Duration] {
+  if snapshots.size < 2 { return [] }
+  before = snapshots[..snapshots.size - 1]
+  step = snapshots[before.size].time - before[before.size - 1].time
+  if step > 0s { steps_of(before) + [step] } else { steps_of(before) }
+}
+
+// Whether fewer than half of the steps are shorter than `middle`, and at most half are longer.
+spec fn is_median(middle: Duration, steps: [Duration]) -> Bool {
+  2 * steps.count(step => step < middle) < steps.size
+    and 2 * steps.count(step => step > middle) <= steps.size
+}
+
 // Returns the median time from one snapshot to the next, and the shorter of two middle ones. Steps
 // of zero don't count, so it's none if all of the snapshots share a time.
 fn median_step(snapshots: [Snapshot]) -> Length? {
+  claim (result is none) == steps_of(snapshots).is_empty()
+  claim if result is some(middle) { is_median(middle, steps_of(snapshots)) }
+
   var steps = List<Length>()
   for index in 1..snapshots.size {
+    invariant steps == steps_of(snapshots.first_items(index))
+
     if Length.of(snapshots[index].time - snapshots[index - 1].time) is some(step) {
       steps.push(step)
     }
@@ -19,6 +40,7 @@ fn median_step(snapshots: [Snapshot]) -> Length? {
 
   if steps.is_empty() { return none }
   steps.sort_by_int(step => step.micros())
+  proof middle_is_median(steps)
   steps[(steps.size - 1) / 2]
 }
 

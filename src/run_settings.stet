@@ -258,3 +258,14 @@ pub proof fn trading_changes_no_experiment(one: Settings, other: Settings, recor
     if other.experiment(recorded) returns after { before == after }
   }
 }
+
+// A run with max_age=auto is a run with the length that it prints, except that it has a usual step.
+pub proof fn auto_is_its_length(settings: Settings, recorded: Recording, length: Length) {
+  require settings.max_age is none
+
+  claim if settings.experiment(recorded) returns auto and auto.max_age == length {
+    if Settings { ..settings, max_age: length }.experiment(recorded) returns typed {
+      typed == Experiment { ..auto, usual_step: none }
+    }
+  }
+}
