@@ -43,7 +43,7 @@ pub spec fn age_at(snapshots: [Snapshot], moment: Int) -> Int? {
 }
 
 // Whether the book is more than max_age old a horizon after `now`, or a lookback before it.
-spec fn is_stale(snapshots: [Snapshot], now: Moment, timing: Timing) -> Bool {
+pub spec fn is_stale(snapshots: [Snapshot], now: Moment, timing: Timing) -> Bool {
   after = age_at(snapshots, now.micros() + timing.horizon.micros())
   before = age_at(snapshots, now.micros() - timing.lookback.micros())
   (after is some(age) and age > timing.max_age.micros())

@@ -4,6 +4,7 @@ import ./dataset { ClassCounts, Dataset, Row, Timing, count_classes, rows_during
 import ./features { Feature }
 import ./folds { Fold, Layout, Length, Period }
 import ./model { Forecast, Model }
+import ./pace
 import ./recording { Recording, earlier_than }
 import ./scores { Scores, scores_for }
 
@@ -162,6 +163,12 @@ pub fn run(recorded: Recording, experiment: Experiment) -> Results? {
   claim if result is some(results) and recorded.period() is some(period) {
     every outcome in results.fold_results {
       period.start <= outcome.fold.training.start and outcome.fold.testing.end <= period.end
+    }
+  }
+
+  claim if result is some(results) {
+    every outcome in results.fold_results {
+      pace.is_among(outcome.fold, experiment.layout, recorded)
     }
   }
 

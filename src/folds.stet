@@ -72,6 +72,13 @@ pub fn plan(recorded: Period, layout: Layout) -> List<Fold>? {
     }
   }
 
+  // None begins more than `count` test periods before the end.
+  claim if result is some(folds) {
+    every fold in folds {
+      fold.testing.start.micros() >= recorded.end.micros() - layout.count * layout.testing.micros()
+    }
+  }
+
   if not layout.fits(recorded) { return none }
   List.filled_by(
     layout.count,

@@ -1,7 +1,8 @@
 // Works out max_age=auto from the recorder's usual time between snapshots.
 part proofs/pace
 
-import ./folds { Layout, Length, Period }
+import ./dataset { Timing, age_at, is_stale }
+import ./folds { Fold, Layout, Length, Period }
 import ./recording { Recording, Snapshot }
 
 // No book is ever older than this, which is the longest Duration.
@@ -54,9 +55,35 @@ fn opening(recorded: Recording, layout: Layout) -> [Snapshot] {
 
 // Returns how old the book is at a moment, both in microseconds, or 0 if there's no book yet.
 fn book_age(recorded: Recording, moment: Int) -> Int {
+  claim result == (age_at(recorded.snapshots, moment) else 0)
+
   passed = recorded.snapshots.partition_point(other => other.time.micros() <= moment)
   book = recorded.snapshots[..passed].last() else return 0
   moment - book.time.micros()
+}
+
+// Whether another max_age would leave the same snapshots out of the fold's training, and have its
+// trading pass over the same ones.
+pub spec fn acts_as(snapshots: [Snapshot], fold: Fold, timing: Timing, limit: Length) -> Bool {
+  every now in snapshots {
+    before = age_at(snapshots, now.time.micros() - timing.lookback.micros()) else 0
+    (if fold.training.has(now.time) {
+      is_stale(snapshots, now.time, timing)
+        == is_stale(snapshots, now.time, Timing { ..timing, max_age: limit })
+    })
+      and if now.time >= fold.testing.start and fold.testing.end - now.time >= timing.horizon {
+        (before > timing.max_age.micros()) == (before > limit.micros())
+      }
+  }
+}
+
+// Whether the fold has the layout's lengths, and its test period is among the layout's.
+pub spec fn is_among(fold: Fold, layout: Layout, recorded: Recording) -> Bool {
+  recorded.period() is some(period)
+    and layout.fits(period)
+    and layout.describes(fold)
+    and fold.testing.start.micros() >= period.end.micros() - layout.count * layout.testing.micros()
+    and fold.testing.end <= period.end
 }
 
 // Whether the two limits leave the same snapshots out of the training periods, and have trading
@@ -68,6 +95,13 @@ fn limits_agree(
   one: Length,
   other: Length,
 ) -> Bool {
+  spec timing = Timing { horizon: layout.horizon, lookback, max_age: one }
+  claim every fold: Fold {
+    if result and is_among(fold, layout, recorded) {
+      acts_as(recorded.snapshots, fold, timing, other)
+    }
+  }
+
   end = recorded.period()?.end else return true
   first_test = end - layout.testing * layout.count
   training = Period {
@@ -84,9 +118,29 @@ fn limits_agree(
   })
 }
 
+// The max_age that the recording's opening alone would give.
+pub spec fn opening_limit(recorded: Recording, layout: Layout) -> Length {
+  if median_step(opening(recorded, layout)) is some(step) { max_age_for(step) } else { no_limit }
+}
+
 // Returns the whole recording's median step, unless that would let later snapshots change a model
 // or an earlier trade. Then it returns the opening's, which is none if the opening has no step.
 pub fn usual_step(recorded: Recording, layout: Layout, lookback: Length) -> Length? {
+  // Each fold trains and trades as it would by the opening alone.
+  claim if result is some(step) {
+    every fold: Fold {
+      if is_among(fold, layout, recorded) {
+        timing = Timing { horizon: layout.horizon, lookback, max_age: step * 10 }
+        acts_as(recorded.snapshots, fold, timing, opening_limit(recorded, layout))
+      }
+    }
+  }
+
+  claim if result is some(step) {
+    is_median(step, steps_of(recorded.snapshots))
+      or is_median(step, steps_of(opening(recorded, layout)))
+  }
+
   overall = try median_step(recorded.snapshots)
   early = median_step(opening(recorded, layout))
   if early == overall { return overall }

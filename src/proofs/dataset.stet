@@ -98,3 +98,32 @@ pub proof fn period_ignores_later(
   later_rows_are_outside(one, shared, moment, one.size, period, timing)
   later_rows_are_outside(other, shared, moment, other.size, period, timing)
 }
+
+// A period has the same rows under another max_age, if that leaves out the same of its snapshots.
+pub proof fn rows_ignore_limit(
+  snapshots: [Snapshot],
+  count: Int,
+  period: Period,
+  timing: Timing,
+  limit: Length,
+) {
+  spec other = Timing { ..timing, max_age: limit }
+
+  require 0 <= count <= snapshots.size
+  require every now in snapshots {
+    if period.has(now.time) {
+      is_stale(snapshots, now.time, timing) == is_stale(snapshots, now.time, other)
+    }
+  }
+
+  decreases count
+
+  claim identical(
+    rows_during(rows_of(snapshots, count, timing), period),
+    rows_during(rows_of(snapshots, count, other), period),
+  )
+
+  if count > 0 {
+    rows_ignore_limit(snapshots, count - 1, period, timing, limit)
+  }
+}

@@ -12,3 +12,29 @@ proof fn middle_is_median(steps: [Duration]) {
   count_join(steps[..at], steps[at..], step => step < middle)
   count_join(steps[..at + 1], steps[at + 1..], step => step > middle)
 }
+
+// No snapshot from a fold's test period on is in the opening.
+pub proof fn opening_ignores_later(
+  one: Recording,
+  other: Recording,
+  first: Layout,
+  second: Layout,
+  fold: Fold,
+) {
+  spec start = fold.testing.start
+
+  require is_among(fold, first, one), is_among(fold, second, other)
+  require identical(
+    recording.earlier_than(one.added, start),
+    recording.earlier_than(other.added, start),
+  )
+
+  claim opening_limit(one, first) == opening_limit(other, second)
+
+  recording.keeping_ignores_later(one.added, start)
+  recording.keeping_ignores_later(other.added, start)
+  recording.earlier_come_first(one.snapshots, start)
+  recording.earlier_come_first(other.snapshots, start)
+  prove one.snapshots[0].time == other.snapshots[0].time
+  prove identical(opening(one, first), opening(other, second))
+}
