@@ -199,20 +199,31 @@ pub fn run(recorded: Recording, experiment: Experiment) -> Results? {
   }
 }
 
+// Whether the fold trains and trades as it would with `limit` for max_age. That's always so if
+// `limit` is max_age.
+pub spec fn Experiment.acts_as(self, recorded: Recording, fold: Fold, limit: Length) -> Bool {
+  pace.acts_as(recorded.snapshots, fold, @timing(), limit)
+}
+
 // Training never sees the future. Replace every snapshot from the start of a fold's test period on,
-// including those that are left out, and that fold's model is exactly the same.
+// including those that are left out, and that fold's model is exactly the same. The two runs may
+// differ in max_age, as auto ones can, if both act as the same limit.
 pub proof fn future_changes_no_model(
   one: Recording,
   other: Recording,
-  experiment: Experiment,
+  asked: Experiment,
+  again: Experiment,
+  limit: Length,
   fold: Fold,
 ) {
   spec start = fold.testing.start
 
   require identical(earlier_than(one.added, start), earlier_than(other.added, start))
+  require asked.chosen == again.chosen, asked.lookback == again.lookback
+  require asked.acts_as(one, fold, limit), again.acts_as(other, fold, limit)
 
-  claim if run(one, experiment) returns some(before) {
-    if run(other, experiment) returns some(after) {
+  claim if run(one, asked) returns some(before) {
+    if run(other, again) returns some(after) {
       every was in before.fold_results {
         every now in after.fold_results {
           if was.fold == fold and now.fold == fold {
@@ -232,13 +243,23 @@ pub proof fn future_changes_no_model(
       and a.time >= start
       and other.snapshots.last() is some(b)
       and b.time >= start
-      and experiment.layout.describes(fold) {
-    dataset.period_ignores_later(
+      and asked.layout.describes(fold)
+      and again.layout.describes(fold) {
+    timing = Timing { ..asked.timing(), max_age: limit }
+    dataset.period_ignores_later(one.snapshots, other.snapshots, start, fold.training, timing)
+    dataset.rows_ignore_limit(
       one.snapshots,
-      other.snapshots,
-      start,
+      one.snapshots.size,
       fold.training,
-      experiment.timing(),
+      asked.timing(),
+      limit,
+    )
+    dataset.rows_ignore_limit(
+      other.snapshots,
+      other.snapshots.size,
+      fold.training,
+      again.timing(),
+      limit,
     )
   }
 }

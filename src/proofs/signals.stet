@@ -30,3 +30,32 @@ pub proof fn signals_ignore_later(past: [Snapshot], count: Int, strategy: Strate
 
   if count < past.size { signals_ignore_later(past[..past.size - 1], count, strategy) }
 }
+
+// The signals are the same under another max_age, if that passes over the same snapshots.
+pub proof fn signals_ignore_limit(
+  snapshots: [Snapshot],
+  count: Int,
+  strategy: Strategy,
+  limit: Length,
+) {
+  spec timing = strategy.timing
+
+  require recording.is_in_order(snapshots), 0 <= count <= snapshots.size
+  require every now in snapshots {
+    age = dataset.age_at(snapshots, now.time.micros() - timing.lookback.micros()) else 0
+    if now.time >= strategy.period.start and strategy.period.end - now.time >= timing.horizon {
+      (age > timing.max_age.micros()) == (age > limit.micros())
+    }
+  }
+
+  decreases count
+
+  spec other = Strategy { ..strategy, timing: Timing { ..timing, max_age: limit } }
+  claim signals_of(snapshots[..count], strategy) == signals_of(snapshots[..count], other)
+
+  if count > 0 {
+    signals_ignore_limit(snapshots, count - 1, strategy, limit)
+    moment = snapshots[count - 1].time.micros() - timing.lookback.micros()
+    prove dataset.age_at(snapshots[..count], moment) == dataset.age_at(snapshots, moment)
+  }
+}

@@ -29,6 +29,28 @@ proof fn shared_signals_stand(
   }
 }
 
+proof fn fold_ignores_limit(
+  recorded: Recording,
+  outcome: FoldResult,
+  asked: Experiment,
+  limit: Length,
+  given: Terms,
+) {
+  spec snapshots = recorded.snapshots
+  spec timing = asked.timing()
+
+  require asked.acts_as(recorded, outcome.fold, limit)
+
+  claim fold_signals(snapshots, outcome, timing, given)
+    == fold_signals(snapshots, outcome, Timing { ..timing, max_age: limit }, given)
+
+  if outcome.trained is some(trained) {
+    period = outcome.fold.testing
+    strategy = Strategy { fitted: trained.fitted, period, timing, threshold: given.threshold }
+    signals.signals_ignore_limit(snapshots, snapshots.size, strategy, limit)
+  }
+}
+
 // Whether the trades are filled by the rules, and their horizons follow one another in the period.
 spec fn are_kept_to(
   traded: [Trade],

@@ -1,0 +1,95 @@
+// Proves that a line's settings can't let a run see the future, even where an auto setting is
+// worked out from the recording.
+import ./experiment { Experiment, FoldResult }
+import ./folds { Fold, Length }
+import ./pace
+import ./recording { Recording, earlier_than, kept_from }
+import ./run_settings { Settings }
+import ./signals { among_first }
+import ./terms { Terms }
+import ./trading { fold_signals, is_trained_in }
+
+// A length for max_age, or else the one that the recording's opening gives.
+spec fn limit_of(settings: Settings, recorded: Recording, asked: Experiment) -> Length {
+  settings.max_age else pace.opening_limit(recorded, asked.layout)
+}
+
+// Replace every snapshot from the start of a fold's test period on, and run the same settings. If
+// the fold has the same periods and is still trained, its model is exactly the same.
+pub proof fn settings_leak_into_no_model(
+  settings: Settings,
+  one: Recording,
+  other: Recording,
+  asked: Experiment,
+  again: Experiment,
+  was: FoldResult,
+  now: FoldResult,
+) {
+  spec fold = was.fold
+  spec start = fold.testing.start
+
+  require settings.experiment(one) returns first and first == asked
+  require settings.experiment(other) returns second and second == again
+  require identical(earlier_than(one.added, start), earlier_than(other.added, start))
+  require now.fold == fold
+
+  claim if experiment.run(one, asked) returns some(before) and is_trained_in(was, before) {
+    if experiment.run(other, again) returns some(after) and is_trained_in(now, after) {
+      identical(was.trained?.fitted, now.trained?.fitted)
+    }
+  }
+
+  if pace.is_among(fold, asked.layout, one) and pace.is_among(fold, again.layout, other) {
+    pace.opening_ignores_later(one, other, asked.layout, again.layout, fold)
+    experiment.future_changes_no_model(
+      one,
+      other,
+      asked,
+      again,
+      limit_of(settings, one, asked),
+      fold,
+    )
+  }
+}
+
+// Replace all that follows the first `shared` snapshots, and run the same settings. If a fold has
+// the same periods and is still trained, the same ones of those snapshots begin the same trades.
+pub proof fn settings_leak_into_no_signal(
+  settings: Settings,
+  one: Recording,
+  other: Recording,
+  shared: Int,
+  asked: Experiment,
+  again: Experiment,
+  given: Terms,
+  was: FoldResult,
+  now: FoldResult,
+) {
+  spec fold = was.fold
+
+  require settings.experiment(one) returns first and first == asked
+  require settings.experiment(other) returns second and second == again
+  require 0 <= shared <= min(one.added.size, other.added.size)
+  require identical(one.added[..shared], other.added[..shared])
+  require now.fold == fold
+
+  spec kept = kept_from(one.added[..shared]).size
+  claim if experiment.run(one, asked) returns some(before) and is_trained_in(was, before) {
+    if experiment.run(other, again) returns some(after) and is_trained_in(now, after) {
+      among_first(fold_signals(one.snapshots, was, asked.timing(), given), kept)
+        == among_first(fold_signals(other.snapshots, now, again.timing(), given), kept)
+    }
+  }
+
+  if pace.is_among(fold, asked.layout, one) and pace.is_among(fold, again.layout, other) {
+    start = fold.testing.start
+    if shared > 0 and one.added[shared - 1].time >= start {
+      recording.earlier_are_among_first(one.added, shared, start)
+      recording.earlier_are_among_first(other.added, shared, start)
+      pace.opening_ignores_later(one, other, asked.layout, again.layout, fold)
+    }
+
+    limit = limit_of(settings, one, asked)
+    trading.future_changes_no_signal(one, other, shared, asked, again, limit, given, was, now)
+  }
+}
