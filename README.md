@@ -100,7 +100,7 @@ thresholds on one recording, and some will "make money" by chance. Check those o
 | `train`, `test` | The length of each fold's periods. `auto` sizes them to about fill the recording |
 | `folds` | The number of folds. Their test periods run back to back, up to the recording's end |
 | `min_rows` | A fold is skipped unless its training rows and its test rows each have this many ups and this many downs |
-| `max_age` | A snapshot makes no row if the book is more than this old one horizon after it, or one lookback before it |
+| `max_age` | A snapshot makes no row if the book is more than this old one horizon after it, or one lookback before it. A length, or `auto` to follow the recorder's pace |
 | `trade` | The least forecast that's paper-traded, from `50%` to `99%` with at most two decimals, or `off` |
 | `fee` | What each fill is charged on its price, from `0bp` to `1000bp` with at most two decimals |
 | `delay` | How long after its snapshot a trade opens: a length, or `0s`. While `trade` is on, it has to be shorter than `horizon` |
@@ -110,6 +110,21 @@ snapshot. So `max_age`, which is `1m` by default, leaves out the rows that would
 night or an outage, and the report counts them. Raise it if an old book is still the true one: for a
 recorder that writes less often than once a minute, or only when a quiet book changes. Keep it
 shorter than the real gaps.
+
+`max_age=auto` is ten times the usual time between snapshots, which is the median step from one kept
+snapshot to the next. Steps of zero don't count. The run uses that one length for its rows and its
+trades, and the report gives it:
+
+    max_age=auto is 20m, ten times the usual 2m between snapshots
+
+**`auto` is too short for a recorder that writes in bursts.** Most of its steps are inside a burst,
+so the ordinary pauses between bursts look like outages. Give a length that's longer than those.
+
+`auto` mustn't let the future into a fold, either. So it's checked against the recording's opening,
+the first `train` + `horizon`, which comes before every test period. If the two medians would leave
+different snapshots out of training, or have trading pass over different ones, the run takes the
+opening's median, and that's the one printed. If the opening has no step to take, the line is refused.
+So give a length if your recorder changed its pace partway.
 
 ## Your own recording
 
@@ -130,15 +145,15 @@ ending is read as it stands, even if a crash cut it, so a last cell that was cut
 
 On four cores, 90 days at one snapshot a second (7.8 million rows, 820 MB) load in 6 seconds. A
 five-fold run then takes 6 seconds, and the program uses about 1 GB. Paper trading adds 1 to 3
-seconds.
+seconds, and `max_age=auto` adds up to 2.
 
 ## What's proved, and what's tested
 
 Proved, for every recording and every setting, of each run that finishes:
 - **Training never sees the future.** Change any snapshots from the start of a fold's test period
   on, even ones that are left out. If the fold has the same periods and is still trained, its
-  scaling and weights are exactly the same, whatever `max_age` is. (The periods are laid out from
-  the recording's end.)
+  scaling and weights are exactly the same, whatever `max_age` is, even `auto`. (The periods are
+  laid out from the recording's end.)
 - A snapshot is refused as out of order if, to the microsecond, it's earlier than one before it, kept
   or left out, and only then. The trades of one that's left out go to the next that's kept, and never
   to an earlier one.
@@ -157,7 +172,7 @@ Proved, for every recording and every setting, of each run that finishes:
 - A fold is skipped if it has fewer than `min_rows` ups or downs, and only then.
 - **Trading never sees the future.** Change any snapshots after a given one, even ones that share its
   time or are left out. If its fold has the same periods and is still trained, that changes neither
-  whether it begins a trade, nor which way.
+  whether it begins a trade, nor which way, even with `max_age=auto`.
 - A trained fold passes over just the snapshots described above, and decides on each of the others by
   its own model's forecast. A skipped fold doesn't trade. Comparing a forecast with `trade` is only
   tested.
@@ -165,10 +180,13 @@ Proved, for every recording and every setting, of each run that finishes:
   a buy or a sell, in its fold and in `all`.
 - Two trades are never open at once, even across folds, and however long a fill waits.
 - `trade`, `fee` and `delay` change no model and no score.
+- `max_age=auto` is ten times the median step of the whole recording or of its opening, and sets up
+  the same run as that length does. That it's the whole recording's whenever the two agree, and that
+  the report differs by just one line, are only tested.
 - The results that a line gets are those of a run with the settings that were read from it.
 - Once a line's settings are read and its windows are sized, it's run if its folds fit in the
-  recording, unless there are more folds than snapshots, or `trade` is on and `delay` isn't shorter
-  than `horizon`. A line with such a `delay` is never run.
+  recording, unless there are more folds than snapshots, `max_age=auto` finds no length to use, or
+  `trade` is on and `delay` isn't shorter than `horizon`. A line with such a `delay` is never run.
 - A line that's refused, or that asks for help, changes no setting. Spotting a bad setting is only
   tested.
 
@@ -180,7 +198,7 @@ Only tested: reading the files and the settings, that no line of a file is lost,
 offered, the size of an `auto` window, the features' formulas, the arithmetic of scaling, training
 and scoring, the count of rows without a move, what each trade made, the trades' averages, margin
 and verdict, the count of those that waited, the printed report, and the prompt. test/reference.py
-checks the counts, weights, scores and trades against a separate, plain version, on a recording with
-gaps, shared times and crossed books.
+checks the counts, weights, scores, trades and `max_age=auto` against a separate, plain version, on
+recordings with gaps, shared times and crossed books.
 
 Checked as the program runs: each cell's range, and the guards against overflow and bad indexes.

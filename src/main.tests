@@ -922,6 +922,22 @@ test "with max_age=auto, the test period's pace doesn't change the model" with s
     == run_on(files, "{settings} max_age=10s").stdout
 }
 
+test "max_age=auto reports what its printed length does, with one more line" with scenarios {
+  (book, lengths) = each(
+    (paced_books.two_minutes, "horizon=4m lookback=30m train=3h50m test=28m"),
+    (paced_books.ten_a_second, "horizon=1s500ms lookback=200ms train=3s test=8s400ms"),
+    (paced_books.short_outage, "horizon=12s lookback=1s train=52s test=30s"),
+  )
+  files: [(Str, [u8])] = [("book.csv", book)]
+  settings = "features=imb1 folds=1 min_rows=1 trade=50% {lengths}"
+  printed = run_on(files, "{settings} max_age=auto").stdout
+  line = printed.lines().first_where(text => text.starts_with("max_age=auto is "))
+    else panic("the line is missing")
+  length = line.trim_prefix("max_age=auto is ").cut(',').0
+  expect printed.contains("Left out") and printed.contains("Paper trades")
+  expect printed.replace("{line}\n", "") == run_on(files, "{settings} max_age={length}").stdout
+}
+
 test "crossed snapshots are counted" with scenarios {
   with_tool(() => {
     expect run_command("crossed.csv all.csv").stdout
