@@ -247,6 +247,8 @@ pub proof fn future_changes_no_model(
       and again.layout.describes(fold) {
     timing = Timing { ..asked.timing(), max_age: limit }
     dataset.period_ignores_later(one.snapshots, other.snapshots, start, fold.training, timing)
+
+    // In each recording, the run's own max_age gives the training rows that `limit` does.
     dataset.rows_ignore_limit(
       one.snapshots,
       one.snapshots.size,

@@ -6,11 +6,6 @@ proof fn middle_is_median(steps: [Duration]) {
   spec at = (steps.size - 1) / 2
   spec middle = steps[at]
   claim is_median(middle, steps)
-
-  prove steps[at..].count(step => step < middle) == 0
-  prove steps[..at + 1].count(step => step > middle) == 0
-  count_join(steps[..at], steps[at..], step => step < middle)
-  count_join(steps[..at + 1], steps[at + 1..], step => step > middle)
 }
 
 // No snapshot from a fold's test period on is in the opening.
@@ -35,6 +30,4 @@ pub proof fn opening_ignores_later(
   recording.keeping_ignores_later(other.added, start)
   recording.earlier_come_first(one.snapshots, start)
   recording.earlier_come_first(other.snapshots, start)
-  prove one.snapshots[0].time == other.snapshots[0].time
-  prove identical(opening(one, first), opening(other, second))
 }

@@ -53,9 +53,5 @@ pub proof fn signals_ignore_limit(
   spec other = Strategy { ..strategy, timing: Timing { ..timing, max_age: limit } }
   claim signals_of(snapshots[..count], strategy) == signals_of(snapshots[..count], other)
 
-  if count > 0 {
-    signals_ignore_limit(snapshots, count - 1, strategy, limit)
-    moment = snapshots[count - 1].time.micros() - timing.lookback.micros()
-    prove dataset.age_at(snapshots[..count], moment) == dataset.age_at(snapshots, moment)
-  }
+  if count > 0 { signals_ignore_limit(snapshots, count - 1, strategy, limit) }
 }
