@@ -149,46 +149,60 @@ seconds, and `max_age=auto` adds up to 2.
 
 ## What's proved, and what's tested
 
-Proved, for every recording and every setting, of each run that finishes:
-- **Training never sees the future.** Change any snapshots from the start of a fold's test period
-  on, even ones that are left out. If the fold has the same periods and is still trained, its
-  scaling and weights are exactly the same, whatever `max_age` is, even `auto`. (The periods are
-  laid out from the recording's end.)
+These are proved for every recording and every setting, of each run that finishes.
+
+Snapshots and rows:
 - A snapshot is refused as out of order if, to the microsecond, it's earlier than one before it, kept
-  or left out, and only then. The trades of one that's left out go to the next that's kept, and never
+  or left out, and only then.
+- The buy and sell volumes of a crossed or one-sided snapshot go to the next that's kept, and never
   to an earlier one.
 - A row's features come from its own snapshot and those before it. Whether it's up or down comes
   from its mid-price and that of the last kept snapshot within the horizon.
 - A snapshot makes no row if the book is more than `max_age` old one horizon after it, or one
   lookback before it. No other is left out for age, and each is counted once, unless it's in the
   recording's last horizon. That momentum starts from that earlier book is only tested.
+
+Folds:
+- **Training never sees the future.** Change any snapshots from the start of a fold's test period
+  on, even ones that are left out. If the fold has the same periods and is still trained, its
+  scaling and weights are exactly the same, even with `max_age=auto`. (The periods are laid out from
+  the recording's end, so a longer recording moves them.)
 - In each fold, every training row is earlier than every test row by more than the horizon, and the
   snapshot that labels it is earlier than every test row.
-- There are as many folds as you asked for, unless they don't fit in the recording. Their test
-  periods never overlap, and they run back to back, in time order, up to the last kept snapshot.
+- There are as many folds as you asked for. Their test periods never overlap, and they run back to
+  back, in time order, up to the last kept snapshot.
 - A fold's model, with its scaling, is what training gives on the rows of its training period alone.
   Its scores are that model's, on each row of its test period once. The baseline is scored on the
   same rows, and its forecast comes from the training rows alone.
-- A fold is skipped if it has fewer than `min_rows` ups or downs, and only then.
-- **Trading never sees the future.** Change any snapshots after a given one, even ones that share its
-  time or are left out. If its fold has the same periods and is still trained, that changes neither
-  whether it begins a trade, nor which way, even with `max_age=auto`.
-- A trained fold passes over just the snapshots described above, and decides on each of the others by
-  its own model's forecast. A skipped fold doesn't trade. Comparing a forecast with `trade` is only
-  tested.
-- Every trade that's begun is opened and closed, on the books described above. It's counted once, as
-  a buy or a sell, in its fold and in `all`.
+- A fold is skipped if its training rows or its test rows have fewer than `min_rows` ups, or fewer
+  than `min_rows` downs, and only then.
+
+Paper trades:
+- **The decision to trade never sees the future.** Change any snapshots after a given one, even ones
+  that share its time or are left out. If its fold has the same periods and is still trained, that
+  changes neither whether it begins a trade, nor which way, even with `max_age=auto`.
+- A trained fold passes over just the snapshots that "Paper trading" lists, and decides on each of
+  the others by its own model's forecast. A skipped fold doesn't trade. Comparing a forecast with
+  `trade` is only tested.
+- Every trade that's begun is opened and closed, on the books that "Paper trading" describes. It's
+  counted once, as a buy or a sell, in its fold and in `all`.
 - Two trades are never open at once, even across folds, and however long a fill waits.
 - `trade`, `fee` and `delay` change no model and no score.
-- `max_age=auto` is ten times the median step of the whole recording or of its opening, and sets up
-  the same run as that length does. That it's the whole recording's whenever the two agree, and that
-  the report differs by just one line, are only tested.
+
+Settings:
+- `max_age=auto` is ten times the median step of either the whole recording or its opening, and sets
+  up the same run as typing that length does. Only tested are when it takes the whole recording's,
+  where the opening ends, when it finds no length, and that the report differs by just one line.
 - The results that a line gets are those of a run with the settings that were read from it.
-- Once a line's settings are read and its windows are sized, it's run if its folds fit in the
-  recording, unless there are more folds than snapshots, `max_age=auto` finds no length to use, or
-  `trade` is on and `delay` isn't shorter than `horizon`. A line with such a `delay` is never run.
+- Once a line's settings are read and its windows are sized, it's refused only if its folds don't fit
+  in the recording, there are more folds than snapshots, `max_age=auto` finds no length, or `trade`
+  is on and `delay` isn't shorter than `horizon`. A line with such a `delay` is never run.
 - A line that's refused, or that asks for help, changes no setting. Spotting a bad setting is only
   tested.
+
+The two rules about the future cover only the models and the decisions to trade. With `max_age=auto`,
+later snapshots can still change the length. That can change which test rows are scored, and whether
+an earlier trade's fill waits, and so what that trade made.
 
 The proofs begin with the snapshots and settings that have been read, and end with the results that
 the report is given. They say which data each number comes from, and not that its formula is right.
@@ -196,9 +210,9 @@ Of the paper trades' figures, they cover only the counts of buys and sells.
 
 Only tested: reading the files and the settings, that no line of a file is lost, which features are
 offered, the size of an `auto` window, the features' formulas, the arithmetic of scaling, training
-and scoring, the count of rows without a move, what each trade made, the trades' averages, margin
-and verdict, the count of those that waited, the printed report, and the prompt. test/reference.py
-checks the counts, weights, scores, trades and `max_age=auto` against a separate, plain version, on
-recordings with gaps, shared times and crossed books.
+and scoring, the scores in `all`, the count of rows without a move, what each trade made, the trades'
+averages, margin and verdict, the count of those that waited, the printed report, and the prompt.
+test/reference.py checks the counts, weights, scores, trades and `max_age=auto` against a separate,
+plain version, on recordings with gaps, shared times and crossed books.
 
 Checked as the program runs: each cell's range, and the guards against overflow and bad indexes.
