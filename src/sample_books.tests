@@ -213,3 +213,80 @@ pub const one_minute = """
   61000,100.06,100.07,2,2
 
   """
+
+// In the test period, the book is often crossed or one-sided between its kept snapshots.
+pub const flickering = """
+  time_ms,bid_price_1,ask_price_1,bid_size_1,ask_size_1
+  0,100.00,100.01,3,1
+  1000,100.00,100.01,3,1
+  2000,100.02,100.03,3,1
+  3000,100.03,100.04,1,3
+  4000,100.04,100.05,1,3
+  5000,100.01,100.02,1,3
+  6000,100.00,100.01,2,2
+  7000,100.00,100.01,3,1
+  8000,100.01,100.02,3,1
+  9000,100.02,100.03,3,1
+  10000,100.04,100.05,2,2
+  11000,100.03,100.04,1,3
+  12000,100.02,100.03,1,3
+  13000,100.01,100.02,2,2
+  14000,100.00,100.01,3,1
+  14100,100.00,,3,
+  15000,100.05,100.06,2,2
+  16000,100.05,100.06,1,3
+  16100,100.08,100.06,2,2
+  16400,100.04,100.05,2,2
+  18000,100.02,100.03,2,2
+  18000,,100.03,,2
+  19000,99.98,99.99,3,1
+  19500,100.01,99.99,2,2
+  20000,100.02,100.03,2,2
+  21000,0,100.04,0,2
+  21000,100.03,100.04,2,2
+  22000,100.03,100.04,1,3
+  22501,,100.04,,3
+  23000,100.00,100.01,2,2
+  24000,99.99,100.00,3,1
+  24200,99.99,,3,
+  25000,100.02,0,3,0
+  27000,100.06,100.09,2,2
+  28000,100.07,100.08,2,2
+  29000,100.05,100.06,2,2
+  30000,100.04,100.05,2,2
+
+  """
+
+// A one-sided snapshot shares the time of the test period's first, and of the last that's kept.
+pub const one_sided_ties = """
+  time_ms,bid_price_1,ask_price_1,bid_size_1,ask_size_1
+  0,100.00,100.01,3,1
+  1000,100.00,100.01,3,1
+  2000,100.02,100.03,3,1
+  3000,100.03,100.04,1,3
+  4000,100.04,100.05,1,3
+  5000,100.01,100.02,1,3
+  6000,100.00,100.01,2,2
+  7000,100.00,100.01,3,1
+  8000,100.01,100.02,3,1
+  9000,100.02,100.03,3,1
+  10000,100.04,100.05,2,2
+  11000,100.03,100.04,1,3
+  12000,100.02,100.03,1,3
+  13000,100.01,100.02,2,2
+  14000,100.00,100.01,3,1
+  14000,100.00,,3,
+  15000,100.03,100.04,2,2
+  16000,100.04,100.05,2,2
+  17000,100.02,100.03,2,2
+  18000,100.01,100.02,2,2
+  19000,100.02,100.03,2,2
+  20000,100.03,100.04,2,2
+  21000,100.04,100.05,2,2
+  22000,100.03,100.04,1,3
+  23000,100.02,100.03,2,2
+  24000,100.00,100.01,2,2
+  24000,,100.01,,2
+  25000,100.02,100.01,2,2
+
+  """
