@@ -49,6 +49,11 @@ pub spec fn is_in_order(snapshots: [Snapshot]) -> Bool {
 
 spec fn is_usable(book: Snapshot) -> Bool { book.bid > 0 and book.ask >= book.bid }
 
+// Whether the last snapshot up to a moment, in microseconds, is crossed or one-sided.
+pub spec fn is_broken_at(added: [Snapshot], moment: Int) -> Bool {
+  added.last_where(book => book.time.micros() <= moment) is some(last) and not is_usable(last)
+}
+
 // The trades of the unusable snapshots at the end of `added`.
 spec fn trades_owed(added: [Snapshot]) -> Volumes {
   last = added.last() else return Volumes {}

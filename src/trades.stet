@@ -30,6 +30,11 @@ pub spec fn Trade.is_filled(self, snapshots: [Snapshot], timing: Timing, delay: 
     and @closing.is_for(snapshots, began + timing.horizon.micros(), timing.max_age)
 }
 
+// Whether the book isn't crossed or one-sided at its time, or else no kept snapshot follows.
+pub spec fn Fill.is_possible(self, recorded: Recording) -> Bool {
+  not recording.is_broken_at(recorded.added, @time.micros()) or @book == recorded.snapshots.size - 1
+}
+
 // Whether it comes no later than the other, both in time and among snapshots that share a time.
 pub spec fn Fill.precedes(self, other: Fill) -> Bool { @time <= other.time and @book <= other.book }
 

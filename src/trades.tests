@@ -45,3 +45,48 @@ test "both fills may wait for the same snapshot" {
   trade = first_trade([0, 50], delay: 3s)
   expect trade.opening == late(50, 1) and trade.closing == late(50, 1)
 }
+
+type Step = Int where 0 <= it <= 3
+type Quote = good | crossed | one_sided
+
+// Returns a snapshot for each step of seconds. Its bid says which one it is.
+fn lines_of(steps: [(Step, Quote)]) -> List<Snapshot> {
+  var second = 0, lines = List<Snapshot>()
+  for index, (step, quote) in steps {
+    second += step
+    line = snapshot_at(second, 100 + index)
+    lines.push(match quote {
+      :good => line
+      :crossed => Snapshot { ..line, ask: 1 }
+      :one_sided => Snapshot { ..line, ask: 0 }
+    })
+  }
+
+  lines
+}
+
+// Follows the rules a line at a time, and returns the fill's time and its snapshot.
+fn plain_fill(lines: [Snapshot], due: Moment, max_age: Length) -> (Moment, Snapshot) {
+  kept = lines.filter(line => line.ask > line.bid)
+  var now = due, book = kept.find_last_where(line => line.time <= due) else panic("it's too early")
+  while book + 1 < kept.size {
+    last = lines.last_where(line => line.time <= now) else panic("it's too early")
+    if kept.has(last) and now - last.time <= max_age { break }
+    book += 1
+    now = kept[book].time
+  }
+
+  (now, kept[book])
+}
+
+test "at any moment, a fill gets the first price that's on offer" (steps: List<(Step, Quote)>) {
+  lines = lines_of(steps)
+  recorded = recording_of(lines)
+  period = recorded.period() else return
+  for halves in 0..=period.length() / 500ms {
+    due = period.start + 500ms * halves
+    filled = fill(recorded, due, 2s)
+    expect (filled.time, recorded.snapshots[filled.book]) == plain_fill(lines, due, 2s)
+    expect filled.has_waited == (filled.time > due)
+  }
+}

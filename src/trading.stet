@@ -76,6 +76,13 @@ fn trade_folds(
     every trade in traded { trade.is_filled(snapshots, timing, given.delay) }
   }
 
+  // No trade gets a price that the recording shows was gone.
+  claim every traded in result {
+    every trade in traded {
+      trade.opening.is_possible(recorded) and trade.closing.is_possible(recorded)
+    }
+  }
+
   claim are_one_at_a_time(result)
 
   var scanner = Scanner.new(timing.lookback), made = List<List<Trade>>()
