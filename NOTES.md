@@ -6,6 +6,11 @@ recording, test periods included. That lets later snapshots decide which rows a 
 which snapshots trade, against rules 8 and 10. The rules are kept, so where that would happen the
 median comes from the recording's opening instead, as set out below.
 
+What if a fill waits for a kept snapshot, and the last line with that snapshot's time is crossed or
+one-sided? The ticket has the fill take "the next kept snapshot". But it also says that the last line
+of a time counts, and that no trade is filled while the book is crossed or one-sided (rule 15). That
+rule is kept, so the fill waits on, whichever reason it first waited for.
+
 ## Rules that must always hold
 1. In every fold, every training row is earlier than every test row by at least the horizon, so no
    training label looks into the test period.
@@ -26,6 +31,7 @@ median comes from the recording's opening instead, as set out below.
 13. `trade`, `fee` and `delay` change no model and no score.
 14. Apart from the line that says what was chosen, a run with `max_age=auto` reports exactly what a
     run with the printed length does.
+15. While the book is crossed or one-sided, no trade is filled, unless no kept snapshot follows.
 
 ## Other rules that a user would notice
 - The next move is the mid-price one horizon later, against the mid-price now. Rows where it's the
@@ -84,8 +90,11 @@ median comes from the recording's opening instead, as set out below.
 - `delay` is compared with `horizon` only when a line is run with `trade` on, so not at `pick`.
 - A forecast is compared with `trade` unrounded. At `trade=50%`, a forecast of exactly 50% buys.
 - In the recording's first lookback there's no earlier book to be too old, so a snapshot may trade.
-- A fill that waits takes the very next kept snapshot, even if others share its time, and even if
-  it's after the test period. If both fills wait for the same one, the trade pays its spread.
+- A fill that waits takes the very next kept snapshot that rule 15 allows, even if others share its
+  time, and even if it's after the test period. If both fills wait for the same one, the trade pays
+  its spread.
+- A crossed or one-sided snapshot holds up only fills. Labels, features and the decision to trade
+  still read the last kept snapshot.
 - A trade counts once as having waited, even if both of its fills did.
 - One trade may close at the same moment, and on the same book, as the next opens. Both pay in full.
 - Whether a trade won is worked out exactly, from the prices and the fee.

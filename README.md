@@ -66,7 +66,10 @@ before is more than `max_age` old.
 
 A trade opens `delay` after its snapshot, and closes one horizon after that snapshot. Each fill buys
 at the ask, or sells at the bid, of the book at that moment. If that book is more than `max_age` old,
-the fill waits for the next kept snapshot, whatever that costs, and the report counts such trades.
+or the last snapshot up to then is crossed or one-sided, the fill waits for the next kept snapshot,
+whatever that costs, and the report counts such trades. Of snapshots that share a time, the last line
+counts, so a fill waits on if that line is crossed or one-sided too. If no kept snapshot follows, it
+takes the last kept one, without waiting.
 
 | Column | Meaning |
 |-|-|
@@ -186,6 +189,7 @@ Paper trades:
   `trade` is only tested.
 - Every trade that's begun is opened and closed, on the books that "Paper trading" describes. It's
   counted once, as a buy or a sell, in its fold and in `all`.
+- No trade is filled while the book is crossed or one-sided, unless no kept snapshot follows.
 - Two trades are never open at once, even across folds, and however long a fill waits.
 - `trade`, `fee` and `delay` change no model and no score.
 

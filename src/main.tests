@@ -372,7 +372,7 @@ test "a fill waits if its book is too old, and such trades are counted" with sce
       fold  buys  sells    won      move  spread     fee       net   margin
       1        2      2  75.0%  -10.7459  1.0011  0.0000  -11.7470  26.1713
       all      2      2  75.0%  -10.7459  1.0011  0.0000  -11.7470  26.1713
-    1 trade waited for a book (max_age)
+    1 trade waited for a book (crossed, one-sided or past max_age)
     There are too few trades to judge.
 
     Predicting the mid-price 2s ahead, from imb1
@@ -401,7 +401,7 @@ test "a fill waits if its book is too old, and such trades are counted" with sce
       fold  buys  sells    won     move  spread     fee      net  margin
       1        2      2  25.0%  +1.0024  1.0024  0.0000  +0.0000  0.8206
       all      2      2  25.0%  +1.0024  1.0024  0.0000  +0.0000  0.8206
-    4 trades waited for a book (max_age)
+    4 trades waited for a book (crossed, one-sided or past max_age)
     There are too few trades to judge.
 
 
@@ -437,9 +437,10 @@ test "a fill takes the last snapshot that shares its time, and never a crossed o
     The model's log loss beat the baseline's in 0 of 1 trained fold.
 
     Paper trades, in basis points per trade (trade=60% fee=0bp delay=0s)
-      fold  buys  sells   won     move  spread     fee      net  margin
-      1        2      1  0.0%  +1.1662  1.4995  0.0000  -0.3333  0.6666
-      all      2      1  0.0%  +1.1662  1.4995  0.0000  -0.3333  0.6666
+      fold  buys  sells    won     move  spread     fee      net  margin
+      1        2      1  33.3%  +1.8326  1.4995  0.0000  +0.3331  1.7631
+      all      2      1  33.3%  +1.8326  1.4995  0.0000  +0.3331  1.7631
+    1 trade waited for a book (crossed, one-sided or past max_age)
     There are too few trades to judge.
 
 
@@ -842,7 +843,7 @@ test "max_age=auto is shorter for a fast recorder, and applies to trades too" wi
       fold  buys  sells    won     move  spread     fee      net   margin
       1        2      0  50.0%  -0.4966  1.0003  0.0000  -1.4969  13.0023
       all      2      0  50.0%  -0.4966  1.0003  0.0000  -1.4969  13.0023
-    1 trade waited for a book (max_age)
+    1 trade waited for a book (crossed, one-sided or past max_age)
     There are too few trades to judge.
 
 

@@ -54,6 +54,17 @@ pub spec fn is_broken_at(added: [Snapshot], moment: Int) -> Bool {
   added.last_where(book => book.time.micros() <= moment) is some(last) and not is_usable(last)
 }
 
+// Whether the turns are in order, and the book is broken just after an odd number of them.
+spec fn are_turns_of(turns: [Moment], added: [Snapshot]) -> Bool {
+  (every later in 0..turns.size {
+    (added.last() is some(last) and turns[later] <= last.time)
+      and every earlier in 0..later { turns[earlier] < turns[later] }
+  })
+    and every moment: Int {
+      is_broken_at(added, moment) == (turns.count(turn => turn.micros() <= moment) % 2 == 1)
+    }
+}
+
 // The trades of the unusable snapshots at the end of `added`.
 spec fn trades_owed(added: [Snapshot]) -> Volumes {
   last = added.last() else return Volumes {}
@@ -74,6 +85,7 @@ pub type Recording {
   pub readonly left_out: Size,  // the number of snapshots that had no mid-price
   carried_trades: Volumes,  // the trades of those, since the last one that was kept
   latest: Moment?,  // the time of the last snapshot, even if it was left out
+  turns: List<Moment>,  // when the book lost its mid-price, when it got it back, and so on
   pub readonly added: ProofOnly<List<Snapshot>>,  // every snapshot, as it was given to `add`
 }
   claim is_in_order(@added) and is_in_order(@snapshots)
@@ -82,6 +94,7 @@ pub type Recording {
   claim @snapshots.size + @left_out == @added.size
   claim @latest == @added.last()?.time
   claim every kept in @snapshots { @latest is some(latest) and kept.time <= latest }
+  claim are_turns_of(@turns, @added)
 
 pub data OutOfOrder {}
 
@@ -94,6 +107,7 @@ pub fn Recording.new() -> Recording {
     left_out: 0,
     carried_trades: Volumes {},
     latest: none,
+    turns: [],
     added: proof_only([]),
   }
 }
@@ -125,6 +139,12 @@ pub fn Recording.add(edit self, snapshot: Snapshot) {
   @latest = snapshot.time
   @added = proof_only(@added + [snapshot])
 
+  had_mid = @turns.size % 2 == 0
+  if snapshot.has_mid() != had_mid {
+    // Of snapshots that share a time the last counts, so two turns at one moment cancel out.
+    if @turns.last() == snapshot.time { _ = @turns.pop() } else { @turns.push(snapshot.time) }
+  }
+
   traded = @carried_trades + snapshot.traded
   if snapshot.has_mid() {
     @snapshots.push(Snapshot { ..snapshot, traded })
@@ -133,6 +153,23 @@ pub fn Recording.add(edit self, snapshot: Snapshot) {
     @left_out += 1
     @carried_trades = traded
   }
+}
+
+// Returns the first moment from `start` on at which the book isn't crossed or one-sided, if any.
+pub fn Recording.first_sound_moment(self, start: Moment) -> Moment? {
+  claim if result is some(sound) { sound >= start and not is_broken_at(@added, sound.micros()) }
+  claim every moment: Int {
+    if moment >= start.micros() and not (result is some(sound) and sound.micros() <= moment) {
+      is_broken_at(@added, moment)
+    }
+  }
+
+  passed = @turns.partition_point(turn => turn <= start)
+  proof count_turns(@turns, start.micros(), passed)
+  if passed % 2 == 0 { return start }
+  sound = try @turns.get(passed)
+  proof count_turns(@turns, sound.micros(), passed + 1)
+  sound
 }
 
 // Returns the time from the first snapshot to the last, or none if there are no snapshots.

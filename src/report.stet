@@ -211,7 +211,8 @@ pub fn describe_trades(ledger: Ledger, given: Terms) -> Text {
   settings = "trade={threshold} fee={fee} delay={durations.format(given.delay)}"
   var text = "\nPaper trades, in basis points per trade ({settings})\n{grid(rows)}"
   if ledger.all.waits > 0 {
-    text.add("{counted(ledger.all.waits, "trade")} waited for a book (max_age)\n")
+    waits = counted(ledger.all.waits, "trade")
+    text.add("{waits} waited for a book (crossed, one-sided or past max_age)\n")
   }
 
   "{text}{ledger.all.verdict().sentence}\n"

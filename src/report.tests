@@ -96,7 +96,7 @@ test "large counts of trades have commas" {
       fold   buys  sells    won     move  spread     fee      net  margin
       1     1,500  1,000  20.0%  +0.5000  1.0000  0.2500  -0.7500  0.0400
       all   1,500  1,000  20.0%  +0.5000  1.0000  0.2500  -0.7500  0.0400
-    1,200 trades waited for a book (max_age)
+    1,200 trades waited for a book (crossed, one-sided or past max_age)
     The trades lost money.
 
     """

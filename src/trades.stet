@@ -1,7 +1,7 @@
 // Opens and closes the trade that a signal begins, on the recorded books.
 import ./dataset { Timing }
 import ./folds { Length }
-import ./recording { Recording, Snapshot }
+import ./recording { Recording, is_broken_at }
 import ./signals { Signal }
 import ./terms { Delay }
 
@@ -13,26 +13,35 @@ pub data Fill {
 
 pub data Trade { signal: Signal, opening: Fill, closing: Fill }
 
-// Whether it's on the last snapshot up to `due`, or waited for the next because that was too old.
-spec fn Fill.is_for(self, snapshots: [Snapshot], due: Int, max_age: Length) -> Bool {
-  last = if @has_waited { @book - 1 } else { @book }
-  0 <= last
-    and @book < snapshots.size
-    and snapshots[last].time.micros() <= due
-    and (last + 1 == snapshots.size or snapshots[last + 1].time.micros() > due)
-    and @has_waited == (due - snapshots[last].time.micros() > max_age.micros())
-    and @time.micros() == if @has_waited { snapshots[@book].time.micros() } else { due }
+// Whether it's on the last kept snapshot up to `due`, or else waited for the first that would do,
+// because that book was too old or the last snapshot was crossed or one-sided.
+spec fn Fill.is_for(self, recorded: Recording, due: Int, max_age: Length) -> Bool {
+  snapshots = recorded.snapshots
+  last = snapshots.find_last_where(book => book.time.micros() <= due) else return false
+  if due > snapshots[snapshots.size - 1].time.micros() { return false }
+  is_old = due - snapshots[last].time.micros() > max_age.micros()
+  if last == snapshots.size - 1 or not (is_old or is_broken_at(recorded.added, due)) {
+    return not @has_waited and @book == last and @time.micros() == due
+  }
+
+  @has_waited
+    and last < @book < snapshots.size
+    and @time == snapshots[@book].time
+    and @is_possible(recorded)
+    and every passed in last + 1..@book {
+      is_broken_at(recorded.added, snapshots[passed].time.micros())
+    }
 }
 
-pub spec fn Trade.is_filled(self, snapshots: [Snapshot], timing: Timing, delay: Delay) -> Bool {
+pub spec fn Trade.is_filled(self, recorded: Recording, timing: Timing, delay: Delay) -> Bool {
   began = @signal.time.micros()
-  @opening.is_for(snapshots, began + delay.micros(), timing.max_age)
-    and @closing.is_for(snapshots, began + timing.horizon.micros(), timing.max_age)
+  @opening.is_for(recorded, began + delay.micros(), timing.max_age)
+    and @closing.is_for(recorded, began + timing.horizon.micros(), timing.max_age)
 }
 
 // Whether the book isn't crossed or one-sided at its time, or else no kept snapshot follows.
 pub spec fn Fill.is_possible(self, recorded: Recording) -> Bool {
-  not recording.is_broken_at(recorded.added, @time.micros()) or @book == recorded.snapshots.size - 1
+  not is_broken_at(recorded.added, @time.micros()) or @book == recorded.snapshots.size - 1
 }
 
 // Whether it comes no later than the other, both in time and among snapshots that share a time.
@@ -44,15 +53,26 @@ fn fill(recorded: Recording, due: Moment, max_age: Length) -> Fill {
     and snapshots[0].time <= due <= snapshots[snapshots.size - 1].time
 
   claim never panics
-  claim result.is_for(snapshots, due.micros(), max_age)
+  claim result.is_for(recorded, due.micros(), max_age)
 
   book = recorded.snapshots.partition_point(other => other.time <= due) - 1
-  if due - recorded.snapshots[book].time <= max_age {
+  last = recorded.snapshots.size - 1
+  is_old = due - recorded.snapshots[book].time > max_age
+  if book == last or (not is_old and recorded.first_sound_moment(due) == due) {
     return Fill { time: due, book, has_waited: false }
   }
 
-  // The recording goes on at least until `due`, so an old book is never its last.
-  Fill { time: recorded.snapshots[book + 1].time, book: book + 1, has_waited: true }
+  // The next kept snapshot won't do either, if a crossed or one-sided one has the last word at its
+  // time.
+  next = match recorded.first_sound_moment(recorded.snapshots[book + 1].time) {
+    some(sound) => {
+      proof recording.only_kept_mend(recorded.added, sound.micros() - 1, sound.micros())
+      recorded.snapshots.partition_point(other => other.time < sound)
+    }
+    none => last
+  }
+
+  Fill { time: recorded.snapshots[next].time, book: next, has_waited: true }
 }
 
 pub fn Trade.new(recorded: Recording, signal: Signal, timing: Timing, delay: Delay) -> Trade {
@@ -64,29 +84,59 @@ pub fn Trade.new(recorded: Recording, signal: Signal, timing: Timing, delay: Del
 
   // There's always a book to open on, and one to close on.
   claim never panics
-  claim result.signal == signal and result.is_filled(snapshots, timing, delay)
+  claim result.signal == signal and result.is_filled(recorded, timing, delay)
   claim result.opening.precedes(result.closing)
 
-  Trade {
-    signal,
-    opening: fill(recorded, signal.time + delay, timing.max_age),
-    closing: fill(recorded, signal.time + timing.horizon, timing.max_age),
-  }
+  (opens, closes) = (signal.time + delay, signal.time + timing.horizon)
+  opening = fill(recorded, opens, timing.max_age)
+  closing = fill(recorded, closes, timing.max_age)
+  proof fills_keep_order(
+    recorded,
+    opening,
+    closing,
+    opens.micros(),
+    closes.micros(),
+    timing.max_age,
+  )
+  Trade { signal, opening, closing }
 }
 
 pub fn Trade.has_waited(self) -> Bool { @opening.has_waited or @closing.has_waited }
 
+// A fill that's due no later than another comes no later, however long either waits.
+proof fn fills_keep_order(
+  recorded: Recording,
+  one: Fill,
+  next: Fill,
+  due: Int,
+  next_due: Int,
+  max_age: Length,
+) {
+  require one.is_for(recorded, due, max_age), next.is_for(recorded, next_due, max_age)
+  require due <= next_due
+
+  claim one.precedes(next)
+
+  recording.only_kept_mend(recorded.added, due, next_due)
+  if recorded.snapshots.last_where(book => book.time.micros() <= next_due) is some(book) {
+    recording.only_kept_mend(recorded.added, book.time.micros(), next_due)
+  }
+}
+
 // However long a trade waits to close, it does so before one that's begun a horizon later opens.
 pub proof fn closes_first(
-  snapshots: [Snapshot],
+  recorded: Recording,
   one: Trade,
   next: Trade,
   timing: Timing,
   delay: Delay,
 ) {
-  require recording.is_in_order(snapshots)
-  require one.is_filled(snapshots, timing, delay), next.is_filled(snapshots, timing, delay)
+  require one.is_filled(recorded, timing, delay), next.is_filled(recorded, timing, delay)
   require next.signal.time - one.signal.time >= timing.horizon
 
   claim one.closing.precedes(next.opening)
+
+  closes = one.signal.time.micros() + timing.horizon.micros()
+  opens = next.signal.time.micros() + delay.micros()
+  fills_keep_order(recorded, one.closing, next.opening, closes, opens, timing.max_age)
 }

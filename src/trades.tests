@@ -1,3 +1,4 @@
+import ./recording { Snapshot }
 import ./samples { recording_of, snapshot_at }
 
 // Returns the trade that the first snapshot begins, with a horizon of 10s and a max_age of 2s.
@@ -89,4 +90,19 @@ test "at any moment, a fill gets the first price that's on offer" (steps: List<(
     expect (filled.time, recorded.snapshots[filled.book]) == plain_fill(lines, due, 2s)
     expect filled.has_waited == (filled.time > due)
   }
+}
+
+fn fill_at(second: Int, steps: [(Step, Quote)]) -> Fill {
+  fill(recording_of(lines_of(steps)), Moment.from_seconds(second), 1m)
+}
+
+test "a fill waits past a kept snapshot if the last line of its time is crossed or one-sided" {
+  start: List<(Step, Quote)> = [(0, :good), (1, :one_sided), (1, :good), (0, :crossed)]
+  expect fill_at(1, start + [(3, :good), (0, :good)]) == late(5, 2)
+  expect fill_at(1, start + [(0, :good)]) == late(2, 1)
+}
+
+test "if no kept snapshot follows, a fill takes the last" {
+  steps: List<(Step, Quote)> = [(0, :good), (1, :crossed), (1, :good), (0, :good), (0, :crossed)]
+  expect fill_at(1, steps) == late(2, 2) and fill_at(2, steps) == on_time(2, 2)
 }

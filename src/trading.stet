@@ -73,7 +73,7 @@ fn trade_folds(
   }
 
   claim every traded in result {
-    every trade in traded { trade.is_filled(snapshots, timing, given.delay) }
+    every trade in traded { trade.is_filled(recorded, timing, given.delay) }
   }
 
   // No trade gets a price that the recording shows was gone.
@@ -93,7 +93,7 @@ fn trade_folds(
 
     // No trade is due after its own period, so the folds needn't know of each other's trades.
     invariant every index, traded in made {
-      are_kept_to(traded, outcomes[index].fold.testing, snapshots, timing, given.delay)
+      are_kept_to(traded, outcomes[index].fold.testing, recorded, timing, given.delay)
     }
 
     if outcome.trained is some(trained) {
@@ -106,7 +106,7 @@ fn trade_folds(
     }
   }
 
-  proof never_overlap(made, outcomes, snapshots, timing, given.delay)
+  proof never_overlap(made, outcomes, recorded, timing, given.delay)
   made
 }
 

@@ -147,18 +147,20 @@ def score_line(label, model, baseline):
     return f"{label} {hits} {log_loss(model)} {log_loss(baseline)} {error:.1%}"
 
 
-def fill(books, max_age, moment):
-    """Returns the exact bid and ask that a fill gets."""
-    if is_old(books, max_age, moment):
-        book = next(other for other in books if other["time_ms"] > moment)
-    else:
-        book = [other for other in books if other["time_ms"] <= moment][-1]
-    return Fraction(str(book["bid_price_1"])), Fraction(str(book["ask_price_1"]))
+def fill(recorded, books, max_age, due):
+    """Returns the exact bid and ask that a fill gets, and whether it waited."""
+    last_line = lambda moment: [line for line in recorded if line["time_ms"] <= moment][-1]
+    book, moment = [other for other in books if other["time_ms"] <= due][-1], due
+    for later in (other for other in books if other["time_ms"] > due):
+        if usable([last_line(moment)]) and not is_old(books, max_age, moment):
+            break
+        book, moment = later, later["time_ms"]
+    return Fraction(str(book["bid_price_1"])), Fraction(str(book["ask_price_1"])), moment > due
 
 
-def trade(books, max_age, began, is_buy):
-    moments = began + DELAY, began + HORIZON
-    (bid, ask), (later_bid, later_ask) = (fill(books, max_age, moment) for moment in moments)
+def trade(recorded, books, max_age, began, is_buy):
+    bid, ask, opened_late = fill(recorded, books, max_age, began + DELAY)
+    later_bid, later_ask, closed_late = fill(recorded, books, max_age, began + HORIZON)
     paid, got = (ask, later_bid) if is_buy else (later_ask, bid)
     amounts = {
         "move": (later_bid + later_ask - bid - ask) / (2 if is_buy else -2),
@@ -167,11 +169,10 @@ def trade(books, max_age, began, is_buy):
         "net": got * (1 - FEE) - paid * (1 + FEE),
     }
     points = {name: 10_000 * amount / ((bid + ask) / 2) for name, amount in amounts.items()}
-    waited = any(is_old(books, max_age, when) for when in moments)
-    return {**points, "is_buy": is_buy, "waited": waited}
+    return {**points, "is_buy": is_buy, "waited": opened_late or closed_late}
 
 
-def trades_between(books, max_age, start, end, forecast):
+def trades_between(recorded, books, max_age, start, end, forecast):
     trades, last = [], -math.inf
     for index, book in enumerate(books):
         now = book["time_ms"]
@@ -179,7 +180,7 @@ def trades_between(books, max_age, start, end, forecast):
             continue
         up = forecast(features(books[: index + 1]))
         if max(up, 1 - up) >= TRADE and not is_old(books, max_age, now - LOOKBACK):
-            trades.append(trade(books, max_age, now, up >= TRADE))
+            trades.append(trade(recorded, books, max_age, now, up >= TRADE))
             last = now
     return trades
 
@@ -232,12 +233,13 @@ def expected_lines(recorded, max_age):
         all_baseline += baseline
 
         forecast = lambda raw: chance(weights, scale(raw))
-        trades = trades_between(books, max_age, start, start + TEST, forecast)
+        trades = trades_between(recorded, books, max_age, start, start + TEST, forecast)
         yield trade_line(fold, trades)
         all_trades += trades
     yield score_line("all", all_model, all_baseline)
     yield trade_line("all", all_trades)
-    yield f"{sum(each['waited'] for each in all_trades)} trades waited for a book (max_age)"
+    waits = sum(each["waited"] for each in all_trades)
+    yield f"{waits} trades waited for a book (crossed, one-sided or past max_age)"
 
 
 def check(steps_at, max_age):

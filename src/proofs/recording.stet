@@ -59,3 +59,25 @@ pub proof fn kept_are_no_later(added: [Snapshot], moment: Moment) {
 
   if not added.is_empty() { kept_are_no_later(added[..added.size - 1], moment) }
 }
+
+// If the turns up to a moment are just the first `passed`, that's how many there are.
+proof fn count_turns(turns: [Moment], moment: Int, passed: Int) {
+  require 0 <= passed <= turns.size
+  require every index, turn in turns { (index < passed) == (turn.micros() <= moment) }
+
+  claim turns.count(turn => turn.micros() <= moment) == passed
+
+  prove turns[..passed].count(turn => turn.micros() <= moment) == passed
+  prove turns[passed..].count(turn => turn.micros() <= moment) == 0
+}
+
+// A book that's crossed or one-sided stays so until a snapshot is kept.
+pub proof fn only_kept_mend(added: [Snapshot], broken: Int, sound: Int) {
+  require is_in_order(added), broken <= sound
+
+  claim if is_broken_at(added, broken) and not is_broken_at(added, sound) {
+    any kept in kept_from(added) { broken < kept.time.micros() <= sound }
+  }
+
+  if not added.is_empty() { only_kept_mend(added[..added.size - 1], broken, sound) }
+}

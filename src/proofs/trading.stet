@@ -55,12 +55,12 @@ proof fn fold_ignores_limit(
 spec fn are_kept_to(
   traded: [Trade],
   period: Period,
-  snapshots: [Snapshot],
+  recorded: Recording,
   timing: Timing,
   delay: Delay,
 ) -> Bool {
   every index, trade in traded {
-    trade.is_filled(snapshots, timing, delay)
+    trade.is_filled(recorded, timing, delay)
       and trade.opening.precedes(trade.closing)
       and period.start <= trade.signal.time
       and period.end - trade.signal.time >= timing.horizon
@@ -73,26 +73,26 @@ spec fn are_kept_to(
 proof fn never_overlap(
   made: [List<Trade>],
   outcomes: [FoldResult],
-  snapshots: [Snapshot],
+  recorded: Recording,
   timing: Timing,
   delay: Delay,
 ) {
-  require recording.is_in_order(snapshots), are_laid_out(outcomes, snapshots)
+  require are_laid_out(outcomes, recorded.snapshots)
   require made.size == outcomes.size
   require every index, traded in made {
-    are_kept_to(traded, outcomes[index].fold.testing, snapshots, timing, delay)
+    are_kept_to(traded, outcomes[index].fold.testing, recorded, timing, delay)
   }
 
   claim are_one_at_a_time(made)
 
   // Any two signals are at least a horizon apart, since each one's horizon lies within its period.
   prove every one: Trade, next: Trade {
-    if one.is_filled(snapshots, timing, delay)
-        and next.is_filled(snapshots, timing, delay)
+    if one.is_filled(recorded, timing, delay)
+        and next.is_filled(recorded, timing, delay)
         and next.signal.time - one.signal.time >= timing.horizon {
       one.closing.precedes(next.opening)
     }
   } by {
-    trades.closes_first(snapshots, one, next, timing, delay)
+    trades.closes_first(recorded, one, next, timing, delay)
   }
 }
