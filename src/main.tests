@@ -1216,6 +1216,66 @@ test "time can't go backward after a crossed snapshot, in one file or in two" wi
   })
 }
 
+test "a second symbol refuses the recording, even in a snapshot that's left out" with scenarios {
+  two = """
+    time_ms,bid_price_1,ask_price_1,symbol
+    0,100,101,BTCUSD
+    1000,101,102,BTCUSD
+    2000,50,,ETHUSD
+    3000,102,103,BTCUSD
+
+    """
+  reason = `symbol is "ETHUSD", but an earlier snapshot's is "BTCUSD"`
+  expect run_on([("two.csv", two)])
+    == CommandResult { exit_code: 2, stderr: "predict: two.csv: line 4: {reason}\n" }
+}
+
+test "a second symbol refuses the recording, even two files later" with scenarios {
+  mon = """
+    symbol,time_ms,bid_price_1,ask_price_1
+    ESH7,0,100,101
+    ESH7,1000,101,102
+
+    """
+  tue = """
+    time_ms,bid_price_1,ask_price_1
+    2000,102,103
+
+    """
+  wed = """
+    time_ms,bid_price_1,ask_price_1,Symbol
+    3000,101,102,
+    4000,110,111,ESM7
+
+    """
+  reason = `symbol is "ESM7", but an earlier snapshot's is "ESH7"`
+  expect run_on([("mon.csv", mon), ("tue.csv", tue), ("wed.csv", wed)])
+    == CommandResult { exit_code: 2, stderr: "predict: wed.csv: line 3: {reason}\n" }
+}
+
+test "a symbol may be quoted, have spaces around it, or be missing" with scenarios {
+  mon = """
+    symbol,time_ms,bid_price_1,ask_price_1
+    ,0,100,101
+    ESH7,1000,101,102
+
+    """
+  tue = """
+    time_ms,bid_price_1,ask_price_1
+    2000,102,103
+
+    """
+  wed = """
+    time_ms,bid_price_1,ask_price_1,Symbol
+    3000,101,102, ESH7 
+    4000,100,101,"ESH7"
+    5000,101,102,
+
+    """
+  stdout = "6 snapshots over 5s, from 1970-01-01T00:00:00.000Z to 1970-01-01T00:00:05.000Z\n\n"
+  expect run_on([("mon.csv", mon), ("tue.csv", tue), ("wed.csv", wed)]) == CommandResult { stdout }
+}
+
 test "a reader that goes away ends the tool with 141" with scenarios {
   with_tool(() => {
     process = start_command("all.csv")
