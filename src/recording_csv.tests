@@ -173,6 +173,42 @@ test "each line is kept, left out, or refuses the file" (heading: Note, lines: L
   expect recorded.left_out == lines.count(line => line.is_crossed)
 }
 
+// What may be in the symbol column, and the symbol that it names.
+table Ticker | cell: Str | symbol: Str {
+  bare       | "ES"      | "ES"
+  padded     | `" ES "`  | "ES"
+  empty      | ""        | ""
+  blank      | " "       | ""
+  lower      | "es"      | "es"
+  longer     | "ES H7"   | "ES H7"
+}
+
+data Quote { ticker: Ticker, is_crossed: Bool }
+data QuoteFile { has_column: Bool, quotes: List<Quote> }
+
+test "a recording is refused at the first line with a second symbol, and only there" (
+  files: List<QuoteFile>,
+) {
+  var recorded = Recording.new(), named = List<Text>()
+  for file in files {
+    var reader = FileReader.new()
+    column = if file.has_column { "Symbol" } else { "ticker" }
+    reader.add_line("time_ms,bid_price_1,ask_price_1,{column}", edit recorded)
+    for index, quote in file.quotes {
+      if file.has_column and quote.ticker.symbol != "" { named.push_unique(quote.ticker.symbol) }
+      line = "0,2,{if quote.is_crossed { 1 } else { 3 }},{quote.ticker.cell}"
+      reader.add_line(line, edit recorded) catch Problem(problem) {
+        [first, second] = named else panic("a recording of one instrument was refused")
+        expect reader.explain(problem)
+          == "line {index + 2}: symbol is \"{second}\", but an earlier snapshot's is \"{first}\""
+        return
+      }
+
+      expect named.size <= 1
+    }
+  }
+}
+
 test "a damaged file is read or refused, without a panic" (position: u16, new_byte: u8?) {
   var bytes = copy full_file.bytes
   index = Int(position) % bytes.size
