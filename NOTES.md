@@ -32,6 +32,7 @@ rule is kept, so the fill waits on, whichever reason it first waited for.
 14. Apart from the line that says what was chosen, a run with `max_age=auto` reports exactly what a
     run with the printed length does.
 15. While the book is crossed or one-sided, no trade is filled, unless no kept snapshot follows.
+16. Snapshots that name different symbols are never in one run.
 
 ## Other rules that a user would notice
 - The next move is the mid-price one horizon later, against the mid-price now. Rows where it's the
@@ -50,8 +51,11 @@ rule is kept, so the fill waits on, whichever reason it first waited for.
 - An empty size or volume is 0, and neither may be above 1e30. Any other bad cell, or a time that goes
   backward, refuses the whole recording, with the file and line. Snapshots that are left out have to
   be in time order too.
+- A second symbol refuses the recording with the file, the line and both symbols, even if that
+  snapshot is out of order too.
 - Snapshots may share a time, and then a later line is a later one.
 - Column names ignore case and surrounding spaces, and a column that's used may be there only once.
+  That includes `symbol`.
 - Each file has to be valid CSV in UTF-8, even in columns that aren't used, and has to have a snapshot.
 - A leap second is read as the second after it, so snapshots on both sides may be out of order.
 - Levels are read up to the first that's missing. A header with a level 0 is refused before any of

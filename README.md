@@ -135,6 +135,11 @@ Name one or more CSV files, oldest first. Each has a header, and then its snapsh
 Other columns are ignored, and a feature is offered only if every file has its columns. Levels count
 from 1, so a file with `bid_price_0`, `ask_price_0`, `bid_size_0` or `ask_size_0` is refused.
 
+**A recording has to be of one instrument,** or the jumps from one to another pass for moves. It's
+refused at the first snapshot whose `symbol` differs from an earlier one's, in any of its files, even
+if either is left out. Only `symbol` is checked, so a mix that's told apart by another column, or by
+none, goes unnoticed.
+
 There's one snapshot to a line. A cell may be quoted, but one that runs past the end of its line
 refuses the recording, even in the header or in a column that's ignored. A last line with no line
 ending is read as it stands, even if a crash cut it, so a last cell that was cut from 103 is 10.
@@ -145,6 +150,7 @@ ending is read as it stands, even if a crash cut it, so a last cell that was cut
 | `bid_price_1`, `ask_price_1` | The best prices, up to 4 billion, with at most 9 decimal places |
 | `bid_size_1`, `ask_size_1`, and so on to `_10` | Optional: the size at each level |
 | `buy_volume`, `sell_volume` | Optional: how much takers bought and sold since the snapshot before |
+| `symbol` | Optional: the instrument, compared exactly apart from surrounding spaces. An empty cell names none |
 
 On four cores, 90 days at one snapshot a second (7.8 million rows, 820 MB) load in 6 seconds. A
 five-fold run then takes 6 seconds, and the program uses about 1 GB. Paper trading adds 1 to 3
@@ -155,8 +161,10 @@ seconds, and `max_age=auto` adds up to 2.
 These are proved for every recording and every setting, of each run that finishes.
 
 Snapshots and rows:
-- A snapshot is refused as out of order if, to the microsecond, it's earlier than one before it, kept
-  or left out, and only then.
+- Snapshots that name different symbols are never in one run. One is refused for its symbol if an
+  earlier one, kept or left out, named another, and only then. Reading the column is only tested.
+- Any other snapshot is refused as out of order if, to the microsecond, it's earlier than one before
+  it, kept or left out, and only then.
 - The buy and sell volumes of a crossed or one-sided snapshot go to the next that's kept, and never
   to an earlier one.
 - A row's features come from its own snapshot and those before it. Whether it's up or down comes

@@ -86,7 +86,9 @@ pub type Recording {
   carried_trades: Volumes,  // the trades of those, since the last one that was kept
   latest: Moment?,  // the time of the last snapshot, even if it was left out
   turns: List<Moment>,  // when the book lost its mid-price, when it got it back, and so on
+  symbol: Text,  // empty until a snapshot names one
   pub readonly added: ProofOnly<List<Snapshot>>,  // every snapshot, as it was given to `add`
+  symbols: ProofOnly<List<Text>>,  // the symbol that was given with each of those
 }
   claim is_in_order(@added) and is_in_order(@snapshots)
   claim identical(@snapshots, kept_from(@added))
@@ -95,8 +97,12 @@ pub type Recording {
   claim @latest == @added.last()?.time
   claim every kept in @snapshots { @latest is some(latest) and kept.time <= latest }
   claim are_turns_of(@turns, @added)
+  claim @symbols.size == @added.size and (@symbol == "" or @symbols.has(@symbol))
 
-pub data OutOfOrder {}
+  // Snapshots that name different symbols are never in one recording.
+  claim every named in @symbols { named == "" or named == @symbol }
+
+pub type Misfit = other_symbol(found: Text, earlier: Text) | out_of_order
 
 pub fn Recording.new() -> Recording {
   claim result.added.is_empty()
@@ -108,7 +114,9 @@ pub fn Recording.new() -> Recording {
     carried_trades: Volumes {},
     latest: none,
     turns: [],
+    symbol: "",
     added: proof_only([]),
+    symbols: proof_only([]),
   }
 }
 
@@ -129,15 +137,32 @@ pub fn Recording.limit_to(edit self, coverage: Coverage) {
   }
 }
 
-pub fn Recording.add(edit self, snapshot: Snapshot) {
-  claim fails == any earlier in old @added { snapshot.time < earlier.time }
+// `symbol` is empty if the snapshot names none.
+pub fn Recording.add(edit self, snapshot: Snapshot, symbol: Str) {
+  spec is_other = symbol != "" and any named in old @symbols { named != "" and named != symbol }
+  spec is_early = any earlier in old @added { snapshot.time < earlier.time }
+  claim if is_other {
+    fails :other_symbol(_, _)
+  } else if is_early {
+    fails :out_of_order
+  } else {
+    succeeds and @symbols == old @symbols + [symbol]
+  }
+
   claim if fails { identical(self, old self) } else { identical(@added, old @added + [snapshot]) }
   claim @coverage == old @coverage
 
+  // This comes first, since another instrument's file is likely to be out of order as well.
+  if symbol != "" and @symbol != "" and symbol != @symbol {
+    fail Misfit.other_symbol(symbol, @symbol)
+  }
+
   // A snapshot that's left out counts too, or its trades could be carried back in time.
-  if @latest is some(latest) and snapshot.time < latest { fail OutOfOrder {} }
+  if @latest is some(latest) and snapshot.time < latest { fail Misfit.out_of_order }
   @latest = snapshot.time
+  if @symbol == "" { @symbol = symbol }
   @added = proof_only(@added + [snapshot])
+  @symbols = proof_only(@symbols + [symbol])
 
   had_mid = @turns.size % 2 == 0
   if snapshot.has_mid() != had_mid {

@@ -6,15 +6,24 @@ expect imbalance(0.0, 0.0) == 0.0
 
 test "snapshots may share a time, but can't go back in time" {
   var recorded = recording_of([snapshot_at(5, 100), snapshot_at(5, 101)])
-  expect recorded.add(snapshot_at(4, 100)) fails OutOfOrder {}
+  expect recorded.add(snapshot_at(4, 100), "") fails :out_of_order
   expect recorded.snapshots.size == 2
 }
 
 test "a snapshot that's left out counts for the time order" {
   var recorded = recording_of([snapshot_at(5, 100), Snapshot { ..snapshot_at(9, 100), ask: 99 }])
-  expect recorded.add(Snapshot { ..snapshot_at(7, 100), ask: each(101, 99) }) fails OutOfOrder {}
-  recorded.add(snapshot_at(9, 100))
+  expect recorded.add(
+    Snapshot { ..snapshot_at(7, 100), ask: each(101, 99) },
+    "",
+  ) fails :out_of_order
+  recorded.add(snapshot_at(9, 100), "")
   expect recorded.snapshots.size == 2 and recorded.left_out == 1
+}
+
+test "another symbol is the reason that's given, even if its snapshot is out of order" {
+  var recorded = Recording.new()
+  recorded.add(snapshot_at(5, 100), "ES")
+  expect recorded.add(snapshot_at(each(4, 6), 100), "NQ") fails :other_symbol("NQ", "ES")
 }
 
 test "a mid-price is exact" {

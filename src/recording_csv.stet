@@ -14,6 +14,7 @@ pub type Problem =
   | repeated_column(Text)
   | level_zero(column: Text)
   | bad_cell(column: Text, expected: Text)
+  | other_symbol(found: Text, earlier: Text)
   | out_of_order
 
 // `line` is the one that was being read.
@@ -27,6 +28,9 @@ fn Problem.message(self, line: Int) -> Text {
     :repeated_column(name) => "the header has more than one column named {name}"
     :level_zero(name) => "the header has a column named {name}, but levels count from 1"
     :bad_cell(column, expected) => "line {line}: {column} has to be {expected}"
+    :other_symbol(found, earlier) => {
+      "line {line}: symbol is \"{found}\", but an earlier snapshot's is \"{earlier}\""
+    }
     :out_of_order => "line {line}: this snapshot is earlier than the one before it"
   }
 }
@@ -57,6 +61,10 @@ fn find_column(names: [Text], name: Str) -> Column? {
 fn required_column(names: [Text], name: Str) -> Column {
   if names.count(header => is_named(header, name)) > 1 { fail Problem.repeated_column(name) }
   find_column(names, name) else fail Problem.missing_column(name)
+}
+
+fn optional_column(names: [Text], name: Str) -> Column? {
+  if find_column(names, name) is none { none } else { required_column(names, name) }
 }
 
 // Returns both columns, or none if the file has neither. One without the other is a mistake.
@@ -99,6 +107,7 @@ data Columns {
   ask: Column,
   levels: List<(Column, Column)>,  // the bid size and the ask size, best level first
   trades: (Column, Column)?,       // the buy volume and the sell volume
+  symbol: Column?,
 }
 
 fn Columns.find(names: [Text]) -> Columns {
@@ -118,6 +127,7 @@ fn Columns.find(names: [Text]) -> Columns {
     ask: required_column(names, "ask_price_1"),
     levels,
     trades: find_pair(names, "buy_volume", "sell_volume"),
+    symbol: optional_column(names, "symbol"),
   }
 }
 
@@ -189,5 +199,11 @@ fn FileReader.add_row(edit self, edit into: Recording) {
 
   columns = @columns else panic("the columns were just found")
   snapshot = columns.snapshot(@rows.row)
-  into.add(snapshot) catch _ { fail Problem.out_of_order }
+  symbol = if columns.symbol is some(column) { @rows.row[column.position].trim() } else { "" }
+  into.add(snapshot, symbol) catch misfit {
+    match misfit {
+      :other_symbol(found, earlier) => fail Problem.other_symbol(found, earlier)
+      :out_of_order => fail Problem.out_of_order
+    }
+  }
 }

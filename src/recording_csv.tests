@@ -67,15 +67,15 @@ test "a header that lacks something is refused" {
 }
 
 test "a column that's used can't be there twice, however it's spelled" {
-  names = "{header.trim()},buy_volume,sell_volume"
-  name = names.split(',').list()[each(0..7)]
+  names = "{header.trim()},buy_volume,sell_volume,symbol"
+  name = names.split(',').list()[each(0..8)]
   twin = each("{name}", name.upper_ascii(), " {name}")
-  expect refusal("{names},{twin}\n1,1,2,1,1,1,1,7")
+  expect refusal("{names},{twin}\n1,1,2,1,1,1,1,ES,7")
     == "the header has more than one column named {name}"
 }
 
 test "a column that isn't used may be there twice" {
-  name = each("symbol", "bid_price_2", "bid_size_3", "time_us", "trade_0")
+  name = each("note", "bid_price_2", "bid_size_3", "time_us", "trade_0")
   expect read_files(["{name},{header.trim()},{name}\nx,1,1,2,3,1,y"]).snapshots
     == read_files(["{header}1,1,2,3,1"]).snapshots
 }

@@ -32,7 +32,7 @@ pub fn market(seed: Int, obedience: F64) -> List<Snapshot> {
 
 pub fn recording_of(snapshots: [Snapshot]) -> Recording {
   var recorded = Recording.new()
-  for snapshot in snapshots { recorded.add(snapshot) }
+  for snapshot in snapshots { recorded.add(snapshot, "") }
   recorded
 }
 
