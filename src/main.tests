@@ -1025,6 +1025,65 @@ test "max_age=auto stays for later lines, until it's changed" with scenarios {
   expect run_on([("book.csv", paced_books.short_outage)], input) == CommandResult { stdout }
 }
 
+test "max_age=auto says when its step is the opening's, and gives both" with scenarios {
+  input = """
+    features=imb1 folds=1 min_rows=1 horizon=4s lookback=2s train=20s test=20s max_age=auto
+    train=40s
+
+    """
+  stdout = """
+    83 snapshots over 1m30s, from 1970-01-01T00:00:00.000Z to 1970-01-01T00:01:30.000Z
+
+    Predicting the mid-price 4s ahead, from imb1
+    1 fold, each with 20s of training and 20s of testing
+    max_age=auto is 2s, ten times the usual 200ms between snapshots in the first 24s (1s overall)
+    The recording has 65 rows with a move, and 10 without, which aren't used
+    Left out 4 rows where the book was more than 2s old (max_age)
+
+    Fold 1
+      train  1970-01-01T00:00:46.000Z to 1970-01-01T00:01:06.000Z  2 up, 6 down
+      test   1970-01-01T00:01:10.000Z to 1970-01-01T00:01:30.000Z  14 up, 1 down
+      forecast up   19.8%  40.5%
+      went up      100.0%  90.0%
+      test rows         5     10
+
+    Weights, in log-odds of up per standard deviation
+      fold    bias    imb1
+      1     -1.144  -0.438
+
+    Scores on the test rows
+      fold  hit rate  baseline  log loss  baseline  calibration error
+      1         6.7%      6.7%    1.1161    1.3131              59.7%
+      all       6.7%      6.7%    1.1161    1.3131              59.7%
+    The model's log loss beat the baseline's in 1 of 1 trained fold.
+
+    Predicting the mid-price 4s ahead, from imb1
+    1 fold, each with 40s of training and 20s of testing
+    max_age=auto is 10s, ten times the usual 1s between snapshots
+    The recording has 67 rows with a move, and 12 without, which aren't used
+
+    Fold 1
+      train  1970-01-01T00:00:26.000Z to 1970-01-01T00:01:06.000Z  14 up, 15 down
+      test   1970-01-01T00:01:10.000Z to 1970-01-01T00:01:30.000Z  14 up, 1 down
+      forecast up  35.2%   54.2%
+      went up      90.0%  100.0%
+      test rows       10       5
+
+    Weights, in log-odds of up per standard deviation
+      fold    bias    imb1
+      1     -0.074  +0.360
+
+    Scores on the test rows
+      fold  hit rate  baseline  log loss  baseline  calibration error
+      1        40.0%      6.7%    0.8600    0.7236              51.8%
+      all      40.0%      6.7%    0.8600    0.7236              51.8%
+    The model's log loss beat the baseline's in 0 of 1 trained fold.
+
+
+    """
+  expect run_on([("pace.csv", paced_books.early_burst)], input) == CommandResult { stdout }
+}
+
 test "a word that only begins with auto is refused" with scenarios {
   input = "features=imb1 horizon=2s folds=1 max_age=automatic\n"
   stdout = """

@@ -423,3 +423,92 @@ pub const short_outage = """
   1767225694000,99.68,99.69,7,2
 
   """
+
+// Steps of two seconds, a burst of 200 ms from 20 to 22 seconds, and then one a second with a gap.
+pub const early_burst = """
+  time_ms,bid_price_1,ask_price_1,bid_size_1,ask_size_1
+  0,100.00,100.01,3,1
+  2000,100.01,100.02,1,3
+  4000,100.02,100.03,3,1
+  6000,100.03,100.04,1,3
+  8000,100.02,100.03,3,1
+  10000,100.04,100.05,3,1
+  12000,100.06,100.07,3,1
+  14000,100.09,100.10,1,3
+  16000,100.08,100.09,3,1
+  18000,100.10,100.11,1,3
+  20000,100.07,100.08,1,3
+  20200,100.10,100.11,3,1
+  20400,100.11,100.12,1,3
+  20600,100.10,100.11,1,3
+  20800,100.08,100.09,1,3
+  21000,100.06,100.07,1,3
+  21200,100.04,100.05,1,3
+  21400,100.03,100.04,1,3
+  21600,100.02,100.03,3,1
+  21800,100.04,100.05,1,3
+  22000,100.07,100.08,1,3
+  24000,100.04,100.05,3,1
+  25000,100.06,100.07,3,1
+  26000,100.04,100.05,3,1
+  27000,100.06,100.07,1,3
+  28000,100.04,100.05,3,1
+  29000,100.07,100.08,3,1
+  30000,100.10,100.11,3,1
+  31000,100.12,100.13,3,1
+  32000,100.14,100.15,3,1
+  33000,100.16,100.17,3,1
+  34000,100.19,100.20,1,3
+  35000,100.17,100.18,1,3
+  36000,100.16,100.17,1,3
+  37000,100.14,100.15,3,1
+  38000,100.12,100.13,3,1
+  39000,100.14,100.15,3,1
+  40000,100.17,100.18,3,1
+  41000,100.18,100.19,1,3
+  42000,100.16,100.17,1,3
+  43000,100.13,100.14,3,1
+  44000,100.12,100.13,1,3
+  45000,100.11,100.12,3,1
+  46000,100.12,100.13,3,1
+  47000,100.15,100.16,3,1
+  48000,100.12,100.13,3,1
+  49000,100.13,100.14,3,1
+  50000,100.15,100.16,3,1
+  51000,100.14,100.15,3,1
+  52000,100.12,100.13,1,3
+  58000,100.11,100.12,1,3
+  59000,100.12,100.13,1,3
+  60000,100.10,100.11,3,1
+  61000,100.11,100.12,1,3
+  62000,100.10,100.11,3,1
+  63000,100.12,100.13,1,3
+  64000,100.10,100.11,3,1
+  65000,100.13,100.14,3,1
+  66000,100.10,100.11,3,1
+  67000,100.08,100.09,3,1
+  68000,100.07,100.08,3,1
+  69000,100.09,100.10,1,3
+  70000,100.07,100.08,3,1
+  71000,100.09,100.10,1,3
+  72000,100.10,100.11,1,3
+  73000,100.09,100.10,1,3
+  74000,100.07,100.08,3,1
+  75000,100.10,100.11,1,3
+  76000,100.13,100.14,1,3
+  77000,100.14,100.15,3,1
+  78000,100.15,100.16,3,1
+  79000,100.16,100.17,1,3
+  80000,100.17,100.18,3,1
+  81000,100.18,100.19,1,3
+  82000,100.21,100.22,1,3
+  83000,100.20,100.21,3,1
+  84000,100.22,100.23,1,3
+  85000,100.21,100.22,1,3
+  86000,100.18,100.19,3,1
+  87000,100.20,100.21,3,1
+  88000,100.23,100.24,1,3
+  89000,100.24,100.25,1,3
+  90000,100.25,100.26,1,3
+
+  """

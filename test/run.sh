@@ -21,3 +21,11 @@ expect_text 'Every fold was skipped'
 echo 'features=imb10,flow folds=2 trade=50%' | "$PROGRAM" sample.csv > out
 expect_text 'in 2 of 2 trained folds'
 expect_text 'The trades lost money.'
+
+# A recorder that began with 15 minutes at 100 ms, and then went on for 30 days at 2m.
+{
+  echo time_ms,bid_price_1,ask_price_1
+  { seq 0 100 899900; seq 900000 120000 2592900000; } | sed 's/$/,100,101/'
+} > slowed.csv
+echo 'horizon=5m lookback=10m train=7d test=1d folds=2 max_age=auto' | "$PROGRAM" slowed.csv > out
+expect_text 'is 1s, ten times the usual 100ms between snapshots in the first 7d5m (2m overall)'
