@@ -88,6 +88,12 @@ test "the opening doesn't grow with the recording" {
   expect usual_for(steps) == 1s
 }
 
+test "the opening ends at train + horizon, to the microsecond" {
+  // The third step ends just before 100 seconds, and the fourth at 100. With a step more or fewer
+  // than three, the median isn't 2s.
+  expect usual_for([1s, 2s, 97s - 1us, 1us] + steady(500, 200ms)) == 2s
+}
+
 test "an opening with no step sets no limit" {
   expect usual_for([200s]) == 200s
   expect usual_for([0s, 100s] + steady(10, 10s)) == 10s

@@ -2,6 +2,7 @@ import ./folds { Layout }
 import ./model
 import ./profits { Profit }
 import ./recording { Snapshot }
+import ./run_settings { Settings }
 import ./samples { recording_of, snapshot_at }
 
 // The price zigzags for 40 seconds, and imb1 calls every move. Then it only rises.
@@ -59,6 +60,51 @@ test "a large count of rows that were left out for age has commas" {
   results = Results { fold_results: [], row_count: 0, flat_count: 0, stale_count: 1200 }
   expect heading(results, asked)
     .ends_with("used\nLeft out 1,200 rows where the book was more than 1m30s old (max_age)\n")
+}
+
+table Step | seconds: Int {
+  short    | 1
+  usual    | 3
+  long     | 20
+  outage   | 50
+}
+
+// The median of the steps that end less than `span` seconds after the first snapshot.
+fn median_within(seconds: [Int], span: Int) -> Duration {
+  early = seconds.filter(second => second - seconds[0] < span)
+  steps = List.filled_by(early.size - 1, at => early[at + 1] - early[at]).sorted()
+  1s * steps[(steps.size - 1) / 2]
+}
+
+test "the step that max_age=auto gives is the median of the span that it names" (
+  first: List<Step>,
+  later: Step,
+) {
+  var seconds: List<Int> = [7]
+  for step in first + List.filled(70, later) {
+    seconds.push(seconds[seconds.size - 1] + step.seconds)
+  }
+
+  recorded = recording_of(seconds.map(second => snapshot_at(second, 100)))
+  asked = Settings {
+    chosen: [:spread],
+    horizon: 15s,
+    training: 45s,
+    folds: 1,
+    max_age: none,
+  }.experiment(recorded)
+
+  results = Results { fold_results: [], row_count: 0, flat_count: 0, stale_count: 0 }
+  line = "{heading(results, asked).lines()[2]}"
+
+  (step, overall) = (asked.max_age / 10, median_within(seconds, Int.max_value()))
+  usual = "ten times the usual {durations.format(step)} between snapshots"
+  if step == overall {
+    expect line.ends_with(usual)
+  } else {
+    expect step == median_within(seconds, 60)
+    expect line.ends_with("{usual} in the first 1m ({durations.format(overall)} overall)")
+  }
 }
 
 test "a model with nothing to go on doesn't beat the baseline" {

@@ -93,8 +93,8 @@ def usual_step(books):
 
 
 def length(ms):
-    seconds, rest = divmod(int(ms), 1000)
-    return (f"{seconds}s" if seconds else "") + (f"{rest}ms" if rest else "")
+    parts = (ms // 60_000, "m"), (ms // 1000 % 60, "s"), (ms % 1000, "ms")
+    return "".join(f"{int(count)}{unit}" for count, unit in parts if count)
 
 
 def rows_between(books, max_age, start, end):
@@ -200,6 +200,8 @@ def expected_lines(recorded, max_age):
         step = usual_step(books)
         max_age = 10 * step
         usual = f"ten times the usual {length(step)} between snapshots"
+        if step != median_step(books):
+            usual += f" in the first {length(TRAIN + HORIZON)} ({length(median_step(books))} overall)"
         yield f"max_age=auto is {length(max_age)}, {usual}"
     yield f"Left out {len(recorded) - len(books)} crossed or one-sided snapshots"
     labeled = [book for book in books if book["time_ms"] + HORIZON <= books[-1]["time_ms"]]
