@@ -1,11 +1,6 @@
 # Notes
 
 ## Open questions about the spec
-Should `max_age=auto` be allowed to look ahead? The ticket takes the median step of the whole
-recording, test periods included. That lets later snapshots decide which rows a fold trains on, and
-which snapshots trade, against rules 8 and 10. The rules are kept, so where that would happen the
-median comes from the recording's opening instead, as set out below.
-
 What if a fill waits for a kept snapshot, and the last line with that snapshot's time is crossed or
 one-sided? The ticket has the fill take "the next kept snapshot". But it also says that the last line
 of a time counts, and that no trade is filled while the book is crossed or one-sided (rule 15). That

@@ -126,8 +126,12 @@ so the ordinary pauses between bursts look like outages. Give a length that's lo
 `auto` mustn't let the future into a fold, either. So it's checked against the recording's opening,
 the first `train` + `horizon`, which comes before every test period. If the two medians would leave
 different snapshots out of training, or have trading pass over different ones, the run takes the
-opening's median, and that's the one printed. If the opening has no step to take, the line is refused.
-So give a length if your recorder changed its pace partway.
+opening's median, and the report gives the opening's length and both medians:
+
+    max_age=auto is 1s, ten times the usual 100ms between snapshots in the first 7d5m (2m overall)
+
+If the opening has no step to take, the line is refused. So give a length if your recorder changed
+its pace partway.
 
 ## Your own recording
 
@@ -202,9 +206,10 @@ Paper trades:
 - `trade`, `fee` and `delay` change no model and no score.
 
 Settings:
-- `max_age=auto` is ten times the median step of either the whole recording or its opening, and sets
-  up the same run as typing that length does. Only tested are when it takes the whole recording's,
-  where the opening ends, when it finds no length, and that the report differs by just one line.
+- `max_age=auto` is ten times the median step of either the whole recording or its first `train` +
+  `horizon`, and sets up the same run as typing that length does. The `overall` step is the whole
+  recording's median. Only tested are when it takes the whole recording's, when it finds no length,
+  and that the report differs by just one line.
 - The results that a line gets are those of a run with the settings that were read from it.
 - Once a line's settings are read and its windows are sized, it's refused only if its folds don't fit
   in the recording, there are more folds than snapshots, `max_age=auto` finds no length, or `trade`

@@ -4,7 +4,7 @@ import ./dataset { ClassCounts, Dataset, Row, Timing, count_classes, rows_during
 import ./features { Feature }
 import ./folds { Fold, Layout, Length, Period }
 import ./model { Forecast, Model }
-import ./pace
+import ./pace { UsualStep }
 import ./recording { Recording, earlier_than }
 import ./scores { Scores, scores_for }
 
@@ -16,7 +16,7 @@ pub data Experiment {
   layout: Layout,
   min_rows: MinRows,
   max_age: Length,
-  usual_step: Length? = none,  // what max_age was worked out from, if it was auto
+  usual_step: UsualStep? = none,  // what max_age was worked out from, if it was auto
 }
 
 // The baseline ignores the book, and always forecasts the training rows' share of ups.

@@ -1107,8 +1107,9 @@ test "with max_age=auto, the test period's pace doesn't change the model" with s
   settings = "features=imb1 horizon=3s lookback=2s train=97s test=100s folds=1 min_rows=5"
   printed = run_on(files, "{settings} max_age=auto").stdout
   expect printed.contains("of 1 trained fold")
-  expect printed.replace("max_age=auto is 10s, ten times the usual 1s between snapshots\n", "")
-    == run_on(files, "{settings} max_age=10s").stdout
+  span = if step_ms == 200 { " in the first 1m40s (200ms overall)" } else { "" }
+  line = "max_age=auto is 10s, ten times the usual 1s between snapshots{span}\n"
+  expect printed.replace(line, "") == run_on(files, "{settings} max_age=10s").stdout
 }
 
 test "max_age=auto reports what its printed length does, with one more line" with scenarios {

@@ -45,11 +45,21 @@ fn median_step(snapshots: [Snapshot]) -> Length? {
   steps[(steps.size - 1) / 2]
 }
 
+pub fn opening_length(layout: Layout) -> Duration { layout.training + layout.horizon }
+
 // Returns the snapshots of the recording's first train + horizon. They come before every test
 // period, however far the recording goes on.
 fn opening(recorded: Recording, layout: Layout) -> [Snapshot] {
+  spec snapshots = recorded.snapshots
+  claim identical(result, snapshots.first_items(result.size))
+  claim if recorded.period() is some(period) and layout.fits(period) {
+    every index, snapshot in snapshots {
+      (index < result.size) == (snapshot.time - period.start < layout.training + layout.horizon)
+    }
+  }
+
   first = recorded.snapshots.first() else return []
-  end = first.time + layout.training + layout.horizon
+  end = first.time + opening_length(layout)
   recorded.snapshots[..recorded.snapshots.partition_point(other => other.time < end)]
 }
 
@@ -123,32 +133,35 @@ pub spec fn opening_limit(recorded: Recording, layout: Layout) -> Length {
   if median_step(opening(recorded, layout)) is some(step) { max_age_for(step) } else { no_limit }
 }
 
-// Returns the whole recording's median step, unless that would let later snapshots change a model
-// or an earlier trade. Then it returns the opening's, which is none if the opening has no step.
-pub fn usual_step(recorded: Recording, layout: Layout, lookback: Length) -> Length? {
+// `taken` is the step that sets max_age. It's the opening's median wherever it isn't `overall`, the
+// whole recording's.
+pub data UsualStep { taken: Length, overall: Length }
+
+// Takes the whole recording's median step, unless that would let later snapshots change a model
+// or an earlier trade. Then it takes the opening's, and returns none if the opening has no step.
+pub fn usual_step(recorded: Recording, layout: Layout, lookback: Length) -> UsualStep? {
   // Each fold trains and trades as it would by the opening alone.
   claim if result is some(step) {
     every fold: Fold {
       if is_among(fold, layout, recorded) {
-        timing = Timing { horizon: layout.horizon, lookback, max_age: step * 10 }
+        timing = Timing { horizon: layout.horizon, lookback, max_age: step.taken * 10 }
         acts_as(recorded.snapshots, fold, timing, opening_limit(recorded, layout))
       }
     }
   }
 
   claim if result is some(step) {
-    is_median(step, steps_of(recorded.snapshots))
-      or is_median(step, steps_of(opening(recorded, layout)))
+    is_median(step.overall, steps_of(recorded.snapshots))
+      and (step.taken == step.overall or is_median(step.taken, steps_of(opening(recorded, layout))))
   }
 
   overall = try median_step(recorded.snapshots)
   early = median_step(opening(recorded, layout))
-  if early == overall { return overall }
-
   early_limit = early.map(step => max_age_for(step)) else no_limit
-  if limits_agree(recorded, layout, lookback, max_age_for(overall), early_limit) {
-    overall
+  if early == overall
+      or limits_agree(recorded, layout, lookback, max_age_for(overall), early_limit) {
+    UsualStep { taken: overall, overall }
   } else {
-    early
+    UsualStep { taken: try early, overall }
   }
 }

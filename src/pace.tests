@@ -42,7 +42,7 @@ fn steady(count: Int, step: Duration) -> List<Duration> { List.filled(count, ste
 // The one fold tests on the last 100 seconds, and trains on the 97 that end 3 seconds before them.
 fn usual_for(steps: [Duration], lookback: Length = 2s) -> Length? {
   layout = Layout { horizon: 3s, training: 97s, testing: 100s, count: 1 }
-  usual_step(recording_of(spaced(steps)), layout, lookback)
+  usual_step(recording_of(spaced(steps)), layout, lookback)?.taken
 }
 
 test "the test period's pace counts, if that changes no model and no trade" {

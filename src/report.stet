@@ -4,7 +4,8 @@ import ./dataset { ClassCounts }
 import ./durations
 import ./experiment { Experiment, FoldResult, Results, Trained }
 import ./features { Feature }
-import ./folds { Period }
+import ./folds { Layout, Period }
+import ./pace { UsualStep }
 import ./profits { Tally }
 import ./recording { Recording }
 import ./scores { Scores }
@@ -41,6 +42,13 @@ pub fn describe_recording(recorded: Recording, period: Period) -> Text {
   text
 }
 
+fn describe_step(step: UsualStep, layout: Layout) -> Text {
+  usual = "the usual {durations.format(step.taken)} between snapshots"
+  if step.taken == step.overall { return usual }
+  opening = durations.format(pace.opening_length(layout))
+  "{usual} in the first {opening} ({durations.format(step.overall)} overall)"
+}
+
 fn heading(results: Results, asked: Experiment) -> Text {
   horizon = durations.format(asked.layout.horizon)
   training = durations.format(asked.layout.training)
@@ -54,8 +62,7 @@ fn heading(results: Results, asked: Experiment) -> Text {
 
     """
   if asked.usual_step is some(step) {
-    usual = durations.format(step)
-    text.add("max_age=auto is {max_age}, ten times the usual {usual} between snapshots\n")
+    text.add("max_age=auto is {max_age}, ten times {describe_step(step, asked.layout)}\n")
   }
 
   text.add("The recording has {moved} with a move, and {flat} without, which aren't used\n")

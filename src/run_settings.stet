@@ -4,7 +4,7 @@ import ./durations
 import ./experiment { Experiment, MinRows }
 import ./features { Feature }
 import ./folds { FoldCount, Layout, Length }
-import ./pace
+import ./pace { UsualStep }
 import ./recording { Recording }
 import ./terms { Delay, Fee, Terms, Threshold, TwoPlaces }
 
@@ -201,7 +201,7 @@ pub fn Settings.experiment(self, recorded: Recording) -> Experiment {
       some(length) => result.max_age == length and result.usual_step is none
       none => pace.usual_step(recorded, result.layout, @lookback) is some(step)
         and result.usual_step == step
-        and result.max_age == step * 10
+        and result.max_age == step.taken * 10
     }
   }
 
@@ -213,11 +213,11 @@ pub fn Settings.experiment(self, recorded: Recording) -> Experiment {
 
   if @folds > recorded.snapshots.size { fail refusal("there are more folds than snapshots") }
   layout = @layout(recorded.span()) else fail too_short(recorded)
-  (max_age, usual_step): (Length, Length?) = match @max_age {
+  (max_age, usual_step): (Length, UsualStep?) = match @max_age {
     some(length) => (length, none)
     none => {
       step = pace.usual_step(recorded, layout, @lookback) else fail no_usual_step(recorded, layout)
-      (pace.max_age_for(step), step)
+      (pace.max_age_for(step.taken), step)
     }
   }
 
