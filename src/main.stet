@@ -5,12 +5,18 @@ import cli
 import io
 import screen_io { Interrupted }
 import system
+import terminal
 import ./dialog
 import ./recording { Recording }
 import ./recording_csv { FileReader, Problem }
 import ./report
 import ./run_settings { Refusal }
 import ./session { Session }
+
+// A pipe's reader, such as tee, may write to the terminal at any time, and raw mode would garble
+// that. So only a prompt changes the terminal's mode, and only if the output goes straight to it.
+claim before terminal.prompt(_) { Terminal.is_terminal(:output) returned true }
+claim never uses Terminal.set_input_mode except [terminal.prompt, screen_io.ScreenIo]
 
 // Tests whether the shape of an order book predicts the next move of its mid-price. Takes CSV files
 // of snapshots, oldest first, and then asks for the settings of each run.
