@@ -28,6 +28,7 @@ rule is kept, so the fill waits on, whichever reason it first waited for.
     run with the printed length does.
 15. While the book is crossed or one-sided, no trade is filled, unless no kept snapshot follows.
 16. Snapshots that name different symbols are never in one run.
+17. The screen shows a report as a log of the output has it, however slowly the pipe is read.
 
 ## Other rules that a user would notice
 - The next move is the mid-price one horizon later, against the mid-price now. Rows where it's the
@@ -99,6 +100,9 @@ rule is kept, so the fill waits on, whichever reason it first waited for.
 - Whether a trade won is worked out exactly, from the prices and the fee.
 - An empty line runs the current settings. With no input at all, the tool only describes the recording.
 - The settings on a line are applied if it ends with `pick`, but not if it ends with `help`. Where
-  there's no menu, as in a pipe or on a dumb terminal, `pick` is refused.
+  there's no menu, because the input or the output isn't a terminal or it's a dumb one, `pick` is
+  refused.
+- Plain lines that are typed at a terminal go on after a refusal, even if the output is piped. The
+  hint on what to type goes to standard error, so a log doesn't have it.
 - At the prompt, Ctrl-C drops the line's edits. In the menu or during a run, it ends the tool.
 - A refused line ends a piped script with exit code 1. An unusable recording ends the tool with 2.

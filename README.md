@@ -18,6 +18,10 @@ pipe, each line is a run:
 
     echo 'features=imb10,flow folds=2' | tmp/predict tmp/sample.csv
 
+Whenever the output isn't a terminal, as with `| tee log` or `> log`, there's no list and no prompt to
+edit, since they could garble the screen. The tool reads plain lines instead, as it does on a dumb
+terminal. Type just the settings to change, and choose features with `features=`.
+
 The report gives each fold's periods and calibration, and ends like this:
 
     Weights, in log-odds of up per standard deviation

@@ -13,13 +13,21 @@ const instructions = "Edit the settings and press Enter, or end the line with pi
 pub fn converse(edit current: Session) {
   if not Terminal.is_terminal(:input) { return read_plain_lines(edit current, is_script: true) }
 
+  // The menu and the prompt put the terminal in raw mode, which would garble any report that a
+  // pipe's reader is still writing to it.
+  if not Terminal.is_terminal(:output) { return read_typed_lines(edit current) }
+
   {
     pick_features(edit current)
     read_edited_lines(edit current)
   } catch terminal.NoTerminal(_) {
-    Console.print("Type settings such as horizon=5s and press Enter, or type help or quit.")
-    read_plain_lines(edit current, is_script: false)
+    read_typed_lines(edit current)
   }
+}
+
+fn read_typed_lines(edit current: Session) {
+  io.print_error("Type settings such as horizon=5s and press Enter, or type help or quit.")
+  read_plain_lines(edit current, is_script: false)
 }
 
 // Esc keeps the features as they were.

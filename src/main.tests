@@ -1471,3 +1471,17 @@ test "a line that's refused for its delay changes nothing" with scenarios {
     press(tool, "\r", "Predicting the mid-price 10s ahead")
   })
 }
+
+test "with its output piped, a terminal gets plain lines, and the pipe gets just the reports"
+    with scenarios {
+  with_tool(() => {
+    tool = start_command("all.csv", has_piped_output: true, has_terminal: true)
+    press(tool, "", "Type settings such as")
+    press(tool, "pick\r", "there's no menu here")
+    tool.type_text("horizon=1s\r")
+    expect becomes_true(1s, () => tool.stdout().contains("in 5 of 5 trained folds"))
+    tool.type_text("quit\r")
+    expect tool.wait_for_exit(1s) == 0
+    expect tool.stdout() == run_command("all.csv", input: "horizon=1s").stdout
+  })
+}

@@ -16,7 +16,7 @@ SLOWLY = """while IFS= read -r line; do sleep 0.01; printf '%s\\n' "$line"; done
 os.environ["TERM"] = "xterm"
 child, terminal = pty.fork()
 if child == 0:
-    os.execvp("sh", ["sh", "-c", f'"$PROGRAM" sample.csv | {SLOWLY} | tee log'])
+    os.execvp("sh", ["sh", "-c", f'stty -echo; "$PROGRAM" sample.csv | {SLOWLY} | tee log'])
 
 screen = b""
 
@@ -32,18 +32,14 @@ def type_until(keys, text):
         screen += os.read(terminal, 4096)
 
 
-# The first Enter would close a menu, if there were one.
 type_until(b"", b"snapshots over")
-time.sleep(1)
-os.write(terminal, b"\r")
-time.sleep(1)
-type_until(b" folds=2\r", b"of 2 trained folds.")
+type_until(b"folds=2\r", b"of 2 trained folds.\r\n\r\n")
+type_until(b"folds=3\r", b"of 3 trained folds.\r\n\r\n")
 os.write(terminal, b"quit\r")
 os.waitpid(child, 0)
 
-# In raw mode, a terminal doesn't go back to the left at the end of a line.
+# In raw mode, a terminal wouldn't add the \r that goes back to the left at the end of each line.
+HINT = b"Type settings such as horizon=5s and press Enter, or type help or quit.\r\n"
 with open("log", "rb") as file:
-    lines = file.read().strip().split(b"\n")
-for line in filter(None, lines[:-1]):
-    if line + b"\r\n" not in screen:
-        sys.exit(f"the screen doesn't go back to the left after {line}")
+    if screen.replace(HINT, b"") != file.read().replace(b"\n", b"\r\n"):
+        sys.exit(f"the screen isn't the log: {screen}")
