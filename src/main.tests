@@ -768,6 +768,49 @@ test "a delay as long as the horizon is refused once trade is on" with scenarios
     == CommandResult { exit_code: 1, stdout, stderr }
 }
 
+test "1.5s and 2000ns are good lengths, and +0 isn't" with scenarios {
+  input = "{steady_line} min_rows=1 trade=60% horizon=1.5s delay=2000ns\ndelay=+0\n"
+  stderr = "predict: delay has to be 0s or a length of time, such as 250ms or 2s\n"
+  stdout = """
+    {steady_summary}Predicting the mid-price 1s500ms ahead, from imb1
+    1 fold, each with 12s of training and 10s of testing
+    The recording has 19 rows with a move, and 4 without, which aren't used
+
+    Fold 1
+      train  1970-01-01T00:00:00.500Z to 1970-01-01T00:00:12.500Z  6 up, 5 down
+      test   1970-01-01T00:00:14.000Z to 1970-01-01T00:00:24.000Z  4 up, 3 down
+      forecast up  26.1%   56.4%  82.6%
+      went up      66.7%  100.0%  33.3%
+      test rows        3       1      3
+
+    Weights, in log-odds of up per standard deviation
+      fold    bias    imb1
+      1     +0.258  +1.236
+
+    Scores on the test rows
+      fold  hit rate  baseline  log loss  baseline  calibration error
+      1        42.9%     57.1%    1.0348    0.6843              44.7%
+      all      42.9%     57.1%    1.0348    0.6843              44.7%
+    The model's log loss beat the baseline's in 0 of 1 trained fold.
+
+    Paper trades, in basis points per trade (trade=60% fee=0bp delay=2us)
+      fold  buys  sells   won     move  spread     fee      net  margin
+      1        2      2  0.0%  -0.2498  0.9997  0.0000  -1.2496  1.4995
+      all      2      2  0.0%  -0.2498  0.9997  0.0000  -1.2496  1.4995
+    There are too few trades to judge.
+
+
+    """
+  expect run_on([("book.csv", sample_books.steady)], input)
+    == CommandResult { exit_code: 1, stdout, stderr }
+}
+
+test "a horizon that isn't a whole number of microseconds is refused" with scenarios {
+  reason = "horizon has to be a length of time above 0, such as 500ms, 10s, 5m, 2h or 7d"
+  expect run_on([("book.csv", sample_books.steady)], "features=imb1 folds=1 horizon=1500ns\n")
+    == CommandResult { exit_code: 1, stdout: steady_summary, stderr: "predict: {reason}\n" }
+}
+
 test "trade, fee and delay only add a last section to the report" with scenarios {
   with_tool(() => {
     plain = run_command("all.csv", input: "horizon=1s").stdout

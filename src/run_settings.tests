@@ -74,6 +74,41 @@ test "a delay has to have a unit, and can't be negative" {
     == "delay has to be 0s or a length of time, such as 250ms or 2s"
 }
 
+test "no setting guesses at a length" {
+  key = each("horizon", "lookback", "train", "test", "max_age", "delay")
+  text = each([
+    "+0",
+    "-0",
+    "500ns",
+    "1500ns",
+    "1.5us",
+    "1.5µs",
+    "1s1ns",
+    "PT0.0000015S",
+    "0.1ns",
+    "-0.1ns",
+    "1.0000000001s",
+    "1.{"0".repeat(50)}1s",
+  ])
+  expect reason("{key}={text}").starts_with("{key} has to be")
+}
+
+test "a whole number of microseconds is good, however it's written" {
+  (text, length) = each(
+    ("1.5s", 1500ms),
+    ("2000ns", 2us),
+    ("-0s", 0s),
+    ("+.5h1.min", 31m),
+    ("1.5us500ns", 2us),
+    ("1.0005µs999.5ns", 2us),
+    ("0.00000001h", 36us),
+    ("P1DT1H1.5M", 25h + 90s),
+    ("1000y2weeks", 24h * 365_014),
+    ("1.{"0".repeat(50)}s", 1s),
+  )
+  expect typed("delay={text}").delay == length
+}
+
 fn windows(line: Str) -> (Duration, Duration)? {
   layout = try typed(line).layout(810s)
   (layout.training, layout.testing)
