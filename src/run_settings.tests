@@ -109,6 +109,40 @@ test "a whole number of microseconds is good, however it's written" {
   expect typed("delay={text}").delay == length
 }
 
+// The ways to write a unit around a number. `bare` has none.
+table Unit | before: Str | after: Str | nanoseconds: Int {
+  bare     | ""          | ""         | 0
+  nano     | ""          | "ns"       | 1
+  micro    | ""          | "us"       | 1000
+  milli    | ""          | "msec"     | 1_000_000
+  second   | ""          | "s"        | 1_000_000_000
+  minute   | "PT"        | "M"        | 60_000_000_000
+  day      | ""          | "d"        | 86_400_000_000_000
+}
+
+type Places = Int where 0 <= it <= 16
+
+test "a length is taken exactly as it's written, or else refused" (
+  digits: u16,
+  places: Places,
+  has_plus: Bool,
+) {
+  (unit, scale) = (each(Unit.all), 10.pow(places))
+  point = if places == 0 { "" } else { ".{(Int(digits) % scale).zero_pad(places)}" }
+  text = "{if has_plus { "+" } else { "" }}{unit.before}{Int(digits) / scale}{point}{unit.after}"
+  (scaled, microsecond) = (i128(digits) * unit.nanoseconds, i128(scale) * 1000)
+  is_whole = unit != :bare and scaled % microsecond == 0
+
+  for key in [Key.horizon, :lookback, :train, :test, :max_age, :delay] {
+    if is_whole and (digits > 0 or key == :delay) {
+      exact = durations.format(1us * Int(scaled / microsecond))
+      expect typed("{key.name}={text}").value(key) == exact
+    } else {
+      expect reason("{key.name}={text}").starts_with("{key.name} has to be")
+    }
+  }
+}
+
 fn windows(line: Str) -> (Duration, Duration)? {
   layout = try typed(line).layout(810s)
   (layout.training, layout.testing)
