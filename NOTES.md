@@ -86,7 +86,9 @@ rule is kept, so the fill waits on, whichever reason it first waited for.
 - A forecast of exactly 50% counts as a call of up.
 - A fold beats the baseline only if its log loss is lower by 0.0001 or more.
 - `trade` and `fee` are written as digits, with at most two after a point, and then the unit. So
-  `60.000%`, `+60%` and `6e1%` are refused. `delay` needs a unit too, even for 0.
+  `60.000%`, `+60%` and `6e1%` are refused.
+- A length needs a unit, even for 0, `+0` or `-0`. Its parts have to add up to a whole number of
+  microseconds, so `2000ns` and `1.5us500ns` are good, and `1.5us` is refused like any bad length.
 - `delay` is compared with `horizon` only when a line is run with `trade` on, so not at `pick`.
 - A forecast is compared with `trade` unrounded. At `trade=50%`, a forecast of exactly 50% buys.
 - In the recording's first lookback there's no earlier book to be too old, so a snapshot may trade.

@@ -102,7 +102,7 @@ thresholds on one recording, and some will "make money" by chance. Check those o
 | Setting | Meaning |
 |-|-|
 | `features` | `spread`; `imb1`, `imb3`, `imb5` and `imb10`, the imbalance of bid and ask sizes over that many levels; `flow`, the imbalance of buys and sells; `momentum`, the mid-price's return |
-| `horizon` | How far ahead to predict. A length has a unit: `500ms`, `10s`, `5m` (minutes), `2h`, `7d` |
+| `horizon` | How far ahead to predict. A length has a unit: `500ms`, `10s`, `5m` (minutes), `2h`, `7d`. In every setting, it has to be a whole number of microseconds |
 | `lookback` | The window for `flow` and `momentum` |
 | `train`, `test` | The length of each fold's periods. `auto` sizes them to about fill the recording |
 | `folds` | The number of folds. Their test periods run back to back, up to the recording's end |

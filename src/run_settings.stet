@@ -1,5 +1,4 @@
 // The settings of a run, as one line of NAME=VALUE words that the user edits.
-import time
 import ./durations
 import ./experiment { Experiment, MinRows }
 import ./features { Feature }
@@ -77,7 +76,7 @@ fn parse_features(text: Str, available: [Feature]) -> List<Feature> {
 }
 
 fn parse_length(key: Key, text: Str) -> Length {
-  if time.parse_duration(text) is some(length) and length > 0s { return length }
+  if durations.parse(text) is some(length) and length > 0s { return length }
   fail refusal("{key.name} has to be a length of time above 0, such as 500ms, 10s, 5m, 2h or 7d")
 }
 
@@ -114,8 +113,7 @@ fn parse_fee(text: Str) -> Fee {
 }
 
 fn parse_delay(text: Str) -> Delay {
-  // 0 is the one length that `parse_duration` takes without a unit.
-  if text != "0" and time.parse_duration(text) is some(length) and length >= 0s { return length }
+  if durations.parse(text) is some(length) { return length }
   fail refusal("delay has to be 0s or a length of time, such as 250ms or 2s")
 }
 
