@@ -1,4 +1,4 @@
-import ./folds { Layout }
+import ./folds { Fold, Layout }
 import ./model
 import ./profits { Profit }
 import ./recording { Snapshot }
@@ -116,6 +116,19 @@ test "a win has to be as large as the last digit that's printed" {
   (loss, is_win) = each((0.69299, true), (0.69301, false))
   scored = Scores { rows: 1, total_loss: loss }
   expect beats_baseline(Trained { fitted: model.train([], []), scored, baseline }) == is_win
+}
+
+test "a large count of folds that beat the baseline has commas" {
+  period = Period { start: Moment.epoch(), end: Moment.epoch() }
+  (fold, counts) = (Fold { training: period, testing: period }, ClassCounts { up: 1, down: 1 })
+  outcomes = List.filled_by(2500, index => {
+    scored = Scores { rows: 1, total_loss: if index < 1582 { 0.6 } else { 0.8 } }
+    baseline = Scores { rows: 1, total_loss: 0.7 }
+    trained = Trained { fitted: model.train([], []), scored, baseline }
+    FoldResult { fold, training: counts, testing: counts, trained }
+  })
+
+  expect scores_table(outcomes).ends_with("in 1,582 of 2,500 trained folds.\n")
 }
 
 test "a run with no trained fold has no scores" {
