@@ -85,6 +85,8 @@ rule is kept, so the fill waits on, whichever reason it first waited for.
   That includes an imbalance or a flow whose standard deviation is 1e-9 or less, which is rounding.
 - A forecast of exactly 50% counts as a call of up.
 - A fold beats the baseline only if its log loss is lower by 0.0001 or more.
+- A count in the report has commas. A fold's number has none, and nor has `min_rows`, which is shown
+  as it's typed.
 - `trade` and `fee` are written as digits, with at most two after a point, and then the unit. So
   `60.000%`, `+60%` and `6e1%` are refused.
 - A length needs a unit, even for 0, `+0` or `-0`. Its parts have to add up to a whole number of

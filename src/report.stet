@@ -154,7 +154,8 @@ fn scores_table(outcomes: [FoldResult]) -> Text {
   ]
   rows.append(fold_rows(outcomes, trained => score_cells(trained.scored, trained.baseline)))
   rows.push(["all"] + score_cells(scored, baseline))
-  verdict = "beat the baseline's in {wins} of {counted(trained_count, "trained fold")}"
+  verdict =
+    "beat the baseline's in {wins.with_commas()} of {counted(trained_count, "trained fold")}"
   "Scores on the test rows\n{grid(rows)}The model's log loss {verdict}.\n"
 }
 
