@@ -47,6 +47,10 @@ period in which the price only fell. The last fold is skipped if `test` is no lo
 because the recording's last horizon has no labels. (If the two are equal, snapshots that share the
 period's very first moment have labels, and can be enough for a low `min_rows`.)
 
+**One wild quote can hide a real signal,** since nothing is clipped. A single spread that's thousands
+of times the usual one swamps that feature's scaling in each fold that trains on it, and the log loss
+of a fold that tests on it. The report gives no warning, so clean such lines out first.
+
 ## Paper trading
 
 A hit rate doesn't say whether forecasts pay. Set `trade`, and the report gains a last section:
@@ -93,6 +97,10 @@ in advance. So `all` says nothing of a period in which the price only fell.
 
 **Fills ignore the book's sizes.** Each gets the best price however little was offered there, and
 never moves the market, so real orders may do worse.
+
+**On a steady recorder, a `delay` shorter than its step looks free.** The trade opens on the same book
+as it would with no delay, since the recording doesn't show what happened in between. So with a
+snapshot each second, `delay=999ms` gives the figures of `delay=0s`.
 
 **Trying many settings finds luck.** The margin allows for one try. Try enough features, horizons and
 thresholds on one recording, and some will "make money" by chance. Check those on a newer recording.
