@@ -191,10 +191,7 @@ pub fn Recording.first_sound_moment(self, start: Moment) -> Moment? {
 
   passed = @turns.partition_point(turn => turn <= start)
   proof count_turns(@turns, start.micros(), passed)
-  if passed % 2 == 0 { return start }
-  sound = try @turns.get(passed)
-  proof count_turns(@turns, sound.micros(), passed + 1)
-  sound
+  if passed % 2 == 0 { start } else { @turns.get(passed) }
 }
 
 // Returns the time from the first snapshot to the last, or none if there are no snapshots.

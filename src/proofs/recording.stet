@@ -66,9 +66,6 @@ proof fn count_turns(turns: [Moment], moment: Int, passed: Int) {
   require every index, turn in turns { (index < passed) == (turn.micros() <= moment) }
 
   claim turns.count(turn => turn.micros() <= moment) == passed
-
-  prove turns[..passed].count(turn => turn.micros() <= moment) == passed
-  prove turns[passed..].count(turn => turn.micros() <= moment) == 0
 }
 
 // A book that's crossed or one-sided stays so until a snapshot is kept.
