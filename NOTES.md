@@ -106,7 +106,8 @@ rule is kept, so the fill waits on, whichever reason it first waited for.
 - The settings on a line are applied if it ends with `pick`, but not if it ends with `help`. Where
   there's no menu, because the input or the output isn't a terminal or it's a dumb one, `pick` is
   refused.
-- Plain lines that are typed at a terminal go on after a refusal, even if the output is piped. The
-  hint on what to type goes to standard error, so a log doesn't have it.
+- Plain lines that are typed at a terminal go on after a refusal, even if the output is piped.
+  Then the hint on what to type comes first, and it and the refusals go to standard error, so a log
+  doesn't have them. A line that's typed while a report is still arriving shows up in the midst of it.
 - At the prompt, Ctrl-C drops the line's edits. In the menu or during a run, it ends the tool.
 - A refused line ends a piped script with exit code 1. An unusable recording ends the tool with 2.

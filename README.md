@@ -228,6 +228,8 @@ Settings:
   is on and `delay` isn't shorter than `horizon`. A line with such a `delay` is never run.
 - A line that's refused, or that asks for help, changes no setting. Spotting a bad setting is only
   tested.
+- The list and the prompt are opened only if the output is a terminal. That the screen matches the log
+  under `tee` is only tested.
 
 The two rules about the future cover only the models and the decisions to trade. With `max_age=auto`,
 later snapshots can still change the length. That can change which test rows are scored, and whether

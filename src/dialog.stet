@@ -9,25 +9,29 @@ import ./run_settings { Refusal }
 import ./session { Session }
 
 const instructions = "Edit the settings and press Enter, or end the line with pick, help or quit."
+const plain_instructions = "Type settings such as horizon=5s and press Enter, or type help or quit."
 
-pub fn converse(edit current: Session) {
-  if not Terminal.is_terminal(:input) { return read_plain_lines(edit current, is_script: true) }
+// Prints the recording's summary, and then answers each line.
+pub fn converse(edit current: Session, summary: Str) {
+  is_script = not Terminal.is_terminal(:input)
 
   // The menu and the prompt put the terminal in raw mode, which would garble any report that a
   // pipe's reader is still writing to it.
-  if not Terminal.is_terminal(:output) { return read_typed_lines(edit current) }
+  if is_script or not Terminal.is_terminal(:output) {
+    // These come first, so that they can't land in the middle of what that reader writes.
+    if not is_script { io.print_error(plain_instructions) }
+    Console.print(summary)
+    return read_plain_lines(edit current, is_script)
+  }
 
+  Console.print(summary)
   {
     pick_features(edit current)
     read_edited_lines(edit current)
   } catch terminal.NoTerminal(_) {
-    read_typed_lines(edit current)
+    Console.print(plain_instructions)
+    read_plain_lines(edit current, is_script: false)
   }
-}
-
-fn read_typed_lines(edit current: Session) {
-  io.print_error("Type settings such as horizon=5s and press Enter, or type help or quit.")
-  read_plain_lines(edit current, is_script: false)
 }
 
 // Esc keeps the features as they were.

@@ -51,10 +51,10 @@ fn report_error(exit_code: u8, message: Str) -> u8 {
 fn run(options: Options) -> u8 {
   recorded = load(options.files)
   period = recorded.period() else return report_error(2, "every snapshot is crossed or one-sided")
-  Console.print(report.describe_recording(recorded, period))
+  summary = report.describe_recording(recorded, period)
 
   var current = Session.new(recorded)
-  dialog.converse(edit current)
+  dialog.converse(edit current, summary)
   0
 }
 

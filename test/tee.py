@@ -41,5 +41,5 @@ os.waitpid(child, 0)
 # In raw mode, a terminal wouldn't add the \r that goes back to the left at the end of each line.
 HINT = b"Type settings such as horizon=5s and press Enter, or type help or quit.\r\n"
 with open("log", "rb") as file:
-    if screen.replace(HINT, b"") != file.read().replace(b"\n", b"\r\n"):
+    if screen != HINT + file.read().replace(b"\n", b"\r\n"):
         sys.exit(f"the screen isn't the log: {screen}")
