@@ -1,11 +1,5 @@
 # Notes
 
-## Open questions about the spec
-What if a fill waits for a kept snapshot, and the last line with that snapshot's time is crossed or
-one-sided? The ticket has the fill take "the next kept snapshot". But it also says that the last line
-of a time counts, and that no trade is filled while the book is crossed or one-sided (rule 15). That
-rule is kept, so the fill waits on, whichever reason it first waited for.
-
 ## Rules that must always hold
 1. In every fold, every training row is earlier than every test row by at least the horizon, so no
    training label looks into the test period.
