@@ -1,13 +1,35 @@
-// These tests run the real main on a simulated machine.
+// The tests in end_to_end/ run the real main on a simulated machine, with a file for each subject.
+// This is what they share.
 import extra/tui
 import server/scenarios { CommandResult, HostProcess, becomes_true, run_command, start_command }
 import ./paced_books
 import ./sample_books
 
-const header = "time_ms,bid_price_1,ask_price_1,bid_size_1,ask_size_1\n"
+// Plays the scene on a machine that has the tool, and files that are given by name and text.
+pub fn with_files(files: [(Str, [u8])], scene: fn()) {
+  scenarios.run(main, autostart: false, files: files, scene)
+}
+
+// The usual scene, which names each of the files and runs the tool to its end.
+pub fn run_on(files: [(Str, [u8])], input: Str = "") -> CommandResult {
+  var ran = CommandResult {}
+  with_files(files, () => {
+    ran = run_command(files.map(file => "{file.0}").join(" "), input: input)
+  })
+
+  ran
+}
+
+pub const header = "time_ms,bid_price_1,ask_price_1,bid_size_1,ask_size_1\n"
+
+// Takes a second and a bid for each snapshot.
+pub fn price_file(points: [(Int, Int)]) -> Text {
+  "time_ms,bid_price_1,ask_price_1\n"
+    + points.map(((second, bid)) => "{second * 1000},{bid},{bid + 1}\n").join("")
+}
 
 // The price zigzags each second, and the larger side of the book calls every move.
-fn zigzag(start: Int, end: Int) -> Text {
+pub fn zigzag(start: Int, end: Int) -> Text {
   var text = "{header}"
   for second in start..end {
     text.add("{second * 1000},{if second % 2 == 0 { "100,101,3,1" } else { "101,102,1,3" }}\n")
@@ -16,32 +38,16 @@ fn zigzag(start: Int, end: Int) -> Text {
   text
 }
 
-fn with_tool(scene: fn()) {
-  files: [(Str, [u8])] = [
-    ("all.csv", zigzag(0, 802)),
-    ("early.csv", zigzag(0, 300)),
-    ("late.csv", zigzag(300, 802)),
-    ("damaged.csv", "{header}0,100,101,1,1\n\n1000,100,oops,1,1\n"),
-    ("crossed.csv", "{header}0,101,100,1,1\n"),
-    ("crossed_late.csv", "{header}9,101,100,1,1\n"),
-    ("backward.csv", "{header}5,100,101,1,1\n9,101,100,1,1\n7,100,101,1,1\n"),
-  ]
+// The recording for a test that needs no particular one.
+pub const whole_zigzag = zigzag(0, 802)
+pub const zigzag_files: [(Str, [u8])] = [("all.csv", whole_zigzag)]
 
-  scenarios.run(main, autostart: false, files: files, scene)
-}
+pub const zigzag_summary =
+  "802 snapshots over 13m21s, from 1970-01-01T00:00:00.000Z to 1970-01-01T00:13:21.000Z"
 
-// Runs the tool with this input, on files that are given by name and text.
-fn run_on(files: [(Str, [u8])], input: Str = "") -> CommandResult {
-  var ran = CommandResult {}
-  scenarios.run(main, autostart: false, files: files, () => {
-    ran = run_command(files.map(file => "{file.0}").join(" "), input: input)
-  })
+fn with_tool(scene: fn()) { with_files(zigzag_files, scene) }
 
-  ran
-}
-
-const summary =
-  "802 snapshots over 13m21s, from 1970-01-01T00:00:00.000Z to 1970-01-01T00:13:21.000Z\n"
+const summary = "{zigzag_summary}\n"
 
 test "each line is a run, which keeps the settings of the one before" with scenarios {
   with_tool(() => {
@@ -59,35 +65,6 @@ test "an empty line runs the current settings" with scenarios {
     expect run_command("all.csv", input: "horizon=1s\n\n")
       == run_command("all.csv", input: "horizon=1s\nhorizon=1s\n")
   })
-}
-
-test "a recording gives the same results in one file or in two" with scenarios {
-  with_tool(() => {
-    expect run_command("early.csv late.csv", input: "horizon=3s")
-      == run_command("all.csv", input: "horizon=3s")
-  })
-}
-
-test "an imbalance that never varies is constant, though its sizes round differently"
-    with scenarios {
-  var text = "{header}"
-  for second in 0..802 {
-    text.add("{second * 1000},{if second % 2 == 0 { "100,101,3,1" } else { "101,102,0.3,0.1" }}\n")
-  }
-
-  files: [(Str, [u8])] = [("steady.csv", text)]
-  scenarios.run(main, autostart: false, files: files, () => {
-    printed = run_command("steady.csv", input: "features=imb1 horizon=1s").stdout
-    expect printed.count("constant") == 5
-    expect printed.contains("in 0 of 5 trained folds")
-  })
-}
-
-const prices = "time_ms,bid_price_1,ask_price_1"
-
-// Takes a second and a bid for each snapshot.
-fn price_file(points: [(Int, Int)]) -> Text {
-  "{prices}\n" + points.map(((second, bid)) => "{second * 1000},{bid},{bid + 1}\n").join("")
 }
 
 test "no label or lookback is read from a book that was left overnight" with scenarios {
@@ -1171,46 +1148,11 @@ test "max_age=auto reports what its printed length does, with one more line" wit
   expect printed.replace("{line}\n", "") == run_on(files, "{settings} max_age={length}").stdout
 }
 
-test "crossed snapshots are counted" with scenarios {
-  with_tool(() => {
-    expect run_command("crossed.csv all.csv").stdout
-      == "{summary}Left out 1 crossed or one-sided snapshot\n\n"
-  })
-}
-
 test "help lists only the features that the recording has" with scenarios {
   with_tool(() => {
     page = run_command("all.csv", input: "help").stdout
     expect page.contains("min_rows") and page.contains("imb1") and not page.contains("imb3")
   })
-}
-
-test "a feature that only the newest file has isn't offered" with scenarios {
-  older = price_file([(0, 100), (1, 101)])
-  newer = """
-    time_ms,bid_price_1,ask_price_1,bid_size_1,ask_size_1,buy_volume,sell_volume
-    2000,100,101,3,1,5,0
-    3000,101,102,1,3,0,5
-
-    """
-  stdout = """
-    4 snapshots over 3s, from 1970-01-01T00:00:00.000Z to 1970-01-01T00:00:03.000Z
-
-    Predicting the mid-price 1s ahead, from spread, momentum
-    1 fold, each with 1s500ms of training and 500ms of testing
-    The recording has 3 rows with a move, and 0 without, which aren't used
-
-    Fold 1
-      train  1970-01-01T00:00:00.000Z to 1970-01-01T00:00:01.500Z  1 up, 1 down
-      test   1970-01-01T00:00:02.500Z to 1970-01-01T00:00:03.000Z  0 up, 0 down
-      skipped: train and test each need 30 up and 30 down (min_rows)
-
-    Every fold was skipped. Try a longer horizon, longer windows or fewer folds.
-
-
-    """
-  expect run_on([("old.csv", older), ("new.csv", newer)], "horizon=1s folds=1\n")
-    == CommandResult { stdout }
 }
 
 test "the help's settings end with max_age, trade, fee and delay" with scenarios {
@@ -1251,132 +1193,6 @@ test "a refused line stops a script with 1" with scenarios {
     expect run_command("all.csv", input: "{each("train=1d", "train=10m test=1m")}\nfolds=1\n")
       == CommandResult { exit_code: 1, stdout: "{summary}\n", stderr: "predict: {reason}\n" }
   })
-}
-
-fn expect_unusable(arguments: Str, reason: Str) {
-  expect run_command(arguments) == CommandResult { exit_code: 2, stderr: "predict: {reason}\n" }
-}
-
-test "a recording that can't be used ends the tool with 2" with scenarios {
-  with_tool(() => {
-    expect_unusable("missing.csv", "missing.csv: no such file or folder")
-    expect_unusable("crossed.csv", "every snapshot is crossed or one-sided")
-    expect_unusable(
-      "late.csv early.csv",
-      "early.csv: line 2: this snapshot is earlier than the one before it",
-    )
-    expect_unusable(
-      "damaged.csv",
-      "damaged.csv: line 4: ask_price_1 has to be a number from 0 to 4 billion, with at most 9 decimal places",
-    )
-    expect run_command("").exit_code == 2
-  })
-}
-
-test "a file whose levels count from 0 is refused" with scenarios {
-  zero = """
-    time_ms,bid_price_0,ask_price_0,bid_price_1,ask_price_1
-    0,100,101,99,102
-    1000,101,102,100,103
-
-    """
-  reason = "the header has a column named bid_price_0, but levels count from 1"
-  expect run_on([("zero.csv", zero)])
-    == CommandResult { exit_code: 2, stderr: "predict: zero.csv: {reason}\n" }
-}
-
-test "two stray quotes refuse the recording" with scenarios {
-  quotes = """
-    time_ms,bid_price_1,ask_price_1,note
-    0,100,101,
-    1000,101,102,"
-    2000,102,103,
-    3000,103,104,"
-    4000,100,101,
-
-    """
-  reason = "line 3: a quote isn't closed by the end of its line"
-  expect run_on([("quotes.csv", quotes)])
-    == CommandResult { exit_code: 2, stderr: "predict: quotes.csv: {reason}\n" }
-}
-
-test "quoted cells within a line are read, and so is a last line with no ending" with scenarios {
-  notes = """
-    time_ms,bid_price_1,ask_price_1,note,trade_0
-    0,100,101,"open, ""thin\"\"",7
-    1000,101,102,"",8
-    2000,102,103,"last",9
-    """
-  stdout = "3 snapshots over 2s, from 1970-01-01T00:00:00.000Z to 1970-01-01T00:00:02.000Z\n\n"
-  expect run_on([("notes.csv", notes)]) == CommandResult { stdout }
-}
-
-test "time can't go backward after a crossed snapshot, in one file or in two" with scenarios {
-  with_tool(() => {
-    reason = "this snapshot is earlier than the one before it"
-    expect_unusable("backward.csv", "backward.csv: line 4: {reason}")
-    expect_unusable("crossed_late.csv all.csv", "all.csv: line 2: {reason}")
-  })
-}
-
-test "a second symbol refuses the recording, even in a snapshot that's left out" with scenarios {
-  two = """
-    time_ms,bid_price_1,ask_price_1,symbol
-    0,100,101,BTCUSD
-    1000,101,102,BTCUSD
-    2000,50,,ETHUSD
-    3000,102,103,BTCUSD
-
-    """
-  reason = `symbol is "ETHUSD", but an earlier snapshot's is "BTCUSD"`
-  expect run_on([("two.csv", two)])
-    == CommandResult { exit_code: 2, stderr: "predict: two.csv: line 4: {reason}\n" }
-}
-
-test "a second symbol refuses the recording, even two files later" with scenarios {
-  mon = """
-    symbol,time_ms,bid_price_1,ask_price_1
-    ESH7,0,100,101
-    ESH7,1000,101,102
-
-    """
-  tue = """
-    time_ms,bid_price_1,ask_price_1
-    2000,102,103
-
-    """
-  wed = """
-    time_ms,bid_price_1,ask_price_1,Symbol
-    3000,101,102,
-    4000,110,111,ESM7
-
-    """
-  reason = `symbol is "ESM7", but an earlier snapshot's is "ESH7"`
-  expect run_on([("mon.csv", mon), ("tue.csv", tue), ("wed.csv", wed)])
-    == CommandResult { exit_code: 2, stderr: "predict: wed.csv: line 3: {reason}\n" }
-}
-
-test "a symbol may be quoted, have spaces around it, or be missing" with scenarios {
-  mon = """
-    symbol,time_ms,bid_price_1,ask_price_1
-    ,0,100,101
-    ESH7,1000,101,102
-
-    """
-  tue = """
-    time_ms,bid_price_1,ask_price_1
-    2000,102,103
-
-    """
-  wed = """
-    time_ms,bid_price_1,ask_price_1,Symbol
-    3000,101,102, ESH7 
-    4000,100,101,"ESH7"
-    5000,101,102,
-
-    """
-  stdout = "6 snapshots over 5s, from 1970-01-01T00:00:00.000Z to 1970-01-01T00:00:05.000Z\n\n"
-  expect run_on([("mon.csv", mon), ("tue.csv", tue), ("wed.csv", wed)]) == CommandResult { stdout }
 }
 
 test "a reader that goes away ends the tool with 141" with scenarios {
