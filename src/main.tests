@@ -44,27 +44,14 @@ pub const zigzag_files: [(Str, [u8])] = [("all.csv", whole_zigzag)]
 pub const zigzag_summary =
   "802 snapshots over 13m21s, from 1970-01-01T00:00:00.000Z to 1970-01-01T00:13:21.000Z"
 
+// How a script ends if a line is refused, after it printed this and a blank line.
+pub fn refused(printed: Str, reason: Str) -> CommandResult {
+  CommandResult { exit_code: 1, stdout: "{printed}\n\n", stderr: "predict: {reason}\n" }
+}
+
 fn with_tool(scene: fn()) { with_files(zigzag_files, scene) }
 
 const summary = "{zigzag_summary}\n"
-
-test "each line is a run, which keeps the settings of the one before" with scenarios {
-  with_tool(() => {
-    ran = run_command("all.csv", input: "horizon=1s features=imb1\nfolds=2\nquit\nfolds=3\n")
-    expect ran.exit_code == 0 and ran.stderr == "" and ran.stdout.starts_with(summary)
-    expect ran.stdout.count("Predicting the mid-price 1s ahead, from imb1\n") == 2
-    expect ran.stdout.contains("5 folds, each with 5m of training and 1m40s of testing\n")
-    expect ran.stdout.contains("in 5 of 5 trained folds.\n")
-    expect ran.stdout.ends_with("in 2 of 2 trained folds.\n\n")
-  })
-}
-
-test "an empty line runs the current settings" with scenarios {
-  with_tool(() => {
-    expect run_command("all.csv", input: "horizon=1s\n\n")
-      == run_command("all.csv", input: "horizon=1s\nhorizon=1s\n")
-  })
-}
 
 test "no label or lookback is read from a book that was left overnight" with scenarios {
   night = price_file([
@@ -1103,19 +1090,6 @@ test "max_age=auto says when its step is the opening's, and gives both" with sce
   expect run_on([("pace.csv", paced_books.early_burst)], input) == CommandResult { stdout }
 }
 
-test "a word that only begins with auto is refused" with scenarios {
-  input = "features=imb1 horizon=2s folds=1 max_age=automatic\n"
-  stdout = """
-    31 snapshots over 1m, from 2026-01-01T00:00:00.000Z to 2026-01-01T00:01:00.000Z
-    Left out 30 crossed or one-sided snapshots
-
-
-    """
-  reason = "max_age has to be a length of time above 0, such as 500ms, 10s, 5m, 2h or 7d"
-  expect run_on([("book.csv", paced_books.half_crossed)], input)
-    == CommandResult { exit_code: 1, stdout, stderr: "predict: {reason}\n" }
-}
-
 test "with max_age=auto, the test period's pace doesn't change the model" with scenarios {
   // Training has a gap of 6 seconds, which the whole recording's 2s would leave out rows for.
   past = zigzag(0, 40) + zigzag(45, 100).trim_prefix(header)
@@ -1147,35 +1121,6 @@ test "max_age=auto reports what its printed length does, with one more line" wit
   expect printed.replace("{line}\n", "") == run_on(files, "{settings} max_age={length}").stdout
 }
 
-test "help lists only the features that the recording has" with scenarios {
-  with_tool(() => {
-    page = run_command("all.csv", input: "help").stdout
-    expect page.contains("min_rows") and page.contains("imb1") and not page.contains("imb3")
-  })
-}
-
-test "the help's settings end with max_age, trade, fee and delay" with scenarios {
-  with_tool(() => {
-    (settings, _) = run_command("all.csv", input: "help").stdout.cut_text("This recording has")
-    names = settings.trim().lines().map(line => "{line.trim().cut(' ').0}")
-    expect names.last_items(4).join(" ") == "max_age trade fee delay"
-  })
-}
-
-test "max_age has to be auto or a length" with scenarios {
-  with_tool(() => {
-    reason = "max_age has to be a length of time above 0, such as 500ms, 10s, 5m, 2h or 7d"
-    expect run_command("all.csv", input: "max_age={each("automatic", "Auto", "off")}\n")
-      == CommandResult { exit_code: 1, stdout: "{summary}\n", stderr: "predict: {reason}\n" }
-  })
-}
-
-test "the help says that max_age may be auto" with scenarios {
-  with_tool(() => {
-    expect run_command("all.csv", input: "help").stdout.contains("a lookback before it, or auto\n")
-  })
-}
-
 test "max_age=auto says what it chose, even if every fold is skipped" with scenarios {
   with_tool(() => {
     line = "max_age=auto is 10s, ten times the usual 1s between snapshots\n"
@@ -1183,29 +1128,5 @@ test "max_age=auto says what it chose, even if every fold is skipped" with scena
     expect printed.contains(" of testing\n{line}The recording has")
     expect printed.contains("Every fold was skipped")
     expect printed.replace(line, "") == run_command("all.csv", input: "max_age=10s\n").stdout
-  })
-}
-
-test "a refused line stops a script with 1" with scenarios {
-  with_tool(() => {
-    reason = "train + horizon + folds * test has to fit in the recording, which covers 13m21s"
-    expect run_command("all.csv", input: "{each("train=1d", "train=10m test=1m")}\nfolds=1\n")
-      == CommandResult { exit_code: 1, stdout: "{summary}\n", stderr: "predict: {reason}\n" }
-  })
-}
-
-test "a reader that goes away ends the tool with 141" with scenarios {
-  with_tool(() => {
-    process = start_command("all.csv")
-    process.close_output()
-    expect process.wait_for_exit(1m) == 141
-  })
-}
-
-test "a script can't open the menu" with scenarios {
-  with_tool(() => {
-    ran = run_command("all.csv", input: "pick")
-    expect ran.exit_code == 1
-    expect ran.stderr == "predict: there's no menu here, so write features=NAME,NAME\n"
   })
 }
