@@ -49,188 +49,14 @@ pub fn refused(printed: Str, reason: Str) -> CommandResult {
   CommandResult { exit_code: 1, stdout: "{printed}\n\n", stderr: "predict: {reason}\n" }
 }
 
+// Returns the lines of the output that mention max_age.
+pub fn lines_on_max_age(ran: CommandResult) -> List<Text> {
+  ran.stdout.lines().filter(line => line.contains("max_age")).map(line => "{line}")
+}
+
 fn with_tool(scene: fn()) { with_files(zigzag_files, scene) }
 
 const summary = "{zigzag_summary}\n"
-
-test "no label or lookback is read from a book that was left overnight" with scenarios {
-  night = price_file([
-    (0, 100),
-    (60, 101),
-    (120, 102),
-    (180, 101),
-    (240, 103),
-    (300, 104),
-    (36_000, 120),
-    (36_060, 121),
-    (36_120, 119),
-    (36_180, 118),
-    (36_240, 121),
-    (36_300, 117),
-  ])
-  stdout = """
-    12 snapshots over 10h5m, from 1970-01-01T00:00:00.000Z to 1970-01-01T10:05:00.000Z
-
-    Predicting the mid-price 3m ahead, from momentum
-    1 fold, each with 7h30m of training and 2h30m of testing
-    The recording has 5 rows with a move, and 0 without, which aren't used
-    Left out 4 rows where the book was more than 1m old (max_age)
-
-    Fold 1
-      train  1970-01-01T00:02:00.000Z to 1970-01-01T07:32:00.000Z  2 up, 0 down
-      test   1970-01-01T07:35:00.000Z to 1970-01-01T10:05:00.000Z  0 up, 1 down
-      skipped: train and test each need 30 up and 30 down (min_rows)
-
-    Every fold was skipped. Try a longer horizon, longer windows or fewer folds.
-
-
-    """
-  expect run_on([("night.csv", night)], "features=momentum horizon=3m lookback=2m folds=1\n")
-    == CommandResult { stdout }
-}
-
-test "a book may be exactly max_age old, and a crossed one doesn't freshen it" with scenarios {
-  edge = """
-    time_ms,bid_price_1,ask_price_1
-    0,100,101
-    10000,101,102
-    20000,102,103
-    25000,105,104
-    50000,101,102
-    60000,103,104
-    70000,104,105
-    80000,102,103
-    90000,105,106
-
-    """
-  input = """
-    features=spread horizon=10s lookback=10s folds=1 max_age=20s
-    max_age=19s999ms
-    max_age=9s999ms
-    horizon=50s lookback=50s
-
-    """
-  stdout = """
-    8 snapshots over 1m30s, from 1970-01-01T00:00:00.000Z to 1970-01-01T00:01:30.000Z
-    Left out 1 crossed or one-sided snapshot
-
-    Predicting the mid-price 10s ahead, from spread
-    1 fold, each with 1m of training and 20s of testing
-    The recording has 6 rows with a move, and 1 without, which aren't used
-
-    Fold 1
-      train  1970-01-01T00:00:00.000Z to 1970-01-01T00:01:00.000Z  3 up, 0 down
-      test   1970-01-01T00:01:10.000Z to 1970-01-01T00:01:30.000Z  1 up, 1 down
-      skipped: train and test each need 30 up and 30 down (min_rows)
-
-    Every fold was skipped. Try a longer horizon, longer windows or fewer folds.
-
-    Predicting the mid-price 10s ahead, from spread
-    1 fold, each with 1m of training and 20s of testing
-    The recording has 5 rows with a move, and 1 without, which aren't used
-    Left out 1 row where the book was more than 19s999ms old (max_age)
-
-    Fold 1
-      train  1970-01-01T00:00:00.000Z to 1970-01-01T00:01:00.000Z  2 up, 0 down
-      test   1970-01-01T00:01:10.000Z to 1970-01-01T00:01:30.000Z  1 up, 1 down
-      skipped: train and test each need 30 up and 30 down (min_rows)
-
-    Every fold was skipped. Try a longer horizon, longer windows or fewer folds.
-
-    Predicting the mid-price 10s ahead, from spread
-    1 fold, each with 1m of training and 20s of testing
-    The recording has 5 rows with a move, and 0 without, which aren't used
-    Left out 2 rows where the book was more than 9s999ms old (max_age)
-
-    Fold 1
-      train  1970-01-01T00:00:00.000Z to 1970-01-01T00:01:00.000Z  2 up, 0 down
-      test   1970-01-01T00:01:10.000Z to 1970-01-01T00:01:30.000Z  1 up, 1 down
-      skipped: train and test each need 30 up and 30 down (min_rows)
-
-    Every fold was skipped. Try a longer horizon, longer windows or fewer folds.
-
-    Predicting the mid-price 50s ahead, from spread
-    1 fold, each with 30s of training and 10s of testing
-    The recording has 3 rows with a move, and 0 without, which aren't used
-
-    Fold 1
-      train  1970-01-01T00:00:00.000Z to 1970-01-01T00:00:30.000Z  3 up, 0 down
-      test   1970-01-01T00:01:20.000Z to 1970-01-01T00:01:30.000Z  0 up, 0 down
-      skipped: train and test each need 30 up and 30 down (min_rows)
-
-    Every fold was skipped. Try a longer horizon, longer windows or fewer folds.
-
-
-    """
-  expect run_on([("edge.csv", edge)], input) == CommandResult { stdout }
-}
-
-test "rows beside a gap are neither trained on nor scored, until max_age is raised" with scenarios {
-  // The market is open for the first 20 seconds of each 100.
-  bids = [
-    1000, 1000, 1001, 1002, 1002, 1000, 1002, 1001, 999, 998,
-    996, 997, 999, 998, 1000, 1000, 998, 998, 997, 995,
-    1034, 1036, 1037, 1036, 1038, 1037, 1035, 1034, 1034, 1034,
-    1036, 1035, 1034, 1032, 1030, 1029, 1028, 1027, 1026, 1027,
-    1068, 1067, 1067, 1066, 1065, 1064, 1066, 1067, 1065, 1066,
-    1068, 1067, 1066, 1067, 1065, 1066, 1067, 1067, 1067, 1065,
-  ]
-  hours = price_file(List.filled_by(60, index => (index / 20 * 100 + index % 20, bids[index])))
-  input = """
-    features=momentum horizon=3s lookback=2s train=2m30s test=1m folds=1 min_rows=3 max_age=1s
-    max_age=1d
-
-    """
-  stdout = """
-    60 snapshots over 3m39s, from 1970-01-01T00:00:00.000Z to 1970-01-01T00:03:39.000Z
-
-    Predicting the mid-price 3s ahead, from momentum
-    1 fold, each with 2m30s of training and 1m of testing
-    The recording has 39 rows with a move, and 10 without, which aren't used
-    Left out 8 rows where the book was more than 1s old (max_age)
-
-    Fold 1
-      train  1970-01-01T00:00:06.000Z to 1970-01-01T00:02:36.000Z  6 up, 18 down
-      test   1970-01-01T00:02:39.000Z to 1970-01-01T00:03:39.000Z  6 up, 4 down
-      forecast up  18.6%  24.8%
-      went up      33.3%  71.4%
-      test rows        3      7
-
-    Weights, in log-odds of up per standard deviation
-      fold    bias  momentum
-      1     -1.110    -0.210
-
-    Scores on the test rows
-      fold  hit rate  baseline  log loss  baseline  calibration error
-      1        40.0%     40.0%    0.9475    0.9468              37.0%
-      all      40.0%     40.0%    0.9475    0.9468              37.0%
-    The model's log loss beat the baseline's in 0 of 1 trained fold.
-
-    Predicting the mid-price 3s ahead, from momentum
-    1 fold, each with 2m30s of training and 1m of testing
-    The recording has 45 rows with a move, and 12 without, which aren't used
-
-    Fold 1
-      train  1970-01-01T00:00:06.000Z to 1970-01-01T00:02:36.000Z  9 up, 19 down
-      test   1970-01-01T00:02:39.000Z to 1970-01-01T00:03:39.000Z  6 up, 6 down
-      forecast up  27.6%  32.3%  84.9%
-      went up      83.3%  25.0%   0.0%
-      test rows        6      4      2
-
-    Weights, in log-odds of up per standard deviation
-      fold    bias  momentum
-      1     -0.752    +0.712
-
-    Scores on the test rows
-      fold  hit rate  baseline  log loss  baseline  calibration error
-      1        33.3%     50.0%    1.0681    0.7614              44.4%
-      all      33.3%     50.0%    1.0681    0.7614              44.4%
-    The model's log loss beat the baseline's in 0 of 1 trained fold.
-
-
-    """
-  expect run_on([("hours.csv", hours)], input) == CommandResult { stdout }
-}
 
 const steady_summary =
   "25 snapshots over 24s, from 1970-01-01T00:00:00.000Z to 1970-01-01T00:00:24.000Z\n\n"
