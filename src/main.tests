@@ -1,7 +1,6 @@
 // The tests in end_to_end/ run the real main on a simulated machine, with a file for each subject.
 // This is what they share.
 import server/scenarios { CommandResult, run_command, start_command }
-import ./paced_books
 import ./sample_books
 
 // Plays the scene on a machine that has the tool, and files that are given by name and text.
@@ -606,353 +605,5 @@ test "trade, fee and delay only add a last section to the report" with scenarios
     expect run_command("all.csv", input: "horizon=1s fee=5bp delay=1h").stdout == plain
     traded = run_command("all.csv", input: "horizon=1s trade=60% fee=5bp delay=500ms").stdout
     expect traded.starts_with("{plain}Paper trades") and traded.ends_with("lost money.\n\n")
-  })
-}
-
-test "max_age=auto is longer for a slow recorder, and still leaves out a gap" with scenarios {
-  input =
-    "features=imb1 folds=1 min_rows=2 horizon=4m lookback=30m train=3h50m test=28m max_age=auto\n"
-  stdout = """
-    46 snapshots over 4h28m, from 2026-01-01T00:00:00.000Z to 2026-01-01T04:28:00.000Z
-
-    Predicting the mid-price 4m ahead, from imb1
-    1 fold, each with 3h50m of training and 28m of testing
-    max_age=auto is 20m, ten times the usual 2m between snapshots
-    The recording has 24 rows with a move, and 5 without, which aren't used
-    Left out 15 rows where the book was more than 20m old (max_age)
-
-    Fold 1
-      train  2026-01-01T00:06:00.000Z to 2026-01-01T03:56:00.000Z  5 up, 4 down
-      test   2026-01-01T04:00:00.000Z to 2026-01-01T04:28:00.000Z  7 up, 5 down
-      forecast up  44.0%  56.7%  64.5%
-      went up       0.0%  71.4%  50.0%
-      test rows        1      7      4
-
-    Weights, in log-odds of up per standard deviation
-      fold    bias    imb1
-      1     +0.226  +0.242
-
-    Scores on the test rows
-      fold  hit rate  baseline  log loss  baseline  calibration error
-      1        66.7%     58.3%    0.6674    0.6808              17.1%
-      all      66.7%     58.3%    0.6674    0.6808              17.1%
-    The model's log loss beat the baseline's in 1 of 1 trained fold.
-
-
-    """
-  expect run_on([("book.csv", paced_books.two_minutes)], input) == CommandResult { stdout }
-}
-
-test "max_age=auto is shorter for a fast recorder, and applies to trades too" with scenarios {
-  input = "features=imb1 folds=1 min_rows=2 horizon=1s500ms lookback=200ms train=3s test=8s400ms max_age=auto trade=50%\n"
-  stdout = """
-    82 snapshots over 13s, from 2026-01-01T00:00:00.000Z to 2026-01-01T00:00:13.000Z
-
-    Predicting the mid-price 1s500ms ahead, from imb1
-    1 fold, each with 3s of training and 8s400ms of testing
-    max_age=auto is 1s, ten times the usual 100ms between snapshots
-    The recording has 55 rows with a move, and 5 without, which aren't used
-    Left out 7 rows where the book was more than 1s old (max_age)
-
-    Fold 1
-      train  2026-01-01T00:00:00.100Z to 2026-01-01T00:00:03.100Z  17 up, 9 down
-      test   2026-01-01T00:00:04.600Z to 2026-01-01T00:00:13.000Z  4 up, 10 down
-      forecast up  65.7%  71.8%
-      went up      30.0%  25.0%
-      test rows       10      4
-
-    Weights, in log-odds of up per standard deviation
-      fold    bias    imb1
-      1     +0.642  +0.204
-
-    Scores on the test rows
-      fold  hit rate  baseline  log loss  baseline  calibration error
-      1        28.6%     28.6%    0.9298    0.8792              38.9%
-      all      28.6%     28.6%    0.9298    0.8792              38.9%
-    The model's log loss beat the baseline's in 0 of 1 trained fold.
-
-    Paper trades, in basis points per trade (trade=50% fee=0bp delay=0s)
-      fold  buys  sells    won     move  spread     fee      net   margin
-      1        2      0  50.0%  -0.4966  1.0003  0.0000  -1.4969  13.0023
-      all      2      0  50.0%  -0.4966  1.0003  0.0000  -1.4969  13.0023
-    1 trade waited for a book (crossed, one-sided or past max_age)
-    There are too few trades to judge.
-
-
-    """
-  expect run_on([("book.csv", paced_books.ten_a_second)], input) == CommandResult { stdout }
-}
-
-test "max_age=auto follows the median step" with scenarios {
-  input = "features=imb1 folds=1 min_rows=2 horizon=4s train=1m10s test=40s max_age=auto\n"
-  stdout = """
-    44 snapshots over 2m3s, from 2026-01-01T00:00:00.000Z to 2026-01-01T00:02:03.000Z
-
-    Predicting the mid-price 4s ahead, from imb1
-    1 fold, each with 1m10s of training and 40s of testing
-    max_age=auto is 20s, ten times the usual 2s between snapshots
-    The recording has 29 rows with a move, and 12 without, which aren't used
-
-    Fold 1
-      train  2026-01-01T00:00:09.000Z to 2026-01-01T00:01:19.000Z  6 up, 11 down
-      test   2026-01-01T00:01:23.000Z to 2026-01-01T00:02:03.000Z  4 up, 5 down
-      forecast up  35.7%
-      went up      44.4%
-      test rows        9
-
-    Weights, in log-odds of up per standard deviation
-      fold    bias    imb1
-      1     -0.606  -0.038
-
-    Scores on the test rows
-      fold  hit rate  baseline  log loss  baseline  calibration error
-      1        55.6%     55.6%    0.7272    0.7047               8.7%
-      all      55.6%     55.6%    0.7272    0.7047               8.7%
-    The model's log loss beat the baseline's in 0 of 1 trained fold.
-
-
-    """
-  expect run_on([("book.csv", paced_books.uneven_steps)], input) == CommandResult { stdout }
-}
-
-test "max_age=auto doesn't count steps of zero" with scenarios {
-  input = "features=imb1 folds=1 min_rows=2 horizon=3s train=42s test=24s max_age=auto\n"
-  stdout = """
-    73 snapshots over 1m12s, from 2026-01-01T00:00:00.000Z to 2026-01-01T00:01:12.000Z
-
-    Predicting the mid-price 3s ahead, from imb1
-    1 fold, each with 42s of training and 24s of testing
-    max_age=auto is 30s, ten times the usual 3s between snapshots
-    The recording has 65 rows with a move, and 7 without, which aren't used
-
-    Fold 1
-      train  2026-01-01T00:00:03.000Z to 2026-01-01T00:00:45.000Z  12 up, 25 down
-      test   2026-01-01T00:00:48.000Z to 2026-01-01T00:01:12.000Z  14 up, 9 down
-      forecast up  27.9%  35.5%  42.8%
-      went up      62.5%  63.6%  50.0%
-      test rows        8     11      4
-
-    Weights, in log-odds of up per standard deviation
-      fold    bias    imb1
-      1     -0.745  +0.253
-
-    Scores on the test rows
-      fold  hit rate  baseline  log loss  baseline  calibration error
-      1        39.1%     39.1%    0.8130    0.8388              26.8%
-      all      39.1%     39.1%    0.8130    0.8388              26.8%
-    The model's log loss beat the baseline's in 1 of 1 trained fold.
-
-
-    """
-  expect run_on([("book.csv", paced_books.in_threes)], input) == CommandResult { stdout }
-}
-
-test "max_age=auto counts steps between kept snapshots" with scenarios {
-  input = "features=imb1 folds=1 min_rows=2 horizon=2s train=34s test=22s max_age=auto\n"
-  stdout = """
-    31 snapshots over 1m, from 2026-01-01T00:00:00.000Z to 2026-01-01T00:01:00.000Z
-    Left out 30 crossed or one-sided snapshots
-
-    Predicting the mid-price 2s ahead, from imb1
-    1 fold, each with 34s of training and 22s of testing
-    max_age=auto is 20s, ten times the usual 2s between snapshots
-    The recording has 30 rows with a move, and 0 without, which aren't used
-
-    Fold 1
-      train  2026-01-01T00:00:02.000Z to 2026-01-01T00:00:36.000Z  5 up, 12 down
-      test   2026-01-01T00:00:38.000Z to 2026-01-01T00:01:00.000Z  9 up, 2 down
-      forecast up    4.5%  11.2%  21.3%   37.9%   44.2%   55.6%   75.9%
-      went up      100.0%  50.0%   0.0%  100.0%  100.0%  100.0%  100.0%
-      test rows         2      2      1       1       1       1       3
-
-    Weights, in log-odds of up per standard deviation
-      fold    bias    imb1
-      1     -1.151  +1.240
-
-    Scores on the test rows
-      fold  hit rate  baseline  log loss  baseline  calibration error
-      1        54.5%     18.2%    1.1073    1.0646              47.7%
-      all      54.5%     18.2%    1.1073    1.0646              47.7%
-    The model's log loss beat the baseline's in 0 of 1 trained fold.
-
-
-    """
-  expect run_on([("book.csv", paced_books.half_crossed)], input) == CommandResult { stdout }
-}
-
-test "max_age=auto stays for later lines, until it's changed" with scenarios {
-  input = "features=imb1 folds=1 min_rows=2 horizon=12s lookback=1s train=52s test=30s max_age=auto\nmin_rows=1\nmax_age=1m\n"
-  stdout = """
-    82 snapshots over 1m34s, from 2026-01-01T00:00:00.000Z to 2026-01-01T00:01:34.000Z
-
-    Predicting the mid-price 12s ahead, from imb1
-    1 fold, each with 52s of training and 30s of testing
-    max_age=auto is 10s, ten times the usual 1s between snapshots
-    The recording has 60 rows with a move, and 7 without, which aren't used
-    Left out 3 rows where the book was more than 10s old (max_age)
-
-    Fold 1
-      train  2026-01-01T00:00:00.000Z to 2026-01-01T00:00:52.000Z  9 up, 22 down
-      test   2026-01-01T00:01:04.000Z to 2026-01-01T00:01:34.000Z  4 up, 14 down
-      forecast up  24.5%  34.4%  41.8%
-      went up      11.1%  33.3%  33.3%
-      test rows        9      6      3
-
-    Weights, in log-odds of up per standard deviation
-      fold    bias    imb1
-      1     -0.910  -0.281
-
-    Scores on the test rows
-      fold  hit rate  baseline  log loss  baseline  calibration error
-      1        77.8%     77.8%    0.5048    0.5416               8.4%
-      all      77.8%     77.8%    0.5048    0.5416               8.4%
-    The model's log loss beat the baseline's in 1 of 1 trained fold.
-
-    Predicting the mid-price 12s ahead, from imb1
-    1 fold, each with 52s of training and 30s of testing
-    max_age=auto is 10s, ten times the usual 1s between snapshots
-    The recording has 60 rows with a move, and 7 without, which aren't used
-    Left out 3 rows where the book was more than 10s old (max_age)
-
-    Fold 1
-      train  2026-01-01T00:00:00.000Z to 2026-01-01T00:00:52.000Z  9 up, 22 down
-      test   2026-01-01T00:01:04.000Z to 2026-01-01T00:01:34.000Z  4 up, 14 down
-      forecast up  24.5%  34.4%  41.8%
-      went up      11.1%  33.3%  33.3%
-      test rows        9      6      3
-
-    Weights, in log-odds of up per standard deviation
-      fold    bias    imb1
-      1     -0.910  -0.281
-
-    Scores on the test rows
-      fold  hit rate  baseline  log loss  baseline  calibration error
-      1        77.8%     77.8%    0.5048    0.5416               8.4%
-      all      77.8%     77.8%    0.5048    0.5416               8.4%
-    The model's log loss beat the baseline's in 1 of 1 trained fold.
-
-    Predicting the mid-price 12s ahead, from imb1
-    1 fold, each with 52s of training and 30s of testing
-    The recording has 62 rows with a move, and 8 without, which aren't used
-
-    Fold 1
-      train  2026-01-01T00:00:00.000Z to 2026-01-01T00:00:52.000Z  9 up, 24 down
-      test   2026-01-01T00:01:04.000Z to 2026-01-01T00:01:34.000Z  4 up, 14 down
-      forecast up  18.6%  24.1%  34.6%  42.3%
-      went up       0.0%  12.5%  40.0%  33.3%
-      test rows        2      8      5      3
-
-    Weights, in log-odds of up per standard deviation
-      fold    bias    imb1
-      1     -1.005  -0.328
-
-    Scores on the test rows
-      fold  hit rate  baseline  log loss  baseline  calibration error
-      1        77.8%     77.8%    0.4947    0.5364              10.2%
-      all      77.8%     77.8%    0.4947    0.5364              10.2%
-    The model's log loss beat the baseline's in 1 of 1 trained fold.
-
-
-    """
-  expect run_on([("book.csv", paced_books.short_outage)], input) == CommandResult { stdout }
-}
-
-test "max_age=auto says when its step is the opening's, and gives both" with scenarios {
-  input = """
-    features=imb1 folds=1 min_rows=1 horizon=4s lookback=2s train=20s test=20s max_age=auto
-    train=40s
-
-    """
-  stdout = """
-    83 snapshots over 1m30s, from 1970-01-01T00:00:00.000Z to 1970-01-01T00:01:30.000Z
-
-    Predicting the mid-price 4s ahead, from imb1
-    1 fold, each with 20s of training and 20s of testing
-    max_age=auto is 2s, ten times the usual 200ms between snapshots in the first 24s (1s overall)
-    The recording has 65 rows with a move, and 10 without, which aren't used
-    Left out 4 rows where the book was more than 2s old (max_age)
-
-    Fold 1
-      train  1970-01-01T00:00:46.000Z to 1970-01-01T00:01:06.000Z  2 up, 6 down
-      test   1970-01-01T00:01:10.000Z to 1970-01-01T00:01:30.000Z  14 up, 1 down
-      forecast up   19.8%  40.5%
-      went up      100.0%  90.0%
-      test rows         5     10
-
-    Weights, in log-odds of up per standard deviation
-      fold    bias    imb1
-      1     -1.144  -0.438
-
-    Scores on the test rows
-      fold  hit rate  baseline  log loss  baseline  calibration error
-      1         6.7%      6.7%    1.1161    1.3131              59.7%
-      all       6.7%      6.7%    1.1161    1.3131              59.7%
-    The model's log loss beat the baseline's in 1 of 1 trained fold.
-
-    Predicting the mid-price 4s ahead, from imb1
-    1 fold, each with 40s of training and 20s of testing
-    max_age=auto is 10s, ten times the usual 1s between snapshots
-    The recording has 67 rows with a move, and 12 without, which aren't used
-
-    Fold 1
-      train  1970-01-01T00:00:26.000Z to 1970-01-01T00:01:06.000Z  14 up, 15 down
-      test   1970-01-01T00:01:10.000Z to 1970-01-01T00:01:30.000Z  14 up, 1 down
-      forecast up  35.2%   54.2%
-      went up      90.0%  100.0%
-      test rows       10       5
-
-    Weights, in log-odds of up per standard deviation
-      fold    bias    imb1
-      1     -0.074  +0.360
-
-    Scores on the test rows
-      fold  hit rate  baseline  log loss  baseline  calibration error
-      1        40.0%      6.7%    0.8600    0.7236              51.8%
-      all      40.0%      6.7%    0.8600    0.7236              51.8%
-    The model's log loss beat the baseline's in 0 of 1 trained fold.
-
-
-    """
-  expect run_on([("pace.csv", paced_books.early_burst)], input) == CommandResult { stdout }
-}
-
-test "with max_age=auto, the test period's pace doesn't change the model" with scenarios {
-  // Training has a gap of 6 seconds, which the whole recording's 2s would leave out rows for.
-  past = zigzag(0, 40) + zigzag(45, 100).trim_prefix(header)
-  (step_ms, count) = each((1000, 100), (200, 500))
-  future = List.filled_by(count + 1, at => "{100_000 + at * step_ms},{100 + at % 2},103,1,1\n")
-  files: [(Str, [u8])] = [("book.csv", past + future.join(""))]
-
-  settings = "features=imb1 horizon=3s lookback=2s train=97s test=100s folds=1 min_rows=5"
-  printed = run_on(files, "{settings} max_age=auto").stdout
-  expect printed.contains("of 1 trained fold")
-  span = if step_ms == 200 { " in the first 1m40s (200ms overall)" } else { "" }
-  line = "max_age=auto is 10s, ten times the usual 1s between snapshots{span}\n"
-  expect printed.replace(line, "") == run_on(files, "{settings} max_age=10s").stdout
-}
-
-test "max_age=auto reports what its printed length does, with one more line" with scenarios {
-  (book, lengths) = each(
-    (paced_books.two_minutes, "horizon=4m lookback=30m train=3h50m test=28m"),
-    (paced_books.ten_a_second, "horizon=1s500ms lookback=200ms train=3s test=8s400ms"),
-    (paced_books.short_outage, "horizon=12s lookback=1s train=52s test=30s"),
-  )
-  files: [(Str, [u8])] = [("book.csv", book)]
-  settings = "features=imb1 folds=1 min_rows=1 trade=50% {lengths}"
-  printed = run_on(files, "{settings} max_age=auto").stdout
-  line = printed.lines().first_where(text => text.starts_with("max_age=auto is "))
-    else panic("the line is missing")
-  length = line.trim_prefix("max_age=auto is ").cut(',').0
-  expect printed.contains("Left out") and printed.contains("Paper trades")
-  expect printed.replace("{line}\n", "") == run_on(files, "{settings} max_age={length}").stdout
-}
-
-test "max_age=auto says what it chose, even if every fold is skipped" with scenarios {
-  with_tool(() => {
-    line = "max_age=auto is 10s, ten times the usual 1s between snapshots\n"
-    printed = run_command("all.csv", input: "max_age=auto\n").stdout
-    expect printed.contains(" of testing\n{line}The recording has")
-    expect printed.contains("Every fold was skipped")
-    expect printed.replace(line, "") == run_command("all.csv", input: "max_age=10s\n").stdout
   })
 }

@@ -1,4 +1,4 @@
-// Small recordings, for the tests of max_age=auto in main.tests.
+// The recordings for auto_max_age.tests, each with its own pace.
 
 // A snapshot every two minutes, with a gap of three hours.
 pub const two_minutes = """
