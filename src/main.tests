@@ -1,7 +1,7 @@
 // The tests in end_to_end/ run the real main on a simulated machine, with a file for each subject.
 // This is what they share.
 import server/scenarios { CommandResult, run_command, start_command }
-import ./sample_books
+import ./end_to_end/trading_books
 
 // Plays the scene on a machine that has the tool, and files that are given by name and text.
 pub fn with_files(files: [(Str, [u8])], scene: fn()) {
@@ -97,7 +97,7 @@ test "paper trades follow the scores" with scenarios {
 
 
     """
-  expect run_on([("book.csv", sample_books.steady)], input) == CommandResult { stdout }
+  expect run_on([("book.csv", trading_books.steady)], input) == CommandResult { stdout }
 }
 
 test "a fee is charged on both fills, and a delay opens on a later book" with scenarios {
@@ -122,7 +122,7 @@ test "a fee is charged on both fills, and a delay opens on a later book" with sc
 
     {steady_scores}
     """
-  expect run_on([("book.csv", sample_books.steady)], input) == CommandResult { stdout }
+  expect run_on([("book.csv", trading_books.steady)], input) == CommandResult { stdout }
 }
 
 test "a fill waits if its book is too old, and such trades are counted" with scenarios {
@@ -194,7 +194,7 @@ test "a fill waits if its book is too old, and such trades are counted" with sce
 
 
     """
-  expect run_on([("book.csv", sample_books.outage)], input) == CommandResult { stdout }
+  expect run_on([("book.csv", trading_books.outage)], input) == CommandResult { stdout }
 }
 
 test "a fill takes the last snapshot that shares its time, and never a crossed one" with scenarios {
@@ -233,7 +233,7 @@ test "a fill takes the last snapshot that shares its time, and never a crossed o
 
 
     """
-  expect run_on([("book.csv", sample_books.shared_times)], input) == CommandResult { stdout }
+  expect run_on([("book.csv", trading_books.shared_times)], input) == CommandResult { stdout }
 }
 
 test "trades can't win on a side of the book that has emptied" with scenarios {
@@ -323,7 +323,7 @@ test "a fill waits while the book is crossed or one-sided" with scenarios {
 
 
     """
-  expect run_on([("book.csv", sample_books.flickering)], input) == CommandResult { stdout }
+  expect run_on([("book.csv", trading_books.flickering)], input) == CommandResult { stdout }
 }
 
 test "a one-sided last line makes a fill wait, unless no kept snapshot follows" with scenarios {
@@ -362,7 +362,7 @@ test "a one-sided last line makes a fill wait, unless no kept snapshot follows" 
 
 
     """
-  expect run_on([("book.csv", sample_books.one_sided_ties)], input) == CommandResult { stdout }
+  expect run_on([("book.csv", trading_books.one_sided_ties)], input) == CommandResult { stdout }
 }
 
 test "a fold may have no trades or one, or be skipped" with scenarios {
@@ -427,7 +427,7 @@ test "a fold may have no trades or one, or be skipped" with scenarios {
 
 
     """
-  expect run_on([("book.csv", sample_books.four_folds)], input) == CommandResult { stdout }
+  expect run_on([("book.csv", trading_books.four_folds)], input) == CommandResult { stdout }
 }
 
 test "30 trades are judged, and 29 aren't" with scenarios {
@@ -524,7 +524,7 @@ test "30 trades are judged, and 29 aren't" with scenarios {
 
 
     """
-  expect run_on([("book.csv", sample_books.one_minute)], input) == CommandResult { stdout }
+  expect run_on([("book.csv", trading_books.one_minute)], input) == CommandResult { stdout }
 }
 
 test "a run with no trained fold has no trades, and trade needs its unit" with scenarios {
@@ -544,7 +544,7 @@ test "a run with no trained fold has no trades, and trade needs its unit" with s
 
 
     """
-  expect run_on([("book.csv", sample_books.steady)], input)
+  expect run_on([("book.csv", trading_books.steady)], input)
     == CommandResult { exit_code: 1, stdout, stderr }
 }
 
@@ -552,7 +552,7 @@ test "a delay as long as the horizon is refused once trade is on" with scenarios
   input = "{steady_line} min_rows=1 delay=2s\ntrade=60%\n"
   stderr = "predict: delay has to be shorter than horizon, unless trade is off\n"
   stdout = "{steady_summary}{steady_scores}"
-  expect run_on([("book.csv", sample_books.steady)], input)
+  expect run_on([("book.csv", trading_books.steady)], input)
     == CommandResult { exit_code: 1, stdout, stderr }
 }
 
@@ -589,13 +589,13 @@ test "1.5s and 2000ns are good lengths, and +0 isn't" with scenarios {
 
 
     """
-  expect run_on([("book.csv", sample_books.steady)], input)
+  expect run_on([("book.csv", trading_books.steady)], input)
     == CommandResult { exit_code: 1, stdout, stderr }
 }
 
 test "a horizon that isn't a whole number of microseconds is refused" with scenarios {
   reason = "horizon has to be a length of time above 0, such as 500ms, 10s, 5m, 2h or 7d"
-  expect run_on([("book.csv", sample_books.steady)], "features=imb1 folds=1 horizon=1500ns\n")
+  expect run_on([("book.csv", trading_books.steady)], "features=imb1 folds=1 horizon=1500ns\n")
     == CommandResult { exit_code: 1, stdout: steady_summary, stderr: "predict: {reason}\n" }
 }
 

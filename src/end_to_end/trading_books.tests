@@ -1,7 +1,7 @@
-// Small recordings, for the tests of paper trading in main.tests.
+// The recordings for the tests of paper trading.
 
-// A snapshot each second, with a spread of one cent.
-pub const steady = """
+// The start that most of them share. A fold that trains on it follows the sign of imb1.
+const first_14_seconds = """
   time_ms,bid_price_1,ask_price_1,bid_size_1,ask_size_1
   0,100.00,100.01,3,1
   1000,100.00,100.01,3,1
@@ -17,6 +17,11 @@ pub const steady = """
   11000,100.03,100.04,1,3
   12000,100.02,100.03,1,3
   13000,100.01,100.02,2,2
+  """
+
+// A snapshot each second, with a spread of one cent.
+pub const steady = """
+  {first_14_seconds}
   14000,100.00,100.01,3,1
   15000,100.01,100.02,1,3
   16000,100.03,100.04,2,2
@@ -33,21 +38,7 @@ pub const steady = """
 
 // The price falls during a gap from 18 to 30 seconds.
 pub const outage = """
-  time_ms,bid_price_1,ask_price_1,bid_size_1,ask_size_1
-  0,100.00,100.01,3,1
-  1000,100.00,100.01,3,1
-  2000,100.02,100.03,3,1
-  3000,100.03,100.04,1,3
-  4000,100.04,100.05,1,3
-  5000,100.01,100.02,1,3
-  6000,100.00,100.01,2,2
-  7000,100.00,100.01,3,1
-  8000,100.01,100.02,3,1
-  9000,100.02,100.03,3,1
-  10000,100.04,100.05,2,2
-  11000,100.03,100.04,1,3
-  12000,100.02,100.03,1,3
-  13000,100.01,100.02,2,2
+  {first_14_seconds}
   14000,100.00,100.01,3,1
   15000,100.01,100.02,3,2
   16000,100.02,100.03,1,3
@@ -63,21 +54,7 @@ pub const outage = """
 
 // Two pairs of snapshots share a time, one book is crossed, and one has no spread.
 pub const shared_times = """
-  time_ms,bid_price_1,ask_price_1,bid_size_1,ask_size_1
-  0,100.00,100.01,3,1
-  1000,100.00,100.01,3,1
-  2000,100.02,100.03,3,1
-  3000,100.03,100.04,1,3
-  4000,100.04,100.05,1,3
-  5000,100.01,100.02,1,3
-  6000,100.00,100.01,2,2
-  7000,100.00,100.01,3,1
-  8000,100.01,100.02,3,1
-  9000,100.02,100.03,3,1
-  10000,100.04,100.05,2,2
-  11000,100.03,100.04,1,3
-  12000,100.02,100.03,1,3
-  13000,100.01,100.02,2,2
+  {first_14_seconds}
   14000,100.00,100.01,3,1
   14000,100.01,100.04,2,2
   15000,100.02,100.03,3,1
@@ -216,21 +193,7 @@ pub const one_minute = """
 
 // In the test period, the book is often crossed or one-sided between its kept snapshots.
 pub const flickering = """
-  time_ms,bid_price_1,ask_price_1,bid_size_1,ask_size_1
-  0,100.00,100.01,3,1
-  1000,100.00,100.01,3,1
-  2000,100.02,100.03,3,1
-  3000,100.03,100.04,1,3
-  4000,100.04,100.05,1,3
-  5000,100.01,100.02,1,3
-  6000,100.00,100.01,2,2
-  7000,100.00,100.01,3,1
-  8000,100.01,100.02,3,1
-  9000,100.02,100.03,3,1
-  10000,100.04,100.05,2,2
-  11000,100.03,100.04,1,3
-  12000,100.02,100.03,1,3
-  13000,100.01,100.02,2,2
+  {first_14_seconds}
   14000,100.00,100.01,3,1
   14100,100.00,,3,
   15000,100.05,100.06,2,2
@@ -259,21 +222,7 @@ pub const flickering = """
 
 // A one-sided snapshot shares the time of the test period's first, and of the last that's kept.
 pub const one_sided_ties = """
-  time_ms,bid_price_1,ask_price_1,bid_size_1,ask_size_1
-  0,100.00,100.01,3,1
-  1000,100.00,100.01,3,1
-  2000,100.02,100.03,3,1
-  3000,100.03,100.04,1,3
-  4000,100.04,100.05,1,3
-  5000,100.01,100.02,1,3
-  6000,100.00,100.01,2,2
-  7000,100.00,100.01,3,1
-  8000,100.01,100.02,3,1
-  9000,100.02,100.03,3,1
-  10000,100.04,100.05,2,2
-  11000,100.03,100.04,1,3
-  12000,100.02,100.03,1,3
-  13000,100.01,100.02,2,2
+  {first_14_seconds}
   14000,100.00,100.01,3,1
   14000,100.00,,3,
   15000,100.03,100.04,2,2
