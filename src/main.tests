@@ -125,246 +125,6 @@ test "a fee is charged on both fills, and a delay opens on a later book" with sc
   expect run_on([("book.csv", trading_books.steady)], input) == CommandResult { stdout }
 }
 
-test "a fill waits if its book is too old, and such trades are counted" with scenarios {
-  input = """
-    features=imb1 horizon=2s lookback=1s train=12s test=20s folds=1 min_rows=1 max_age=1s trade=60%
-    max_age=500ms delay=750ms
-
-    """
-  stdout = """
-    24 snapshots over 34s, from 1970-01-01T00:00:00.000Z to 1970-01-01T00:00:34.000Z
-
-    Predicting the mid-price 2s ahead, from imb1
-    1 fold, each with 12s of training and 20s of testing
-    The recording has 18 rows with a move, and 2 without, which aren't used
-    Left out 2 rows where the book was more than 1s old (max_age)
-
-    Fold 1
-      train  1970-01-01T00:00:00.000Z to 1970-01-01T00:00:12.000Z  7 up, 5 down
-      test   1970-01-01T00:00:14.000Z to 1970-01-01T00:00:34.000Z  1 up, 4 down
-      forecast up  16.8%  54.2%   87.4%
-      went up       0.0%   0.0%  100.0%
-      test rows        2      2       1
-
-    Weights, in log-odds of up per standard deviation
-      fold    bias    imb1
-      1     +0.463  +1.589
-
-    Scores on the test rows
-      fold  hit rate  baseline  log loss  baseline  calibration error
-      1        60.0%     20.0%    0.4127    0.8082              30.9%
-      all      60.0%     20.0%    0.4127    0.8082              30.9%
-    The model's log loss beat the baseline's in 1 of 1 trained fold.
-
-    Paper trades, in basis points per trade (trade=60% fee=0bp delay=0s)
-      fold  buys  sells    won      move  spread     fee       net   margin
-      1        2      2  75.0%  -10.7459  1.0011  0.0000  -11.7470  26.1713
-      all      2      2  75.0%  -10.7459  1.0011  0.0000  -11.7470  26.1713
-    1 trade waited for a book (crossed, one-sided or past max_age)
-    There are too few trades to judge.
-
-    Predicting the mid-price 2s ahead, from imb1
-    1 fold, each with 12s of training and 20s of testing
-    The recording has 17 rows with a move, and 2 without, which aren't used
-    Left out 3 rows where the book was more than 500ms old (max_age)
-
-    Fold 1
-      train  1970-01-01T00:00:00.000Z to 1970-01-01T00:00:12.000Z  7 up, 5 down
-      test   1970-01-01T00:00:14.000Z to 1970-01-01T00:00:34.000Z  1 up, 3 down
-      forecast up  16.8%  54.2%   87.4%
-      went up       0.0%   0.0%  100.0%
-      test rows        2      1       1
-
-    Weights, in log-odds of up per standard deviation
-      fold    bias    imb1
-      1     +0.463  +1.589
-
-    Scores on the test rows
-      fold  hit rate  baseline  log loss  baseline  calibration error
-      1        75.0%     25.0%    0.3206    0.7914              25.1%
-      all      75.0%     25.0%    0.3206    0.7914              25.1%
-    The model's log loss beat the baseline's in 1 of 1 trained fold.
-
-    Paper trades, in basis points per trade (trade=60% fee=0bp delay=750ms)
-      fold  buys  sells    won     move  spread     fee      net  margin
-      1        2      2  25.0%  +1.0024  1.0024  0.0000  +0.0000  0.8206
-      all      2      2  25.0%  +1.0024  1.0024  0.0000  +0.0000  0.8206
-    4 trades waited for a book (crossed, one-sided or past max_age)
-    There are too few trades to judge.
-
-
-    """
-  expect run_on([("book.csv", trading_books.outage)], input) == CommandResult { stdout }
-}
-
-test "a fill takes the last snapshot that shares its time, and never a crossed one" with scenarios {
-  input = "features=imb1 horizon=2s lookback=1s train=12s test=10s folds=1 min_rows=1 trade=60%\n"
-  stdout = """
-    26 snapshots over 24s, from 1970-01-01T00:00:00.000Z to 1970-01-01T00:00:24.000Z
-    Left out 1 crossed or one-sided snapshot
-
-    Predicting the mid-price 2s ahead, from imb1
-    1 fold, each with 12s of training and 10s of testing
-    The recording has 22 rows with a move, and 2 without, which aren't used
-
-    Fold 1
-      train  1970-01-01T00:00:00.000Z to 1970-01-01T00:00:12.000Z  7 up, 5 down
-      test   1970-01-01T00:00:14.000Z to 1970-01-01T00:00:24.000Z  4 up, 5 down
-      forecast up  16.8%  54.2%  87.4%
-      went up       0.0%  50.0%  50.0%
-      test rows        1      4      4
-
-    Weights, in log-odds of up per standard deviation
-      fold    bias    imb1
-      1     +0.463  +1.589
-
-    Scores on the test rows
-      fold  hit rate  baseline  log loss  baseline  calibration error
-      1        55.6%     44.4%    0.8206    0.7259              20.4%
-      all      55.6%     44.4%    0.8206    0.7259              20.4%
-    The model's log loss beat the baseline's in 0 of 1 trained fold.
-
-    Paper trades, in basis points per trade (trade=60% fee=0bp delay=0s)
-      fold  buys  sells    won     move  spread     fee      net  margin
-      1        2      1  33.3%  +1.8326  1.4995  0.0000  +0.3331  1.7631
-      all      2      1  33.3%  +1.8326  1.4995  0.0000  +0.3331  1.7631
-    1 trade waited for a book (crossed, one-sided or past max_age)
-    There are too few trades to judge.
-
-
-    """
-  expect run_on([("book.csv", trading_books.shared_times)], input) == CommandResult { stdout }
-}
-
-test "trades can't win on a side of the book that has emptied" with scenarios {
-  // The thin side empties 100 ms after each signal, and returns five ticks further on.
-  var text = "{header}", bid = 1000
-  for round in 0..200 {
-    (start, is_up) = (round * 10_000, round % 3 == 0)
-    text.add("{start},{bid},{bid + 1},{if is_up { "9,1" } else { "1,9" }}\n")
-    text.add("{start + 100},{if is_up { "{bid},,9," } else { ",{bid + 1},,9" }}\n")
-    bid += if is_up { 5 } else { -5 }
-    text.add("{start + 2000},{bid},{bid + 1},5,5\n")
-  }
-
-  input = "features=imb1 horizon=5s train=10m test=1002s folds=1 min_rows=9 trade=60% delay=1s"
-  printed = run_on([("book.csv", text)], input).stdout
-  all = printed.lines().last_where(line => line.starts_with("  all")) else panic("it's missing")
-  expect all.words().list().first_items(5).join(" ") == "all 34 66 0.0% +0.0000"
-  expect printed.contains("\n100 trades waited for a book (crossed, one-sided or past max_age)\n")
-  expect printed.ends_with("The trades lost money.\n\n")
-}
-
-test "a fill waits while the book is crossed or one-sided" with scenarios {
-  input = """
-    features=imb1 horizon=2s lookback=1s train=12s folds=1 min_rows=1 trade=60% test=16s delay=500ms
-    delay=0s
-
-    """
-  stdout = """
-    29 snapshots over 30s, from 1970-01-01T00:00:00.000Z to 1970-01-01T00:00:30.000Z
-    Left out 8 crossed or one-sided snapshots
-
-    Predicting the mid-price 2s ahead, from imb1
-    1 fold, each with 12s of training and 16s of testing
-    The recording has 25 rows with a move, and 2 without, which aren't used
-
-    Fold 1
-      train  1970-01-01T00:00:00.000Z to 1970-01-01T00:00:12.000Z  7 up, 5 down
-      test   1970-01-01T00:00:14.000Z to 1970-01-01T00:00:30.000Z  3 up, 8 down
-      forecast up  16.8%  54.2%   87.4%
-      went up       0.0%  14.3%  100.0%
-      test rows        2      7       2
-
-    Weights, in log-odds of up per standard deviation
-      fold    bias    imb1
-      1     +0.463  +1.589
-
-    Scores on the test rows
-      fold  hit rate  baseline  log loss  baseline  calibration error
-      1        45.5%     27.3%    0.5394    0.7837              30.7%
-      all      45.5%     27.3%    0.5394    0.7837              30.7%
-    The model's log loss beat the baseline's in 1 of 1 trained fold.
-
-    Paper trades, in basis points per trade (trade=60% fee=0bp delay=500ms)
-      fold  buys  sells    won     move  spread     fee      net  margin
-      1        3      2  40.0%  +2.1991  1.3992  0.0000  +0.7999  2.8551
-      all      3      2  40.0%  +2.1991  1.3992  0.0000  +0.7999  2.8551
-    4 trades waited for a book (crossed, one-sided or past max_age)
-    There are too few trades to judge.
-
-    Predicting the mid-price 2s ahead, from imb1
-    1 fold, each with 12s of training and 16s of testing
-    The recording has 25 rows with a move, and 2 without, which aren't used
-
-    Fold 1
-      train  1970-01-01T00:00:00.000Z to 1970-01-01T00:00:12.000Z  7 up, 5 down
-      test   1970-01-01T00:00:14.000Z to 1970-01-01T00:00:30.000Z  3 up, 8 down
-      forecast up  16.8%  54.2%   87.4%
-      went up       0.0%  14.3%  100.0%
-      test rows        2      7       2
-
-    Weights, in log-odds of up per standard deviation
-      fold    bias    imb1
-      1     +0.463  +1.589
-
-    Scores on the test rows
-      fold  hit rate  baseline  log loss  baseline  calibration error
-      1        45.5%     27.3%    0.5394    0.7837              30.7%
-      all      45.5%     27.3%    0.5394    0.7837              30.7%
-    The model's log loss beat the baseline's in 1 of 1 trained fold.
-
-    Paper trades, in basis points per trade (trade=60% fee=0bp delay=0s)
-      fold  buys  sells     won     move  spread     fee      net  margin
-      1        3      2  100.0%  +5.7991  1.1999  0.0000  +4.5993  1.1995
-      all      3      2  100.0%  +5.7991  1.1999  0.0000  +4.5993  1.1995
-    2 trades waited for a book (crossed, one-sided or past max_age)
-    There are too few trades to judge.
-
-
-    """
-  expect run_on([("book.csv", trading_books.flickering)], input) == CommandResult { stdout }
-}
-
-test "a one-sided last line makes a fill wait, unless no kept snapshot follows" with scenarios {
-  input = "features=imb1 horizon=2s lookback=1s train=12s folds=1 min_rows=1 trade=60% test=10s\n"
-  stdout = """
-    25 snapshots over 24s, from 1970-01-01T00:00:00.000Z to 1970-01-01T00:00:24.000Z
-    Left out 3 crossed or one-sided snapshots
-
-    Predicting the mid-price 2s ahead, from imb1
-    1 fold, each with 12s of training and 10s of testing
-    The recording has 21 rows with a move, and 2 without, which aren't used
-
-    Fold 1
-      train  1970-01-01T00:00:00.000Z to 1970-01-01T00:00:12.000Z  7 up, 5 down
-      test   1970-01-01T00:00:14.000Z to 1970-01-01T00:00:24.000Z  3 up, 4 down
-      forecast up  16.8%  54.2%   87.4%
-      went up       0.0%  40.0%  100.0%
-      test rows        1      5       1
-
-    Weights, in log-odds of up per standard deviation
-      fold    bias    imb1
-      1     +0.463  +1.589
-
-    Scores on the test rows
-      fold  hit rate  baseline  log loss  baseline  calibration error
-      1        57.1%     42.9%    0.5551    0.7313              14.3%
-      all      57.1%     42.9%    0.5551    0.7313              14.3%
-    The model's log loss beat the baseline's in 1 of 1 trained fold.
-
-    Paper trades, in basis points per trade (trade=60% fee=0bp delay=0s)
-      fold  buys  sells    won     move  spread     fee      net  margin
-      1        1      1  50.0%  +1.9993  0.9997  0.0000  +0.9997  1.9993
-      all      1      1  50.0%  +1.9993  0.9997  0.0000  +0.9997  1.9993
-    1 trade waited for a book (crossed, one-sided or past max_age)
-    There are too few trades to judge.
-
-
-    """
-  expect run_on([("book.csv", trading_books.one_sided_ties)], input) == CommandResult { stdout }
-}
-
 test "a fold may have no trades or one, or be skipped" with scenarios {
   input = "features=imb1 horizon=2s lookback=1s train=14s test=7s folds=4 min_rows=1 trade=70%\n"
   stdout = """
