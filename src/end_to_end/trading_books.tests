@@ -36,6 +36,9 @@ pub const steady = """
 
   """
 
+// One fold of `steady`, which trains on the shared start.
+pub const steady_line = "features=imb1 horizon=2s lookback=1s train=12s test=10s folds=1"
+
 // The price falls during a gap from 18 to 30 seconds.
 pub const outage = """
   {first_14_seconds}

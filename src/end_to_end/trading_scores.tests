@@ -114,3 +114,152 @@ pub const one_sided_ties = """
     all      57.1%     42.9%    0.5551    0.7313              14.3%
   The model's log loss beat the baseline's in 1 of 1 trained fold.
   """
+
+pub const steady_summary =
+  "25 snapshots over 24s, from 1970-01-01T00:00:00.000Z to 1970-01-01T00:00:24.000Z"
+
+pub const steady = """
+  Predicting the mid-price 2s ahead, from imb1
+  1 fold, each with 12s of training and 10s of testing
+  The recording has 21 rows with a move, and 2 without, which aren't used
+
+  {shared_training}
+    test   1970-01-01T00:00:14.000Z to 1970-01-01T00:00:24.000Z  4 up, 4 down
+    forecast up  16.8%  54.2%  87.4%
+    went up      50.0%  50.0%  50.0%
+    test rows        2      2      4
+
+  {shared_weights}
+
+  Scores on the test rows
+    fold  hit rate  baseline  log loss  baseline  calibration error
+    1        50.0%     50.0%    0.9721    0.7072              28.1%
+    all      50.0%     50.0%    0.9721    0.7072              28.1%
+  The model's log loss beat the baseline's in 0 of 1 trained fold.
+  """
+
+pub const steady_at_1500ms = """
+  Predicting the mid-price 1s500ms ahead, from imb1
+  1 fold, each with 12s of training and 10s of testing
+  The recording has 19 rows with a move, and 4 without, which aren't used
+
+  Fold 1
+    train  1970-01-01T00:00:00.500Z to 1970-01-01T00:00:12.500Z  6 up, 5 down
+    test   1970-01-01T00:00:14.000Z to 1970-01-01T00:00:24.000Z  4 up, 3 down
+    forecast up  26.1%   56.4%  82.6%
+    went up      66.7%  100.0%  33.3%
+    test rows        3       1      3
+
+  Weights, in log-odds of up per standard deviation
+    fold    bias    imb1
+    1     +0.258  +1.236
+
+  Scores on the test rows
+    fold  hit rate  baseline  log loss  baseline  calibration error
+    1        42.9%     57.1%    1.0348    0.6843              44.7%
+    all      42.9%     57.1%    1.0348    0.6843              44.7%
+  The model's log loss beat the baseline's in 0 of 1 trained fold.
+  """
+
+pub const four_folds = """
+  Predicting the mid-price 2s ahead, from imb1
+  4 folds, each with 14s of training and 7s of testing
+  The recording has 37 rows with a move, and 7 without, which aren't used
+
+  Fold 1
+    train  1970-01-01T00:00:01.000Z to 1970-01-01T00:00:15.000Z  7 up, 4 down
+    test   1970-01-01T00:00:17.000Z to 1970-01-01T00:00:24.000Z  3 up, 2 down
+    forecast up  64.0%
+    went up      60.0%
+    test rows        5
+
+  Fold 2
+    train  1970-01-01T00:00:08.000Z to 1970-01-01T00:00:22.000Z  7 up, 3 down
+    test   1970-01-01T00:00:24.000Z to 1970-01-01T00:00:31.000Z  3 up, 3 down
+    forecast up  52.5%  67.1%   72.2%
+    went up       0.0%   0.0%  100.0%
+    test rows        2      1       3
+
+  Fold 3
+    train  1970-01-01T00:00:15.000Z to 1970-01-01T00:00:29.000Z  8 up, 4 down
+    test   1970-01-01T00:00:31.000Z to 1970-01-01T00:00:38.000Z  2 up, 5 down
+    forecast up  16.2%   40.7%  61.4%
+    went up       0.0%  100.0%   0.0%
+    test rows        2       2      3
+
+  Fold 4
+    train  1970-01-01T00:00:22.000Z to 1970-01-01T00:00:36.000Z  6 up, 7 down
+    test   1970-01-01T00:00:38.000Z to 1970-01-01T00:00:45.000Z  5 up, 0 down
+    skipped: train and test each need 1 up and 1 down (min_rows)
+
+  Weights, in log-odds of up per standard deviation
+    fold     bias    imb1
+    1      +0.560  +0.074
+    2      +0.871  +0.341
+    3      +0.853  +1.174
+    4     skipped
+
+  Scores on the test rows
+    fold  hit rate  baseline  log loss  baseline  calibration error
+    1        60.0%     60.0%    0.6477    0.6758               4.0%
+    2        50.0%     50.0%    0.5961    0.7803              42.6%
+    3        28.6%     28.6%    0.7160    0.9006              47.9%
+    4      skipped
+    all      44.4%     44.4%    0.6571    0.7981              33.9%
+  The model's log loss beat the baseline's in 3 of 3 trained folds.
+  """
+
+pub const one_minute_in_two_folds = """
+  Predicting the mid-price 1s ahead, from imb1
+  2 folds, each with 25s of training and 15s of testing
+  The recording has 61 rows with a move, and 0 without, which aren't used
+
+  Fold 1
+    train  1970-01-01T00:00:05.000Z to 1970-01-01T00:00:30.000Z  12 up, 13 down
+    test   1970-01-01T00:00:31.000Z to 1970-01-01T00:00:46.000Z  7 up, 8 down
+    forecast up  14.6%  33.7%  68.3%   86.5%
+    went up       0.0%  33.3%  50.0%  100.0%
+    test rows        4      3      4       4
+
+  Fold 2
+    train  1970-01-01T00:00:20.000Z to 1970-01-01T00:00:45.000Z  14 up, 11 down
+    test   1970-01-01T00:00:46.000Z to 1970-01-01T00:01:01.000Z  6 up, 9 down
+    forecast up  16.2%  37.1%  55.5%  72.5%   89.0%
+    went up       0.0%   0.0%  50.0%  75.0%  100.0%
+    test rows        4      3      2      4       2
+
+  Weights, in log-odds of up per standard deviation
+    fold    bias    imb1
+    1     -0.100  +1.130
+    2     +0.341  +1.381
+
+  Scores on the test rows
+    fold  hit rate  baseline  log loss  baseline  calibration error
+    1        80.0%     53.3%    0.4124    0.6913              12.5%
+    2        86.7%     40.0%    0.3990    0.7245              14.6%
+    all      83.3%     46.7%    0.4057    0.7079              13.5%
+  The model's log loss beat the baseline's in 2 of 2 trained folds.
+  """
+
+pub const one_minute_in_one_fold = """
+  Predicting the mid-price 1s ahead, from imb1
+  1 fold, each with 25s of training and 29s of testing
+  The recording has 61 rows with a move, and 0 without, which aren't used
+
+  Fold 1
+    train  1970-01-01T00:00:06.000Z to 1970-01-01T00:00:31.000Z  13 up, 12 down
+    test   1970-01-01T00:00:32.000Z to 1970-01-01T00:01:01.000Z  12 up, 17 down
+    forecast up  14.2%  36.0%  55.9%  74.1%   90.6%
+    went up       0.0%  16.7%  50.0%  57.1%  100.0%
+    test rows        8      6      2      7       6
+
+  Weights, in log-odds of up per standard deviation
+    fold    bias    imb1
+    1     +0.124  +1.329
+
+  Scores on the test rows
+    fold  hit rate  baseline  log loss  baseline  calibration error
+    1        82.8%     41.4%    0.4043    0.7008              14.4%
+    all      82.8%     41.4%    0.4043    0.7008              14.4%
+  The model's log loss beat the baseline's in 1 of 1 trained fold.
+  """
