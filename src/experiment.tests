@@ -1,21 +1,10 @@
 import ./recording { Snapshot }
-import ./samples { market, recording_of, snapshot_at }
-
-// The test periods begin at 400, 600 and 800 seconds.
-fn three_folds(horizon: Length = 1s, min_rows: MinRows = 10) -> Experiment {
-  layout = Layout { horizon, training: 300s, testing: 200s, count: 3 }
-  Experiment { chosen: Feature.all, lookback: 5s, layout, min_rows, max_age: 1m }
-}
-
-fn results_of(snapshots: [Snapshot], experiment: Experiment) -> List<FoldResult> {
-  results = run(recording_of(snapshots), experiment) else panic("the folds fit")
-  results.fold_results
-}
+import ./samples { market, outcomes_of, recording_of, snapshot_at, three_folds }
 
 fn FoldResult.unskipped(self) -> Trained { @trained else panic("the fold was skipped") }
 
 test "a real signal is found in every fold" {
-  for outcome in results_of(market(1, 0.9), three_folds()) {
+  for outcome in outcomes_of(market(1, 0.9), three_folds()) {
     expect outcome.training.up + outcome.training.down == 300
     expect outcome.testing.up + outcome.testing.down == 200
     trained = outcome.unskipped()
@@ -28,7 +17,7 @@ test "a real signal is found in every fold" {
 test "nothing is found in noise" {
   var pooled = Scores {}
   for seed in 0..10 {
-    for outcome in results_of(market(seed, 0.5), three_folds()) {
+    for outcome in outcomes_of(market(seed, 0.5), three_folds()) {
       pooled.merge(outcome.unskipped().scored)
     }
   }
@@ -38,7 +27,7 @@ test "nothing is found in noise" {
 }
 
 test "the baseline forecasts the training rows' share of ups" {
-  outcome = results_of(market(1, 0.9), three_folds())[0]
+  outcome = outcomes_of(market(1, 0.9), three_folds())[0]
   share = F64(outcome.training.up) / 300.0
   loss = -F64(outcome.testing.up) * share.ln() - F64(outcome.testing.down) * (1.0 - share).ln()
   expect outcome.unskipped().baseline.total_loss.is_near(loss, 1e-9)
@@ -52,19 +41,19 @@ test "rewriting the test period and all after it doesn't change a fold's model" 
   original = market(1, 0.9)
   rewritten = original[..test_start] + market(2, 0.1)[test_start..]
     .map(snapshot => Snapshot { ..snapshot, bid: snapshot.bid + 900, ask: snapshot.ask + 950 })
-  before = results_of(original, experiment)[index].unskipped()
-  after = results_of(rewritten, experiment)[index].unskipped()
+  before = outcomes_of(original, experiment)[index].unskipped()
+  after = outcomes_of(rewritten, experiment)[index].unskipped()
   expect after.fitted == before.fitted
   expect after.scored != before.scored
 }
 
 test "a gap that ends in the test period doesn't change a fold's model, whatever max_age is" {
-  experiment = Experiment { ..three_folds(7s), max_age: each(1s, 4s, 1m) }
+  experiment = three_folds(7s, max_age: each(1s, 4s, 1m))
 
   // The recording stops 10 seconds before the first test period, and resumes at its start or later.
   snapshots = market(1, 0.9)
-  before = results_of(snapshots[..390] + snapshots[400..], experiment)[0]
-  after = results_of(snapshots[..390] + snapshots[each(401, 480)..], experiment)[0]
+  before = outcomes_of(snapshots[..390] + snapshots[400..], experiment)[0]
+  after = outcomes_of(snapshots[..390] + snapshots[each(401, 480)..], experiment)[0]
   expect after.training == before.training
   expect after.unskipped().fitted == before.unskipped().fitted
 }
@@ -75,7 +64,7 @@ test "a fold is skipped if its training or its test rows lack a class" {
     snapshot_at(second, if 300 <= second < 696 { second } else { 100 + second % 2 })
   })
 
-  outcomes = results_of(snapshots, three_folds())
+  outcomes = outcomes_of(snapshots, three_folds())
   expect outcomes[0].testing == ClassCounts { up: 200, down: 0 }
   expect outcomes[1].training == ClassCounts { up: 300, down: 0 }
   expect outcomes.map(outcome => outcome.trained is none) == [true, true, false]
@@ -83,8 +72,8 @@ test "a fold is skipped if its training or its test rows lack a class" {
 
 test "exactly min_rows of a class is enough" {
   zigzag = List.filled_by(1001, second => snapshot_at(second, 100 + second % 2))
-  expect results_of(zigzag, three_folds(min_rows: 100)).all(outcome => outcome.trained is not none)
-  expect results_of(zigzag, three_folds(min_rows: 101)).all(outcome => outcome.trained is none)
+  expect outcomes_of(zigzag, three_folds(min_rows: 100)).all(outcome => outcome.trained is not none)
+  expect outcomes_of(zigzag, three_folds(min_rows: 101)).all(outcome => outcome.trained is none)
 }
 
 test "a recording that's too short isn't run" {

@@ -1,7 +1,9 @@
-// Snapshots, recordings and rows for the tests of several modules.
+// Snapshots, recordings, rows and runs, as values, for the tests of several modules.
 import random
 import ./dataset { Move, Row }
-import ./features { FeatureVector }
+import ./experiment { Experiment, FoldResult, MinRows }
+import ./features { Feature, FeatureVector }
+import ./folds { Layout, Length }
 import ./recording { Price, Recording, Snapshot, Volumes }
 import ./recording_csv { FileReader }
 
@@ -57,4 +59,20 @@ pub fn row_with(move: Move, spread: F64 = 0.0, imb1: F64 = 0.0, flow: F64 = 0.0)
   })
 
   Row { time: Moment.epoch(), features: vector, move, label_time: Moment.epoch() }
+}
+
+// The test periods are the recording's last three of 200 seconds. In a `market`, they begin at 400,
+// 600 and 800 seconds.
+pub fn three_folds(
+  horizon: Length = 1s,
+  lookback: Length = 5s,
+  min_rows: MinRows = 10,
+  max_age: Length = 1m,
+) -> Experiment {
+  layout = Layout { horizon, training: 300s, testing: 200s, count: 3 }
+  Experiment { chosen: Feature.all, lookback, layout, min_rows, max_age }
+}
+
+pub fn outcomes_of(snapshots: [Snapshot], asked: Experiment) -> List<FoldResult> {
+  (experiment.run(recording_of(snapshots), asked) else panic("the folds fit")).fold_results
 }

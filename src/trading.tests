@@ -1,23 +1,10 @@
 import random
 import ./experiment { Experiment }
-import ./features { Feature }
-import ./folds { Layout, Length }
 import ./recording { Snapshot }
-import ./samples { market, recording_of }
-
-// The test periods are the recording's last three of 200 seconds.
-fn three_folds(horizon: Length, max_age: Length = 1m) -> Experiment {
-  layout = Layout { horizon, training: 300s, testing: 200s, count: 3 }
-  Experiment { chosen: Feature.all, lookback: 2s, layout, min_rows: 1, max_age }
-}
-
-fn outcomes_of(recorded: Recording, asked: Experiment) -> List<FoldResult> {
-  (experiment.run(recorded, asked) else panic("the folds fit")).fold_results
-}
+import ./samples { market, outcomes_of, recording_of, three_folds }
 
 fn trades_in(snapshots: [Snapshot], asked: Experiment, given: Terms) -> List<List<Trade>> {
-  recorded = recording_of(snapshots)
-  trade_folds(recorded, outcomes_of(recorded, asked), asked.timing(), given)
+  trade_folds(recording_of(snapshots), outcomes_of(snapshots, asked), asked.timing(), given)
 }
 
 const every_call = Terms { threshold: 50, fee: 0, delay: 0s }
@@ -34,8 +21,8 @@ fn uneven(seed: Int) -> List<Snapshot> {
 }
 
 test "at 50%, the trades are the calls that the fold's own model was scored on" {
-  (recorded, asked) = (recording_of(market(1, 0.6)), three_folds(1s))
-  outcomes = outcomes_of(recorded, asked)
+  (recorded, asked) = (recording_of(market(1, 0.6)), three_folds(1s, lookback: 2s, min_rows: 1))
+  outcomes = outcomes_of(recorded.snapshots, asked)
   for index, made in trade_folds(recorded, outcomes, asked.timing(), every_call) {
     hits = made.count(trade => {
       rise = recorded.snapshots[trade.closing.book].bid - recorded.snapshots[trade.opening.book].bid
@@ -47,8 +34,8 @@ test "at 50%, the trades are the calls that the fold's own model was scored on" 
 }
 
 test "a skipped fold doesn't trade, and the others trade as they would have" {
-  (recorded, asked) = (recording_of(market(1, 0.9)), three_folds(3s))
-  var outcomes = outcomes_of(recorded, asked)
+  (recorded, asked) = (recording_of(market(1, 0.9)), three_folds(3s, lookback: 2s, min_rows: 1))
+  var outcomes = outcomes_of(recorded.snapshots, asked)
   whole = run(recorded, outcomes, asked.timing(), every_call)
   outcomes[1].trained = none
   partial = run(recorded, outcomes, asked.timing(), every_call)
@@ -57,7 +44,7 @@ test "a skipped fold doesn't trade, and the others trade as they would have" {
 }
 
 test "each trade closes before the next opens, across gaps and folds" {
-  (snapshots, asked) = (uneven(each(0..8)), three_folds(4s, max_age: 1s))
+  (snapshots, asked) = (uneven(each(0..8)), three_folds(4s, lookback: 2s, min_rows: 1, max_age: 1s))
   given = Terms { ..every_call, delay: each(0s, 2s, 4s - 1us) }
   made = trades_in(snapshots, asked, given)
   expect made.all(trades => trades.any(trade => trade.has_waited()))
@@ -67,7 +54,7 @@ test "each trade closes before the next opens, across gaps and folds" {
 }
 
 test "rewriting what follows a snapshot changes no signal up to it" {
-  (original, asked) = (market(1, 0.9), three_folds(3s, max_age: 2s))
+  (original, asked) = (market(1, 0.9), three_folds(3s, lookback: 2s, min_rows: 1, max_age: 2s))
   shared = each(401, 450, 590, 601, 777)
 
   // After a gap, the prices and the imbalances are another market's.
