@@ -1,6 +1,6 @@
 // The length that max_age=auto chooses, and what the report says of it.
 import server/scenarios { CommandResult }
-import ../main { header, lines_on_max_age, run_on, zigzag, zigzag_files }
+import ../main { header, lines_on_max_age, price_file, refused, run_on, zigzag, zigzag_files }
 import ./auto_max_age_books as books
 import ./auto_max_age_reports as reports
 
@@ -111,4 +111,13 @@ test "max_age=auto reports what its printed length does, with one more line" wit
   length = line.trim_prefix("max_age=auto is ").cut(',').0
   expect printed.contains("Left out") and printed.contains("Paper trades")
   expect printed.replace("{line}\n", "") == run_on(files, "{settings} max_age={length}").stdout
+}
+
+test "max_age=auto is refused if the recording begins with one snapshot and a long gap"
+    with scenarios {
+  book = price_file([(0, 100)] + List.filled_by(21, at => (100 + at, 100 + at % 2)))
+  input = "horizon=1s lookback=2s train=90s test=20s folds=1 max_age=auto\n"
+  summary = "22 snapshots over 2m, from 1970-01-01T00:00:00.000Z to 1970-01-01T00:02:00.000Z"
+  reason = "max_age=auto needs snapshots at two times in the recording's first train + horizon, so give max_age a length"
+  expect run_on([("book.csv", book)], input) == refused(summary, reason)
 }

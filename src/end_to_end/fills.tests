@@ -127,3 +127,24 @@ test "a one-sided last line makes a fill wait, unless no kept snapshot follows" 
     """
   expect run_on([("book.csv", books.one_sided_ties)], input) == CommandResult { stdout }
 }
+
+test "a fill waits on if the last line of the next kept snapshot's time is crossed or one-sided"
+    with scenarios {
+  input = "{books.steady_line} min_rows=1 max_age=1s trade=60% delay=500ms\n"
+  stdout = """
+    23 snapshots over 24s, from 1970-01-01T00:00:00.000Z to 1970-01-01T00:00:24.000Z
+    Left out 3 crossed or one-sided snapshots
+
+    {scores.tied_after_waits}
+
+    Paper trades, in basis points per trade (trade=60% fee=0bp delay=500ms)
+      fold  buys  sells    won     move  spread     fee      net   margin
+      1        1      1  50.0%  +6.4972  0.9994  0.0000  +5.4978  14.9927
+      all      1      1  50.0%  +6.4972  0.9994  0.0000  +5.4978  14.9927
+    2 trades waited for a book (crossed, one-sided or past max_age)
+    There are too few trades to judge.
+
+
+    """
+  expect run_on([("book.csv", books.tied_after_waits)], input) == CommandResult { stdout }
+}

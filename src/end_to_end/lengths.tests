@@ -30,3 +30,24 @@ test "a horizon that isn't a whole number of microseconds is refused" with scena
   expect run_on([("book.csv", books.steady)], "features=imb1 folds=1 horizon=1500ns\n")
     == refused(scores.steady_summary, reason)
 }
+
+test "a length may be in ISO 8601 or in parts, but its units can't grow" with scenarios {
+  input = """
+    features=imb1 folds=1 min_rows=1 horizon=PT2S lookback=1000000000ns train=0.2m trade=60% delay=1.5us500ns
+    horizon=500ms1s
+
+    """
+  printed = """
+    {scores.steady_summary}
+
+    {scores.steady}
+
+    Paper trades, in basis points per trade (trade=60% fee=0bp delay=2us)
+      fold  buys  sells    won     move  spread     fee      net  margin
+      1        2      2  25.0%  +0.2501  0.9997  0.0000  -0.7496  2.4993
+      all      2      2  25.0%  +0.2501  0.9997  0.0000  -0.7496  2.4993
+    There are too few trades to judge.
+    """
+  reason = "horizon has to be a length of time above 0, such as 500ms, 10s, 5m, 2h or 7d"
+  expect run_on([("book.csv", books.steady)], input) == refused(printed, reason)
+}

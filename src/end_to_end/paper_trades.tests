@@ -163,3 +163,33 @@ test "trade, fee and delay only add a last section to the report" with scenarios
   traded = run_on(zigzag_files, "horizon=1s trade=60% fee=5bp delay=500ms").stdout
   expect traded.starts_with("{plain}Paper trades") and traded.ends_with("lost money.\n\n")
 }
+
+test "rows and trades agree that a book of exactly max_age is good" with scenarios {
+  input = """
+    features=imb1 horizon=2s lookback=2s train=12s test=12s folds=1 min_rows=1 max_age=3s trade=60%
+    max_age=2s999ms999us
+
+    """
+  stdout = """
+    23 snapshots over 26s, from 1970-01-01T00:00:00.000Z to 1970-01-01T00:00:26.000Z
+
+    {scores.short_outage_at_3s}
+
+    Paper trades, in basis points per trade (trade=60% fee=0bp delay=0s)
+      fold  buys  sells    won     move  spread     fee      net  margin
+      1        1      1  50.0%  +0.9997  0.9998  0.0000  -0.0001  3.9992
+      all      1      1  50.0%  +0.9997  0.9998  0.0000  -0.0001  3.9992
+    There are too few trades to judge.
+
+    {scores.short_outage_below_3s}
+
+    Paper trades, in basis points per trade (trade=60% fee=0bp delay=0s)
+      fold  buys  sells   won     move  spread     fee      net  margin
+      1        0      1  0.0%  -0.9999  0.9999  0.0000  -1.9997       -
+      all      0      1  0.0%  -0.9999  0.9999  0.0000  -1.9997       -
+    There are too few trades to judge.
+
+
+    """
+  expect run_on([("book.csv", books.short_outage)], input) == CommandResult { stdout }
+}

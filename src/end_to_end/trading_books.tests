@@ -242,3 +242,36 @@ pub const one_sided_ties = """
   25000,100.02,100.01,2,2
 
   """
+
+// After a one-sided book, and after a gap, the next kept snapshot shares its time with a bad line.
+pub const tied_after_waits = """
+  {first_14_seconds}
+  14000,100.00,100.01,3,1
+  14100,100.00,,3,
+  15000,100.02,100.03,2,2
+  15000,100.05,100.03,2,2
+  15500,100.07,100.08,2,2
+  16000,100.06,100.07,2,2
+  17000,100.04,100.05,1,3
+  21000,99.95,99.96,2,2
+  21000,,99.96,,2
+  22000,99.90,99.91,2,2
+  23000,99.91,99.92,2,2
+  24000,99.93,99.94,2,2
+
+  """
+
+// The book is 3 seconds old at 19 seconds, which is a lookback before the gap from 16 to 21 ends.
+pub const short_outage = """
+  {first_14_seconds}
+  14000,100.00,100.01,2,2
+  15000,100.01,100.02,2,2
+  16000,100.03,100.04,2,2
+  21000,100.02,100.03,3,1
+  22000,100.04,100.05,1,3
+  23000,100.05,100.06,2,2
+  24000,100.01,100.02,1,3
+  25000,100.00,100.01,2,2
+  26000,100.02,100.03,2,2
+
+  """

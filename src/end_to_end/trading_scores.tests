@@ -263,3 +263,66 @@ pub const one_minute_in_one_fold = """
     all      82.8%     41.4%    0.4043    0.7008              14.4%
   The model's log loss beat the baseline's in 1 of 1 trained fold.
   """
+
+pub const tied_after_waits = """
+  Predicting the mid-price 2s ahead, from imb1
+  1 fold, each with 12s of training and 10s of testing
+  The recording has 19 rows with a move, and 0 without, which aren't used
+  Left out 2 rows where the book was more than 1s old (max_age)
+
+  {shared_training}
+    test   1970-01-01T00:00:14.000Z to 1970-01-01T00:00:24.000Z  3 up, 2 down
+    forecast up  54.2%   87.4%
+    went up      50.0%  100.0%
+    test rows        4       1
+
+  {shared_weights}
+
+  Scores on the test rows
+    fold  hit rate  baseline  log loss  baseline  calibration error
+    1        60.0%     60.0%    0.5842    0.6736               5.9%
+    all      60.0%     60.0%    0.5842    0.6736               5.9%
+  The model's log loss beat the baseline's in 1 of 1 trained fold.
+  """
+
+pub const short_outage_at_3s = """
+  Predicting the mid-price 2s ahead, from imb1
+  1 fold, each with 12s of training and 12s of testing
+  The recording has 18 rows with a move, and 2 without, which aren't used
+  Left out 1 row where the book was more than 3s old (max_age)
+
+  {shared_training}
+    test   1970-01-01T00:00:14.000Z to 1970-01-01T00:00:26.000Z  4 up, 1 down
+    forecast up   16.8%  54.2%   87.4%
+    went up      100.0%  66.7%  100.0%
+    test rows         1      3       1
+
+  {shared_weights}
+
+  Scores on the test rows
+    fold  hit rate  baseline  log loss  baseline  calibration error
+    1        60.0%     80.0%    0.7851    0.6063              26.6%
+    all      60.0%     80.0%    0.7851    0.6063              26.6%
+  The model's log loss beat the baseline's in 0 of 1 trained fold.
+  """
+
+pub const short_outage_below_3s = """
+  Predicting the mid-price 2s ahead, from imb1
+  1 fold, each with 12s of training and 12s of testing
+  The recording has 17 rows with a move, and 2 without, which aren't used
+  Left out 2 rows where the book was more than 2s999ms999us old (max_age)
+
+  {shared_training}
+    test   1970-01-01T00:00:14.000Z to 1970-01-01T00:00:26.000Z  3 up, 1 down
+    forecast up   16.8%  54.2%
+    went up      100.0%  66.7%
+    test rows         1      3
+
+  {shared_weights}
+
+  Scores on the test rows
+    fold  hit rate  baseline  log loss  baseline  calibration error
+    1        50.0%     75.0%    0.9478    0.6231              30.2%
+    all      50.0%     75.0%    0.9478    0.6231              30.2%
+  The model's log loss beat the baseline's in 0 of 1 trained fold.
+  """
