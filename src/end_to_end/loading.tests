@@ -144,6 +144,14 @@ test "a second symbol refuses the recording, even two files later" with scenario
     == unusable("wed.csv: line 3: {reason}")
 }
 
+test "a second symbol is the reason that's given, though its file is out of order too"
+    with scenarios {
+  es = "time_ms,bid_price_1,ask_price_1,symbol\n0,100,101,ES\n1000,101,102,ES\n"
+  nq = "time_ms,bid_price_1,ask_price_1,symbol\n0,200,201,NQ\n1000,201,202,NQ\n"
+  reason = `symbol is "NQ", but an earlier snapshot's is "ES"`
+  expect run_on([("es.csv", es), ("nq.csv", nq)]) == unusable("nq.csv: line 2: {reason}")
+}
+
 test "a symbol may be quoted, have spaces around it, or be missing" with scenarios {
   mon = """
     symbol,time_ms,bid_price_1,ask_price_1
@@ -165,4 +173,86 @@ test "a symbol may be quoted, have spaces around it, or be missing" with scenari
     """
   stdout = "6 snapshots over 5s, from 1970-01-01T00:00:00.000Z to 1970-01-01T00:00:05.000Z\n\n"
   expect run_on([("mon.csv", mon), ("tue.csv", tue), ("wed.csv", wed)]) == CommandResult { stdout }
+}
+
+test "files may differ in their columns, their kind of time and their line endings" with scenarios {
+  first = """
+    Time,note,ask_price_1,bid_price_1,bid_size_1,ask_size_1,bid_size_2,ask_size_2,bid_size_3,ask_size_3,buy_volume,sell_volume
+    2026-01-01T01:00:00+01:00,x,100.01,100.00,5,1,6,8,9,4,5,0
+    2026-01-01T01:00:01+01:00,x,100.00,99.99,6,7,8,9,4,2,4,1
+    2026-01-01T01:00:02+01:00,x,99.99,99.98,7,7,5,3,3,2,1,4
+    2026-01-01T01:00:03+01:00,x,100.00,99.99,3,4,1,4,1,3,1,2
+    2026-01-01T01:00:04+01:00,x,99.99,99.98,9,4,4,7,3,5,,2
+    2026-01-01T01:00:05+01:00,x,99.98,99.97,5,5,2,1,6,6,,2
+    2026-01-01T01:00:06+01:00,x,100.00,99.99,8,8,6,8,3,3,,2
+    2026-01-01T01:00:07+01:00,x,100.01,100.02,6,9,7,7,1,6,3,4
+    2026-01-01T01:00:08+01:00,x,100.03,100.02,1,2,3,4,4,8,2,4
+    2026-01-01T01:00:09+01:00,x,100.01,100.00,8,5,2,1,6,7,,1
+    2026-01-01T01:00:10+01:00,x,100.03,100.02,3,9,6,2,5,5,5,2
+    2026-01-01T01:00:11+01:00,x,100.02,100.01,3,3,5,1,8,2,4,4
+    2026-01-01T01:00:12+01:00,x,100.01,100.00,4,8,6,7,5,3,,5
+    2026-01-01T01:00:13+01:00,x,99.99,99.98,6,3,4,7,3,2,1,3
+    2026-01-01T01:00:14+01:00,x,100.00,99.99,7,8,5,3,3,9,3,3
+    2026-01-01T01:00:15+01:00,x,99.98,99.97,8,8,5,7,5,3,,3
+    2026-01-01T01:00:16+01:00,x,99.99,99.98,8,2,6,8,3,5,4,4
+    2026-01-01T01:00:17+01:00,x,99.97,99.96,2,5,6,6,1,9,5,5
+    2026-01-01T01:00:18+01:00,x,99.95,99.94,5,3,5,1,6,8,4,2
+    2026-01-01T01:00:19+01:00,x,99.97,99.98,8,6,5,6,9,5,5,2
+
+    """
+  second = """
+    time_us,bid_price_1,ask_price_1,bid_size_1,ask_size_1,bid_size_2,ask_size_2,bid_size_3,ask_size_3,buy_volume,sell_volume
+    1767225620000000,99.98,99.99,6,6,3,6,8,9,1,4
+    1767225621000000,99.99,100.00,6,2,8,7,5,3,4,4
+    1767225622000000,100.01,100.02,5,1,9,4,5,3,4,3
+    1767225623000000,100.02,100.03,4,8,3,4,1,3,,1
+    1767225624000000,100.01,100.02,8,1,4,7,9,8,2,3
+    1767225625000000,100.02,100.03,4,1,4,6,6,7,2,3
+    1767225626000000,100.04,100.05,1,2,9,5,5,9,4,2
+    1767225627000000,100.06,100.07,6,7,3,9,7,6,3,1
+    1767225628000000,100.04,100.05,8,2,4,6,3,1,3,0
+    1767225629000000,100.05,100.06,6,7,7,4,7,8,2,3
+    1767225630000000,100.05,100.04,7,5,3,8,5,5,3,0
+    1767225631000000,100.01,100.02,8,8,5,1,3,2,5,4
+    1767225632000000,100.00,100.01,5,7,1,1,3,8,4,4
+    1767225633000000,99.98,99.99,1,5,4,3,8,5,2,3
+    1767225634000000,99.96,99.97,9,3,2,5,1,5,4,5
+    1767225635000000,99.94,99.95,9,6,1,6,8,3,,0
+    1767225636000000,99.96,99.97,2,1,9,7,4,7,4,4
+    1767225637000000,99.94,99.95,7,4,8,5,7,8,,2
+    1767225638000000,99.92,99.93,5,3,8,3,5,8,5,4
+    1767225639000000,99.90,99.91,9,9,3,1,7,2,5,1
+    1767225640000000,99.91,99.92,2,7,1,2,6,7,5,3
+
+    """
+  input = "horizon=1s lookback=3s train=25s test=14s folds=1 min_rows=1\n"
+  stdout = """
+    38 snapshots over 40s, from 2026-01-01T00:00:00.000Z to 2026-01-01T00:00:40.000Z
+    Left out 3 crossed or one-sided snapshots
+
+    Predicting the mid-price 1s ahead, from spread, imb1, imb3, flow, momentum
+    1 fold, each with 25s of training and 14s of testing
+    The recording has 34 rows with a move, and 3 without, which aren't used
+
+    Fold 1
+      train  2026-01-01T00:00:00.000Z to 2026-01-01T00:00:25.000Z  9 up, 12 down
+      test   2026-01-01T00:00:26.000Z to 2026-01-01T00:00:40.000Z  4 up, 8 down
+      forecast up  12.1%  23.6%  39.5%  47.6%  55.4%
+      went up       0.0%  50.0%  50.0%  33.3%  33.3%
+      test rows        2      2      2      3      3
+
+    Weights, in log-odds of up per standard deviation
+      fold    bias    spread    imb1    imb3    flow  momentum
+      1     -0.369  constant  +0.522  +0.609  -0.544    +0.093
+
+    Scores on the test rows
+      fold  hit rate  baseline  log loss  baseline  calibration error
+      1        58.3%     66.7%    0.6268    0.6555              17.3%
+      all      58.3%     66.7%    0.6268    0.6555              17.3%
+    The model's log loss beat the baseline's in 1 of 1 trained fold.
+
+
+    """
+  expect run_on([("a.csv", first), ("b.csv", second.replace("\n", "\r\n"))], input)
+    == CommandResult { stdout }
 }
