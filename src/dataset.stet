@@ -1,6 +1,7 @@
 // Turns a recording into labeled rows, and picks out the rows of a period.
 part proofs/dataset
 
+import ./book_age { Timing, is_stale }
 import ./features { FeatureVector, History }
 import ./folds { Length, Period }
 import ./recording { Recording, Snapshot }
@@ -13,9 +14,6 @@ pub data Row {
   move: Move,
   label_time: Moment,  // the time of the later snapshot that `move` was read from
 }
-
-// The lengths of time that decide what row a snapshot becomes.
-pub data Timing { horizon: Length, lookback: Length, max_age: Length }
 
 // Only snapshots whose mid-price went up or down, by books that aren't too old, become rows.
 pub type Dataset {
@@ -34,20 +32,6 @@ pub type Dataset {
 spec fn labeling_book(snapshots: [Snapshot], now: Moment, horizon: Length) -> Snapshot? {
   if (try snapshots.last()).time - now < horizon { return none }
   snapshots.last_where(other => other.time - now <= horizon)
-}
-
-// How old the book is at a moment, both in microseconds. It's none if there's no book yet.
-pub spec fn age_at(snapshots: [Snapshot], moment: Int) -> Int? {
-  book = try snapshots.last_where(other => other.time.micros() <= moment)
-  moment - book.time.micros()
-}
-
-// Whether the book is more than max_age old a horizon after `now`, or a lookback before it.
-pub spec fn is_stale(snapshots: [Snapshot], now: Moment, timing: Timing) -> Bool {
-  after = age_at(snapshots, now.micros() + timing.horizon.micros())
-  before = age_at(snapshots, now.micros() - timing.lookback.micros())
-  (after is some(age) and age > timing.max_age.micros())
-    or (before is some(age) and age > timing.max_age.micros())
 }
 
 // The row that a snapshot becomes, if any. Its features come from the snapshots up to it, and its
@@ -111,12 +95,6 @@ fn book_before(recorded: Recording, now: Size, lookback: Length, edit passed: Si
   recorded.snapshots[..passed].last()
 }
 
-// Whether either of the books that a row at `now` would be read from is more than max_age old.
-fn Timing.rejects(self, now: Moment, earlier: Snapshot?, later: Snapshot) -> Bool {
-  @horizon - (later.time - now) > @max_age
-    or (earlier is some(book) and (now - book.time) - @lookback > @max_age)
-}
-
 // Returns none if the mid-price is the same.
 fn move_between(now: Snapshot, later: Snapshot) -> Move? {
   change = later.doubled_mid() - now.doubled_mid()
@@ -156,7 +134,7 @@ pub fn Dataset.new(recorded: Recording, timing: Timing) -> Dataset {
     }
 
     earlier = book_before(recorded, index, timing.lookback, edit passed)
-    if timing.rejects(now.time, earlier, later) {
+    if timing.rejects_row(now.time, earlier, later) {
       stale_count += 1
     } else if move_between(now, later) is some(move) {
       rows.push(Row { time: now.time, features: vector, move, label_time: later.time })

@@ -1,6 +1,7 @@
 // Runs the walk-forward folds: trains a model on each one's past, and scores it on its future.
 import parallel
-import ./dataset { ClassCounts, Dataset, Row, Timing, count_classes, rows_during, rows_of }
+import ./book_age { Timing }
+import ./dataset { ClassCounts, Dataset, Row, count_classes, rows_during, rows_of }
 import ./features { Feature }
 import ./folds { Fold, Layout, Length, Period }
 import ./model { Forecast, Model }

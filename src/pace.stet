@@ -1,7 +1,7 @@
 // Works out max_age=auto from the recorder's usual time between snapshots.
 part proofs/pace
 
-import ./dataset { Timing, age_at, is_stale }
+import ./book_age { Timing, age_at, book_at, is_stale }
 import ./folds { Fold, Layout, Length, Period }
 import ./recording { Recording, Snapshot }
 
@@ -63,15 +63,6 @@ fn opening(recorded: Recording, layout: Layout) -> [Snapshot] {
   recorded.snapshots[..recorded.snapshots.partition_point(other => other.time < end)]
 }
 
-// Returns how old the book is at a moment, both in microseconds, or 0 if there's no book yet.
-fn book_age(recorded: Recording, moment: Int) -> Int {
-  claim result == (age_at(recorded.snapshots, moment) else 0)
-
-  passed = recorded.snapshots.partition_point(other => other.time.micros() <= moment)
-  book = recorded.snapshots[..passed].last() else return 0
-  moment - book.time.micros()
-}
-
 // Whether another max_age would leave the same snapshots out of the fold's training, and have its
 // trading pass over the same ones.
 pub spec fn acts_as(snapshots: [Snapshot], fold: Fold, timing: Timing, limit: Length) -> Bool {
@@ -119,12 +110,17 @@ fn limits_agree(
     end: end - layout.testing - layout.horizon,
   }
 
-  recorded.snapshots.all(now => {
-    before = book_age(recorded, now.time.micros() - lookback.micros())
-    older = max(before, book_age(recorded, now.time.micros() + layout.horizon.micros()))
-    may_trade = now.time >= first_test and end - now.time >= layout.horizon
-    (not training.has(now.time) or (older > one.micros()) == (older > other.micros()))
-      and (not may_trade or (before > one.micros()) == (before > other.micros()))
+  by_one = Timing { horizon: layout.horizon, lookback, max_age: one }
+  by_other = Timing { ..by_one, max_age: other }
+  recorded.snapshots.all(snapshot => {
+    now = snapshot.time
+    earlier = book_at(recorded, by_one.lookback_start(now))
+    later = book_at(recorded, by_one.horizon_end(now))
+    may_trade = now >= first_test and end - now >= layout.horizon
+    rows_agree =
+      by_one.rejects_row(now, earlier, later) == by_other.rejects_row(now, earlier, later)
+    signals_agree = by_one.rejects_signal(now, earlier) == by_other.rejects_signal(now, earlier)
+    (rows_agree or not training.has(now)) and (signals_agree or not may_trade)
   })
 }
 

@@ -2,7 +2,7 @@
 // since whether a snapshot becomes a row depends on its future.
 part proofs/signals
 
-import ./dataset { Timing }
+import ./book_age { Timing }
 import ./features { History }
 import ./folds { Length, Period }
 import ./model { Forecast, Model }
@@ -26,7 +26,7 @@ spec fn side_at(past: [Snapshot], earlier: [Signal], strategy: Strategy) -> Side
   }
 
   if earlier.last() is some(last) and now < last.time.micros() + horizon { return none }
-  age = dataset.age_at(past, now - strategy.timing.lookback.micros()) else 0
+  age = book_age.age_at(past, now - strategy.timing.lookback.micros()) else 0
   if age > strategy.timing.max_age.micros() { return none }
   vector = (try features.replay(past, strategy.timing.lookback)).1
   side_for(strategy.fitted.forecast(vector), strategy.threshold)
@@ -56,11 +56,8 @@ fn Strategy.has_room(self, now: Moment, last: Signal?) -> Bool {
   now >= @period.start and @period.end - now >= @timing.horizon
 }
 
-// Whether the book one lookback before `now` is more than max_age old.
 fn has_stale_lookback(recorded: Recording, now: Moment, timing: Timing) -> Bool {
-  passed = recorded.snapshots.partition_point(other => now - other.time >= timing.lookback)
-  recorded.snapshots[..passed].last() is some(book)
-    and (now - book.time) - timing.lookback > timing.max_age
+  timing.rejects_signal(now, book_age.book_at(recorded, timing.lookback_start(now)))
 }
 
 // Goes through a recording once, for all of its folds. It starts at the first snapshot, as the

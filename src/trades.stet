@@ -1,5 +1,5 @@
 // Opens and closes the trade that a signal begins, on the recorded books.
-import ./dataset { Timing }
+import ./book_age { Timing, is_too_old }
 import ./folds { Length }
 import ./recording { Recording, is_broken_at }
 import ./signals { Signal }
@@ -57,7 +57,7 @@ fn fill(recorded: Recording, due: Moment, max_age: Length) -> Fill {
 
   book = recorded.snapshots.partition_point(other => other.time <= due) - 1
   last = recorded.snapshots.size - 1
-  is_old = due - recorded.snapshots[book].time > max_age
+  is_old = is_too_old(recorded.snapshots[book], due.micros(), max_age)
   if book == last or (not is_old and recorded.first_sound_moment(due) == due) {
     return Fill { time: due, book, has_waited: false }
   }

@@ -2,7 +2,7 @@
 // finished results, so it can't change a model or a score.
 part proofs/trading
 
-import ./dataset { Timing }
+import ./book_age { Timing }
 import ./experiment { Experiment, FoldResult, Results }
 import ./folds { Length, Period }
 import ./profits { Profit, Tally }

@@ -42,7 +42,7 @@ pub proof fn signals_ignore_limit(
 
   require recording.is_in_order(snapshots), 0 <= count <= snapshots.size
   require every now in snapshots {
-    age = dataset.age_at(snapshots, now.time.micros() - timing.lookback.micros()) else 0
+    age = book_age.age_at(snapshots, now.time.micros() - timing.lookback.micros()) else 0
     if now.time >= strategy.period.start and strategy.period.end - now.time >= timing.horizon {
       (age > timing.max_age.micros()) == (age > limit.micros())
     }
