@@ -169,7 +169,7 @@ pub fn run(recorded: Recording, experiment: Experiment) -> Results? {
 
   claim if result is some(results) {
     every outcome in results.fold_results {
-      pace.is_among(outcome.fold, experiment.layout, recorded)
+      experiment.layout.includes(outcome.fold, recorded.period())
     }
   }
 
@@ -200,10 +200,15 @@ pub fn run(recorded: Recording, experiment: Experiment) -> Results? {
   }
 }
 
-// Whether the fold trains and trades as it would with `limit` for max_age. That's always so if
-// `limit` is max_age.
-pub spec fn Experiment.acts_as(self, recorded: Recording, fold: Fold, limit: Length) -> Bool {
-  pace.acts_as(recorded.snapshots, fold, @timing(), limit)
+// Whether max_age leaves the same snapshots out of the fold's training and trading as `limit`
+// would. That's always so if `limit` is max_age.
+pub spec fn Experiment.leaves_out_same(
+  self,
+  recorded: Recording,
+  fold: Fold,
+  limit: Length,
+) -> Bool {
+  pace.leaves_out_same(recorded.snapshots, fold, @timing(), limit)
 }
 
 // Training never sees the future. Replace every snapshot from the start of a fold's test period on,
@@ -221,7 +226,7 @@ pub proof fn future_changes_no_model(
 
   require identical(earlier_than(one.added, start), earlier_than(other.added, start))
   require asked.chosen == again.chosen, asked.lookback == again.lookback
-  require asked.acts_as(one, fold, limit), again.acts_as(other, fold, limit)
+  require asked.leaves_out_same(one, fold, limit), again.leaves_out_same(other, fold, limit)
 
   claim if run(one, asked) returns some(before) {
     if run(other, again) returns some(after) {

@@ -36,6 +36,16 @@ pub fn Layout.fits(self, recorded: Period) -> Bool {
   spare > 0s and @count <= spare / @testing
 }
 
+// Whether the fold has the layout's lengths, and its test period is within those that the layout
+// has in a recording of this period.
+pub spec fn Layout.includes(self, fold: Fold, recorded: Period?) -> Bool {
+  recorded is some(period)
+    and @fits(period)
+    and @describes(fold)
+    and fold.testing.start.micros() >= period.end.micros() - @count * @testing.micros()
+    and fold.testing.end <= period.end
+}
+
 // Returns the fold whose test period begins at `start`.
 fn Layout.fold_at(self, start: Moment) -> Fold {
   training_end = start - @horizon

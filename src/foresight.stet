@@ -39,7 +39,7 @@ pub proof fn settings_leak_into_no_model(
     }
   }
 
-  if pace.is_among(fold, asked.layout, one) and pace.is_among(fold, again.layout, other) {
+  if asked.layout.includes(fold, one.period()) and again.layout.includes(fold, other.period()) {
     pace.opening_ignores_later(one, other, asked.layout, again.layout, fold)
     experiment.future_changes_no_model(
       one,
@@ -81,7 +81,7 @@ pub proof fn settings_leak_into_no_signal(
     }
   }
 
-  if pace.is_among(fold, asked.layout, one) and pace.is_among(fold, again.layout, other) {
+  if asked.layout.includes(fold, one.period()) and again.layout.includes(fold, other.period()) {
     start = fold.testing.start
     if shared > 0 and one.added[shared - 1].time >= start {
       recording.earlier_are_among_first(one.added, shared, start)

@@ -65,7 +65,12 @@ fn opening(recorded: Recording, layout: Layout) -> [Snapshot] {
 
 // Whether another max_age would leave the same snapshots out of the fold's training, and have its
 // trading pass over the same ones.
-pub spec fn acts_as(snapshots: [Snapshot], fold: Fold, timing: Timing, limit: Length) -> Bool {
+pub spec fn leaves_out_same(
+  snapshots: [Snapshot],
+  fold: Fold,
+  timing: Timing,
+  limit: Length,
+) -> Bool {
   every now in snapshots {
     before = age_at(snapshots, now.time.micros() - timing.lookback.micros()) else 0
     (if fold.training.has(now.time) {
@@ -76,15 +81,6 @@ pub spec fn acts_as(snapshots: [Snapshot], fold: Fold, timing: Timing, limit: Le
         (before > timing.max_age.micros()) == (before > limit.micros())
       }
   }
-}
-
-// Whether the fold has the layout's lengths, and its test period is among the layout's.
-pub spec fn is_among(fold: Fold, layout: Layout, recorded: Recording) -> Bool {
-  recorded.period() is some(period)
-    and layout.fits(period)
-    and layout.describes(fold)
-    and fold.testing.start.micros() >= period.end.micros() - layout.count * layout.testing.micros()
-    and fold.testing.end <= period.end
 }
 
 // Whether the two limits leave the same snapshots out of the training periods, and have trading
@@ -98,8 +94,8 @@ fn limits_agree(
 ) -> Bool {
   spec timing = Timing { horizon: layout.horizon, lookback, max_age: one }
   claim every fold: Fold {
-    if result and is_among(fold, layout, recorded) {
-      acts_as(recorded.snapshots, fold, timing, other)
+    if result and layout.includes(fold, recorded.period()) {
+      leaves_out_same(recorded.snapshots, fold, timing, other)
     }
   }
 
@@ -139,9 +135,9 @@ pub fn usual_step(recorded: Recording, layout: Layout, lookback: Length) -> Usua
   // Each fold trains and trades as it would by the opening alone.
   claim if result is some(step) {
     every fold: Fold {
-      if is_among(fold, layout, recorded) {
+      if layout.includes(fold, recorded.period()) {
         timing = Timing { horizon: layout.horizon, lookback, max_age: step.taken * 10 }
-        acts_as(recorded.snapshots, fold, timing, opening_limit(recorded, layout))
+        leaves_out_same(recorded.snapshots, fold, timing, opening_limit(recorded, layout))
       }
     }
   }

@@ -93,7 +93,7 @@ fn trade_folds(
 
     // No trade is due after its own period, so the folds needn't know of each other's trades.
     invariant every index, traded in made {
-      are_kept_to(traded, outcomes[index].fold.testing, recorded, timing, given.delay)
+      are_filled_and_spaced(traded, outcomes[index].fold.testing, recorded, timing, given.delay)
     }
 
     if outcome.trained is some(trained) {
@@ -187,7 +187,7 @@ pub proof fn future_changes_no_signal(
   spec is_testing = shared > 0 and one.added[shared - 1].time >= start
 
   require if is_testing {
-    asked.acts_as(one, was.fold, limit) and again.acts_as(other, now.fold, limit)
+    asked.leaves_out_same(one, was.fold, limit) and again.leaves_out_same(other, now.fold, limit)
   }
 
   spec kept = kept_from(one.added[..shared]).size

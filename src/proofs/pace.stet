@@ -18,7 +18,7 @@ pub proof fn opening_ignores_later(
 ) {
   spec start = fold.testing.start
 
-  require is_among(fold, first, one), is_among(fold, second, other)
+  require first.includes(fold, one.period()), second.includes(fold, other.period())
   require identical(
     recording.earlier_than(one.added, start),
     recording.earlier_than(other.added, start),

@@ -69,12 +69,14 @@ proof fn count_turns(turns: [Moment], moment: Int, passed: Int) {
 }
 
 // A book that's crossed or one-sided stays so until a snapshot is kept.
-pub proof fn only_kept_mend(added: [Snapshot], broken: Int, sound: Int) {
+pub proof fn mid_returns_by_kept_snapshot(added: [Snapshot], broken: Int, sound: Int) {
   require is_in_order(added), broken <= sound
 
   claim if is_broken_at(added, broken) and not is_broken_at(added, sound) {
     any kept in kept_from(added) { broken < kept.time.micros() <= sound }
   }
 
-  if not added.is_empty() { only_kept_mend(added[..added.size - 1], broken, sound) }
+  if not added.is_empty() {
+    mid_returns_by_kept_snapshot(added[..added.size - 1], broken, sound)
+  }
 }

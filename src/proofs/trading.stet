@@ -39,7 +39,7 @@ proof fn fold_ignores_limit(
   spec snapshots = recorded.snapshots
   spec timing = asked.timing()
 
-  require asked.acts_as(recorded, outcome.fold, limit)
+  require asked.leaves_out_same(recorded, outcome.fold, limit)
 
   claim fold_signals(snapshots, outcome, timing, given)
     == fold_signals(snapshots, outcome, Timing { ..timing, max_age: limit }, given)
@@ -52,7 +52,7 @@ proof fn fold_ignores_limit(
 }
 
 // Whether the trades are filled by the rules, and their horizons follow one another in the period.
-spec fn are_kept_to(
+spec fn are_filled_and_spaced(
   traded: [Trade],
   period: Period,
   recorded: Recording,
@@ -80,7 +80,7 @@ proof fn never_overlap(
   require are_laid_out(outcomes, recorded.snapshots)
   require made.size == outcomes.size
   require every index, traded in made {
-    are_kept_to(traded, outcomes[index].fold.testing, recorded, timing, delay)
+    are_filled_and_spaced(traded, outcomes[index].fold.testing, recorded, timing, delay)
   }
 
   claim are_one_at_a_time(made)
