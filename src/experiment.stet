@@ -1,4 +1,5 @@
 // Runs the walk-forward folds: trains a model on each one's past, and scores it on its future.
+// foresight.stet proves that no model sees that future.
 import parallel
 import ./book_age { Timing }
 import ./dataset { ClassCounts, Dataset, Row, count_classes, rows_during, rows_of }
@@ -6,7 +7,7 @@ import ./features { Feature }
 import ./folds { Fold, Layout, Length, Period }
 import ./model { Forecast, Model }
 import ./pace { UsualStep }
-import ./recording { Recording, earlier_than }
+import ./recording { Recording }
 import ./scores { Scores, scores_for }
 
 pub type MinRows = Int where it >= 1
@@ -197,77 +198,5 @@ pub fn run(recorded: Recording, experiment: Experiment) -> Results? {
     row_count: labeled.rows.size,
     flat_count: labeled.flat_count,
     stale_count: labeled.stale_count,
-  }
-}
-
-// Whether max_age leaves the same snapshots out of the fold's training and trading as `limit`
-// would. That's always so if `limit` is max_age.
-pub spec fn Experiment.leaves_out_same(
-  self,
-  recorded: Recording,
-  fold: Fold,
-  limit: Length,
-) -> Bool {
-  pace.leaves_out_same(recorded.snapshots, fold, @timing(), limit)
-}
-
-// Training never sees the future. Replace every snapshot from the start of a fold's test period on,
-// including those that are left out, and that fold's model is exactly the same. The two runs may
-// differ in max_age, as auto ones can, if both act as the same limit.
-pub proof fn future_changes_no_model(
-  one: Recording,
-  other: Recording,
-  asked: Experiment,
-  again: Experiment,
-  limit: Length,
-  fold: Fold,
-) {
-  spec start = fold.testing.start
-
-  require identical(earlier_than(one.added, start), earlier_than(other.added, start))
-  require asked.chosen == again.chosen, asked.lookback == again.lookback
-  require asked.leaves_out_same(one, fold, limit), again.leaves_out_same(other, fold, limit)
-
-  claim if run(one, asked) returns some(before) {
-    if run(other, again) returns some(after) {
-      every was in before.fold_results {
-        every now in after.fold_results {
-          if was.fold == fold and now.fold == fold {
-            was.training == now.training
-              and if was.trained is some(first) and now.trained is some(second) {
-                identical(first.fitted, second.fitted)
-              }
-          }
-        }
-      }
-    }
-  }
-
-  recording.keeping_ignores_later(one.added, start)
-  recording.keeping_ignores_later(other.added, start)
-  if one.snapshots.last() is some(a)
-      and a.time >= start
-      and other.snapshots.last() is some(b)
-      and b.time >= start
-      and asked.layout.describes(fold)
-      and again.layout.describes(fold) {
-    timing = Timing { ..asked.timing(), max_age: limit }
-    dataset.period_ignores_later(one.snapshots, other.snapshots, start, fold.training, timing)
-
-    // In each recording, the run's own max_age gives the training rows that `limit` does.
-    dataset.rows_ignore_limit(
-      one.snapshots,
-      one.snapshots.size,
-      fold.training,
-      asked.timing(),
-      limit,
-    )
-    dataset.rows_ignore_limit(
-      other.snapshots,
-      other.snapshots.size,
-      fold.training,
-      again.timing(),
-      limit,
-    )
   }
 }

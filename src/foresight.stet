@@ -1,22 +1,27 @@
-// Proves that a line's settings can't let a run see the future, even where an auto setting is
-// worked out from the recording.
-import ./experiment { Experiment, FoldResult }
+// The program's main promise: nothing sees the future. The two proofs here are its final statement,
+// for any line of settings, even one with max_age=auto. The lemmas in proofs/foresight.stet, and
+// those that they call, are only steps toward them.
+part proofs/foresight
+
+import ./book_age { Timing }
+import ./dataset
+import ./experiment { Experiment, FoldResult, Results }
 import ./folds { Fold, Length }
 import ./pace
 import ./recording { Recording, earlier_than, kept_from }
 import ./run_settings { Settings }
-import ./signals { among_first }
+import ./signals { Strategy, among_first }
 import ./terms { Terms }
-import ./trading { fold_signals, is_trained_in }
+import ./trading { fold_signals }
 
-// A length for max_age, or else the one that the recording's opening gives.
-spec fn limit_of(settings: Settings, recorded: Recording, asked: Experiment) -> Length {
-  settings.max_age else pace.opening_limit(recorded, asked.layout)
+// Whether the outcome is that of one of the trained folds in these results.
+spec fn is_trained_in(outcome: FoldResult, results: Results) -> Bool {
+  outcome.trained is not none and any other in results.fold_results { identical(other, outcome) }
 }
 
 // Replace every snapshot from the start of a fold's test period on, and run the same settings. If
 // the fold has the same periods and is still trained, its model is exactly the same.
-pub proof fn settings_leak_into_no_model(
+pub proof fn training_never_sees_future(
   settings: Settings,
   one: Recording,
   other: Recording,
@@ -41,20 +46,13 @@ pub proof fn settings_leak_into_no_model(
 
   if asked.layout.includes(fold, one.period()) and again.layout.includes(fold, other.period()) {
     pace.opening_ignores_later(one, other, asked.layout, again.layout, fold)
-    experiment.future_changes_no_model(
-      one,
-      other,
-      asked,
-      again,
-      limit_of(settings, one, asked),
-      fold,
-    )
+    model_ignores_later(one, other, asked, again, limit_of(settings, one, asked), fold)
   }
 }
 
 // Replace all that follows the first `shared` snapshots, and run the same settings. If a fold has
 // the same periods and is still trained, the same ones of those snapshots begin the same trades.
-pub proof fn settings_leak_into_no_signal(
+pub proof fn trading_never_sees_future(
   settings: Settings,
   one: Recording,
   other: Recording,
@@ -90,6 +88,6 @@ pub proof fn settings_leak_into_no_signal(
     }
 
     limit = limit_of(settings, one, asked)
-    trading.future_changes_no_signal(one, other, shared, asked, again, limit, given, was, now)
+    fold_signals_ignore_later(one, other, shared, asked, again, limit, given, was, now)
   }
 }

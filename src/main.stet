@@ -1,12 +1,14 @@
 // predict FILE...
 //
-// Loads a recording, and then runs an experiment for each line of settings.
+// Loads a recording, and then runs an experiment for each line of settings. Its main promise, that
+// nothing sees the future, is stated and proved in foresight.stet.
 import cli
 import io
 import screen_io { Interrupted }
 import system
 import terminal
 import ./dialog
+import ./foresight  // No code calls it, but its proofs are part of the program.
 import ./recording { Recording }
 import ./recording_csv { FileReader, Problem }
 import ./report

@@ -1,13 +1,14 @@
 // Paper-trades each trained fold's forecasts through its test period. It begins from a run's
-// finished results, so it can't change a model or a score.
+// finished results, so it can't change a model or a score. foresight.stet proves that the decision
+// to trade never sees the future.
 part proofs/trading
 
 import ./book_age { Timing }
-import ./experiment { Experiment, FoldResult, Results }
-import ./folds { Length, Period }
+import ./experiment { FoldResult }
+import ./folds { Period }
 import ./profits { Profit, Tally }
-import ./recording { Recording, Snapshot, kept_from }
-import ./signals { Scanner, Side, Signal, Strategy, among_first, signals_of }
+import ./recording { Recording, Snapshot }
+import ./signals { Scanner, Side, Signal, Strategy, signals_of }
 import ./terms { Delay, Fee, Terms }
 import ./trades { Trade }
 
@@ -157,58 +158,4 @@ pub fn run(recorded: Recording, outcomes: [FoldResult], timing: Timing, given: T
   }
 
   Ledger { by_fold, all }
-}
-
-// Whether the outcome is that of one of the trained folds in these results.
-pub spec fn is_trained_in(outcome: FoldResult, results: Results) -> Bool {
-  outcome.trained is not none and any other in results.fold_results { identical(other, outcome) }
-}
-
-// Trading never sees the future. Replace all that follows the first `shared` snapshots, including
-// those that are left out. If a fold has the same periods and is still trained, the same ones of
-// the shared snapshots begin trades, and the same way. The two runs may differ in max_age, as auto
-// ones can, if both act as the same limit once the shared snapshots reach the test period.
-pub proof fn future_changes_no_signal(
-  one: Recording,
-  other: Recording,
-  shared: Int,
-  asked: Experiment,
-  again: Experiment,
-  limit: Length,
-  given: Terms,
-  was: FoldResult,
-  now: FoldResult,
-) {
-  require 0 <= shared <= min(one.added.size, other.added.size)
-  require identical(one.added[..shared], other.added[..shared])
-  require was.fold == now.fold, asked.chosen == again.chosen, asked.lookback == again.lookback
-
-  spec start = was.fold.testing.start
-  spec is_testing = shared > 0 and one.added[shared - 1].time >= start
-
-  require if is_testing {
-    asked.leaves_out_same(one, was.fold, limit) and again.leaves_out_same(other, now.fold, limit)
-  }
-
-  spec kept = kept_from(one.added[..shared]).size
-  claim if experiment.run(one, asked) returns some(before) and is_trained_in(was, before) {
-    if experiment.run(other, again) returns some(after) and is_trained_in(now, after) {
-      among_first(fold_signals(one.snapshots, was, asked.timing(), given), kept)
-        == among_first(fold_signals(other.snapshots, now, again.timing(), given), kept)
-    }
-  }
-
-  shared_signals_stand(one, shared, was, asked.timing(), given)
-  shared_signals_stand(other, shared, now, again.timing(), given)
-
-  // If any shared snapshot is in the test period, so that it could trade, the models are the same.
-  if is_testing {
-    recording.earlier_are_among_first(one.added, shared, start)
-    recording.earlier_are_among_first(other.added, shared, start)
-    experiment.future_changes_no_model(one, other, asked, again, limit, was.fold)
-    fold_ignores_limit(one, was, asked, limit, given)
-    fold_ignores_limit(other, now, again, limit, given)
-    shared_signals_stand(one, shared, was, Timing { ..asked.timing(), max_age: limit }, given)
-    shared_signals_stand(other, shared, now, Timing { ..again.timing(), max_age: limit }, given)
-  }
 }
