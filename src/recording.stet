@@ -29,7 +29,7 @@ pub data Snapshot {
 // Returns twice the mid-price in billionths, which is exact, and moves as the mid-price does.
 pub fn Snapshot.doubled_mid(self) -> Int { @bid.units + @ask.units }
 
-// Whether the book has both sides and isn't crossed. Otherwise its mid-price means nothing.
+// A book has a mid-price unless it's crossed or one-sided. Only a snapshot that has one is kept.
 fn Snapshot.has_mid(self) -> Bool { 0 < @bid <= @ask }
 
 // Returns a number from -1, if there's only `selling`, to 1, if there's only `buying`.
@@ -47,35 +47,36 @@ pub spec fn is_in_order(snapshots: [Snapshot]) -> Bool {
   }
 }
 
-spec fn is_usable(book: Snapshot) -> Bool { book.bid > 0 and book.ask >= book.bid }
+// The claims have their own test, so that a slip in `Snapshot.has_mid` can't change them too.
+spec fn has_mid(book: Snapshot) -> Bool { book.bid > 0 and book.ask >= book.bid }
 
-// Whether the last snapshot up to a moment, in microseconds, is crossed or one-sided.
-pub spec fn is_broken_at(added: [Snapshot], moment: Int) -> Bool {
-  added.last_where(book => book.time.micros() <= moment) is some(last) and not is_usable(last)
+// Whether the last snapshot up to a moment, in microseconds, has no mid-price.
+pub spec fn lacks_mid_at(added: [Snapshot], moment: Int) -> Bool {
+  added.last_where(book => book.time.micros() <= moment) is some(last) and not has_mid(last)
 }
 
-// Whether the turns are in order, and the book is broken just after an odd number of them.
+// Whether the turns are in order, and the book lacks a mid just after an odd number of them.
 spec fn are_turns_of(turns: [Moment], added: [Snapshot]) -> Bool {
   (every later in 0..turns.size {
     (added.last() is some(last) and turns[later] <= last.time)
       and every earlier in 0..later { turns[earlier] < turns[later] }
   })
     and every moment: Int {
-      is_broken_at(added, moment) == (turns.count(turn => turn.micros() <= moment) % 2 == 1)
+      lacks_mid_at(added, moment) == (turns.count(turn => turn.micros() <= moment) % 2 == 1)
     }
 }
 
-// The trades of the unusable snapshots at the end of `added`.
+// The trades of the snapshots at the end of `added` that have no mid-price.
 spec fn trades_owed(added: [Snapshot]) -> Volumes {
   last = added.last() else return Volumes {}
-  if is_usable(last) { Volumes {} } else { trades_owed(added[..added.size - 1]) + last.traded }
+  if has_mid(last) { Volumes {} } else { trades_owed(added[..added.size - 1]) + last.traded }
 }
 
-// The usable snapshots, each with the trades of the unusable ones just before it.
+// The snapshots that have a mid-price, each with the trades of those just before it that had none.
 pub spec fn kept_from(added: [Snapshot]) -> [Snapshot] {
   last = added.last() else return []
   before = added[..added.size - 1]
-  if not is_usable(last) { return kept_from(before) }
+  if not has_mid(last) { return kept_from(before) }
   kept_from(before) + [Snapshot { ..last, traded: trades_owed(before) + last.traded }]
 }
 
@@ -180,12 +181,12 @@ pub fn Recording.add(edit self, snapshot: Snapshot, symbol: Str) {
   }
 }
 
-// Returns the first moment from `start` on at which the book isn't crossed or one-sided, if any.
-pub fn Recording.first_sound_moment(self, start: Moment) -> Moment? {
-  claim if result is some(sound) { sound >= start and not is_broken_at(@added, sound.micros()) }
+// Returns the first moment from `start` on at which the book has a mid-price, if any.
+pub fn Recording.first_moment_with_mid(self, start: Moment) -> Moment? {
+  claim if result is some(found) { found >= start and not lacks_mid_at(@added, found.micros()) }
   claim every moment: Int {
-    if moment >= start.micros() and not (result is some(sound) and sound.micros() <= moment) {
-      is_broken_at(@added, moment)
+    if moment >= start.micros() and not (result is some(found) and found.micros() <= moment) {
+      lacks_mid_at(@added, moment)
     }
   }
 

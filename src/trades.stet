@@ -3,7 +3,7 @@ part proofs/trades
 
 import ./book_age { Timing, is_too_old }
 import ./folds { Length }
-import ./recording { Recording, is_broken_at }
+import ./recording { Recording, lacks_mid_at }
 import ./signals { Signal }
 import ./terms { Delay }
 
@@ -22,7 +22,7 @@ spec fn Fill.is_for(self, recorded: Recording, due: Int, max_age: Length) -> Boo
   last = snapshots.find_last_where(book => book.time.micros() <= due) else return false
   if due > snapshots[snapshots.size - 1].time.micros() { return false }
   is_old = due - snapshots[last].time.micros() > max_age.micros()
-  if last == snapshots.size - 1 or not (is_old or is_broken_at(recorded.added, due)) {
+  if last == snapshots.size - 1 or not (is_old or lacks_mid_at(recorded.added, due)) {
     return not @has_waited and @book == last and @time.micros() == due
   }
 
@@ -31,7 +31,7 @@ spec fn Fill.is_for(self, recorded: Recording, due: Int, max_age: Length) -> Boo
     and @time == snapshots[@book].time
     and @is_possible(recorded)
     and every passed in last + 1..@book {
-      is_broken_at(recorded.added, snapshots[passed].time.micros())
+      lacks_mid_at(recorded.added, snapshots[passed].time.micros())
     }
 }
 
@@ -43,7 +43,7 @@ pub spec fn Trade.is_filled(self, recorded: Recording, timing: Timing, delay: De
 
 // Whether the book isn't crossed or one-sided at its time, or else no kept snapshot follows.
 pub spec fn Fill.is_possible(self, recorded: Recording) -> Bool {
-  not is_broken_at(recorded.added, @time.micros()) or @book == recorded.snapshots.size - 1
+  not lacks_mid_at(recorded.added, @time.micros()) or @book == recorded.snapshots.size - 1
 }
 
 // Whether it comes no later than the other, both in time and among snapshots that share a time.
@@ -60,20 +60,20 @@ fn fill(recorded: Recording, due: Moment, max_age: Length) -> Fill {
   book = recorded.snapshots.partition_point(other => other.time <= due) - 1
   last = recorded.snapshots.size - 1
   is_old = is_too_old(recorded.snapshots[book], due.micros(), max_age)
-  if book == last or (not is_old and recorded.first_sound_moment(due) == due) {
+  if book == last or (not is_old and recorded.first_moment_with_mid(due) == due) {
     return Fill { time: due, book, has_waited: false }
   }
 
   // The next kept snapshot won't do either, if a crossed or one-sided one has the last word at its
   // time.
-  next = match recorded.first_sound_moment(recorded.snapshots[book + 1].time) {
-    some(sound) => {
+  next = match recorded.first_moment_with_mid(recorded.snapshots[book + 1].time) {
+    some(regained) => {
       proof recording.mid_returns_by_kept_snapshot(
         recorded.added,
-        sound.micros() - 1,
-        sound.micros(),
+        regained.micros() - 1,
+        regained.micros(),
       )
-      recorded.snapshots.partition_point(other => other.time < sound)
+      recorded.snapshots.partition_point(other => other.time < regained)
     }
     none => last
   }

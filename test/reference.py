@@ -29,7 +29,7 @@ def make_recording(steps_at):
     return "\n".join(lines), [{name: float(cell or 0) for name, cell in row.items()} for row in rows]
 
 
-def usable(books):
+def with_mid(books):
     """Leaves out crossed and one-sided books, and gives their trades to the next one."""
     kept, bought, sold = [], 0, 0
     for book in books:
@@ -152,7 +152,7 @@ def fill(recorded, books, max_age, due):
     last_line = lambda moment: [line for line in recorded if line["time_ms"] <= moment][-1]
     book, moment = [other for other in books if other["time_ms"] <= due][-1], due
     for later in (other for other in books if other["time_ms"] > due):
-        if usable([last_line(moment)]) and not is_old(books, max_age, moment):
+        if with_mid([last_line(moment)]) and not is_old(books, max_age, moment):
             break
         book, moment = later, later["time_ms"]
     return Fraction(str(book["bid_price_1"])), Fraction(str(book["ask_price_1"])), moment > due
@@ -195,7 +195,7 @@ def trade_line(label, trades):
 
 
 def expected_lines(recorded, max_age):
-    books = usable(recorded)
+    books = with_mid(recorded)
     if max_age is None:
         step = usual_step(books)
         max_age = 10 * step

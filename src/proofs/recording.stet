@@ -68,15 +68,15 @@ proof fn count_turns(turns: [Moment], moment: Int, passed: Int) {
   claim turns.count(turn => turn.micros() <= moment) == passed
 }
 
-// A book that's crossed or one-sided stays so until a snapshot is kept.
-pub proof fn mid_returns_by_kept_snapshot(added: [Snapshot], broken: Int, sound: Int) {
-  require is_in_order(added), broken <= sound
+// A book that has no mid-price gets one back only by a snapshot that's kept.
+pub proof fn mid_returns_by_kept_snapshot(added: [Snapshot], earlier: Int, later: Int) {
+  require is_in_order(added), earlier <= later
 
-  claim if is_broken_at(added, broken) and not is_broken_at(added, sound) {
-    any kept in kept_from(added) { broken < kept.time.micros() <= sound }
+  claim if lacks_mid_at(added, earlier) and not lacks_mid_at(added, later) {
+    any kept in kept_from(added) { earlier < kept.time.micros() <= later }
   }
 
   if not added.is_empty() {
-    mid_returns_by_kept_snapshot(added[..added.size - 1], broken, sound)
+    mid_returns_by_kept_snapshot(added[..added.size - 1], earlier, later)
   }
 }
