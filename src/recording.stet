@@ -3,6 +3,7 @@
 part proofs/recording
 
 import ./folds { Period }
+import ./lapses { Lapses }
 
 // Prices are exact, so that a mid-price that hasn't moved never looks like a move. The upper limit
 // is what leaves room to add a bid and an ask.
@@ -55,17 +56,6 @@ pub spec fn lacks_mid_at(added: [Snapshot], moment: Int) -> Bool {
   added.last_where(book => book.time.micros() <= moment) is some(last) and not has_mid(last)
 }
 
-// Whether the turns are in order, and the book lacks a mid just after an odd number of them.
-spec fn are_turns_of(turns: [Moment], added: [Snapshot]) -> Bool {
-  (every later in 0..turns.size {
-    (added.last() is some(last) and turns[later] <= last.time)
-      and every earlier in 0..later { turns[earlier] < turns[later] }
-  })
-    and every moment: Int {
-      lacks_mid_at(added, moment) == (turns.count(turn => turn.micros() <= moment) % 2 == 1)
-    }
-}
-
 // The trades of the snapshots at the end of `added` that have no mid-price.
 spec fn trades_owed(added: [Snapshot]) -> Volumes {
   last = added.last() else return Volumes {}
@@ -86,7 +76,7 @@ pub type Recording {
   pub readonly left_out: Size,  // the number of snapshots that had no mid-price
   carried_trades: Volumes,  // the trades of those, since the last one that was kept
   latest: Moment?,  // the time of the last snapshot, even if it was left out
-  turns: List<Moment>,  // when the book lost its mid-price, when it got it back, and so on
+  lapses: Lapses,  // when the book had no mid-price
   symbol: Text,  // empty until a snapshot names one
   pub readonly added: ProofOnly<List<Snapshot>>,  // every snapshot, as it was given to `add`
   symbols: ProofOnly<List<Text>>,  // the symbol that was given with each of those
@@ -97,7 +87,11 @@ pub type Recording {
   claim @snapshots.size + @left_out == @added.size
   claim @latest == @added.last()?.time
   claim every kept in @snapshots { @latest is some(latest) and kept.time <= latest }
-  claim are_turns_of(@turns, @added)
+  claim every moment: Int { @lapses.cover(moment) == lacks_mid_at(@added, moment) }
+  claim every time: Moment {
+    if @lapses.change_after(time) { @latest is some(latest) and time < latest }
+  }
+
   claim @symbols.size == @added.size and (@symbol == "" or @symbols.has(@symbol))
 
   // Snapshots that name different symbols are never in one recording.
@@ -114,7 +108,7 @@ pub fn Recording.new() -> Recording {
     left_out: 0,
     carried_trades: Volumes {},
     latest: none,
-    turns: [],
+    lapses: Lapses.new(),
     symbol: "",
     added: proof_only([]),
     symbols: proof_only([]),
@@ -164,12 +158,7 @@ pub fn Recording.add(edit self, snapshot: Snapshot, symbol: Str) {
   if @symbol == "" { @symbol = symbol }
   @added = proof_only(@added + [snapshot])
   @symbols = proof_only(@symbols + [symbol])
-
-  had_mid = @turns.size % 2 == 0
-  if snapshot.has_mid() != had_mid {
-    // Of snapshots that share a time the last counts, so two turns at one moment cancel out.
-    if @turns.last() == snapshot.time { _ = @turns.pop() } else { @turns.push(snapshot.time) }
-  }
+  @lapses.note(snapshot.time, snapshot.has_mid())
 
   traded = @carried_trades + snapshot.traded
   if snapshot.has_mid() {
@@ -190,9 +179,7 @@ pub fn Recording.first_moment_with_mid(self, start: Moment) -> Moment? {
     }
   }
 
-  passed = @turns.partition_point(turn => turn <= start)
-  proof count_turns(@turns, start.micros(), passed)
-  if passed % 2 == 0 { start } else { @turns.get(passed) }
+  @lapses.first_moment_outside(start)
 }
 
 // Returns the time from the first snapshot to the last, or none if there are no snapshots.

@@ -60,14 +60,6 @@ pub proof fn kept_are_no_later(added: [Snapshot], moment: Moment) {
   if not added.is_empty() { kept_are_no_later(added[..added.size - 1], moment) }
 }
 
-// If the turns up to a moment are just the first `passed`, that's how many there are.
-proof fn count_turns(turns: [Moment], moment: Int, passed: Int) {
-  require 0 <= passed <= turns.size
-  require every index, turn in turns { (index < passed) == (turn.micros() <= moment) }
-
-  claim turns.count(turn => turn.micros() <= moment) == passed
-}
-
 // A book that has no mid-price gets one back only by a snapshot that's kept.
 pub proof fn mid_returns_by_kept_snapshot(added: [Snapshot], earlier: Int, later: Int) {
   require is_in_order(added), earlier <= later
