@@ -132,6 +132,23 @@ pub fn Recording.limit_to(edit self, coverage: Coverage) {
   }
 }
 
+// Returns why a snapshot with this time and symbol can't be the next, if it can't.
+fn Recording.misfit(self, time: Moment, symbol: Str) -> Misfit? {
+  // This comes first, since another instrument's file is likely to be out of order as well.
+  if symbol != "" and @symbol != "" and symbol != @symbol { return :other_symbol(symbol, @symbol) }
+
+  // A snapshot that's left out counts too, or its trades could be carried back in time.
+  if @latest is some(latest) and time < latest { :out_of_order } else { none }
+}
+
+// Returns the snapshot to keep, with the trades that were carried to it. If it has no mid-price,
+// returns none and carries its trades on too.
+fn keep_or_carry(snapshot: Snapshot, edit carried: Volumes) -> Snapshot? {
+  carried += snapshot.traded
+  if not snapshot.has_mid() { return none }
+  Snapshot { ..snapshot, traded: replace(edit carried, Volumes {}) }
+}
+
 // `symbol` is empty if the snapshot names none.
 pub fn Recording.add(edit self, snapshot: Snapshot, symbol: Str) {
   spec is_other = symbol != "" and any named in old @symbols { named != "" and named != symbol }
@@ -147,27 +164,18 @@ pub fn Recording.add(edit self, snapshot: Snapshot, symbol: Str) {
   claim if fails { identical(self, old self) } else { identical(@added, old @added + [snapshot]) }
   claim @coverage == old @coverage
 
-  // This comes first, since another instrument's file is likely to be out of order as well.
-  if symbol != "" and @symbol != "" and symbol != @symbol {
-    fail Misfit.other_symbol(symbol, @symbol)
-  }
+  if @misfit(snapshot.time, symbol) is some(reason) { fail reason }
 
-  // A snapshot that's left out counts too, or its trades could be carried back in time.
-  if @latest is some(latest) and snapshot.time < latest { fail Misfit.out_of_order }
   @latest = snapshot.time
   if @symbol == "" { @symbol = symbol }
+  @lapses.note(snapshot.time, snapshot.has_mid())
+  match keep_or_carry(snapshot, edit @carried_trades) {
+    some(kept) => @snapshots.push(kept)
+    none => @left_out += 1
+  }
+
   @added = proof_only(@added + [snapshot])
   @symbols = proof_only(@symbols + [symbol])
-  @lapses.note(snapshot.time, snapshot.has_mid())
-
-  traded = @carried_trades + snapshot.traded
-  if snapshot.has_mid() {
-    @snapshots.push(Snapshot { ..snapshot, traded })
-    @carried_trades = Volumes {}
-  } else {
-    @left_out += 1
-    @carried_trades = traded
-  }
 }
 
 // Returns the first moment from `start` on at which the book has a mid-price, if any.

@@ -1,7 +1,7 @@
 // Reads CSV files of snapshots into a Recording, a line at a time. README.md gives the columns.
 import csv
 import time
-import ./recording { Coverage, Price, Recording, Snapshot, Volumes, depths, imbalance }
+import ./recording { Coverage, Misfit, Price, Recording, Snapshot, Volumes, depths, imbalance }
 
 // Far above any real size, and low enough that sums of sizes can't overflow.
 const max_amount = 1e30
@@ -14,8 +14,7 @@ pub type Problem =
   | repeated_column(Text)
   | level_zero(column: Text)
   | bad_cell(column: Text, expected: Text)
-  | other_symbol(found: Text, earlier: Text)
-  | out_of_order
+  | misfit(Misfit)
 
 // `line` is the one that was being read.
 fn Problem.message(self, line: Int) -> Text {
@@ -28,10 +27,10 @@ fn Problem.message(self, line: Int) -> Text {
     :repeated_column(name) => "the header has more than one column named {name}"
     :level_zero(name) => "the header has a column named {name}, but levels count from 1"
     :bad_cell(column, expected) => "line {line}: {column} has to be {expected}"
-    :other_symbol(found, earlier) => {
+    :misfit(:other_symbol(found, earlier)) => {
       "line {line}: symbol is \"{found}\", but an earlier snapshot's is \"{earlier}\""
     }
-    :out_of_order => "line {line}: this snapshot is earlier than the one before it"
+    :misfit(:out_of_order) => "line {line}: this snapshot is earlier than the one before it"
   }
 }
 
@@ -200,10 +199,5 @@ fn FileReader.add_row(edit self, edit into: Recording) {
   columns = @columns else panic("the columns were just found")
   snapshot = columns.snapshot(@rows.row)
   symbol = if columns.symbol is some(column) { @rows.row[column.position].trim() } else { "" }
-  into.add(snapshot, symbol) catch misfit {
-    match misfit {
-      :other_symbol(found, earlier) => fail Problem.other_symbol(found, earlier)
-      :out_of_order => fail Problem.out_of_order
-    }
-  }
+  into.add(snapshot, symbol) catch misfit { fail Problem.misfit(misfit) }
 }

@@ -30,7 +30,7 @@ test "several files make one recording, which covers what they all have" {
   recorded = read_files([full_file, later])
   expect recorded.snapshots.map(snapshot => snapshot.time.micros()) == [2_500_000, 3_000_001]
   expect recorded.coverage == Coverage { levels: 0, has_trades: false }
-  expect read_files([later, full_file]) fails :out_of_order
+  expect read_files([later, full_file]) fails :misfit(:out_of_order)
 }
 
 type Levels = Int where 0 <= it <= 11
