@@ -17,7 +17,7 @@ def rows(count):
         pressure = 0.9 * pressure + 0.1 * rng.uniform(-1, 1)
         ask_cents = bid_cents + (1 if rng.random() < 0.8 else 2)
         cells = [START_MS + 1000 * second, bid_cents / 100, ask_cents / 100]
-        for _ in range(LEVELS + 1):  # The last pair is the trades.
+        for _ in range(LEVELS + 1):  # The last pair is the volumes.
             cells.append(int(200 * (1 + pressure) * rng.random()))
             cells.append(int(200 * (1 - pressure) * rng.random()))
         yield cells

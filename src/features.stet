@@ -2,14 +2,14 @@
 import ./folds { Length }
 import ./recording { Coverage, Snapshot, Volumes, imbalance }
 
-pub table Feature | levels: Int | needs_trades: Bool | description: Str {
-  spread          | 0           | false              | "best ask minus best bid"
-  imb1            | 1           | false              | "imbalance of bid and ask sizes at the best level"
-  imb3            | 3           | false              | "imbalance over the best 3 levels"
-  imb5            | 5           | false              | "imbalance over the best 5 levels"
-  imb10           | 10          | false              | "imbalance over the best 10 levels"
-  flow            | 0           | true               | "imbalance of buys and sells during the lookback"
-  momentum        | 0           | false              | "return of the mid-price during the lookback"
+pub table Feature | levels: Int | needs_volumes: Bool | description: Str {
+  spread          | 0           | false               | "best ask minus best bid"
+  imb1            | 1           | false               | "imbalance of bid and ask sizes at the best level"
+  imb3            | 3           | false               | "imbalance over the best 3 levels"
+  imb5            | 5           | false               | "imbalance over the best 5 levels"
+  imb10           | 10          | false               | "imbalance over the best 10 levels"
+  flow            | 0           | true                | "imbalance of buys and sells during the lookback"
+  momentum        | 0           | false               | "return of the mid-price during the lookback"
 }
 
 // The most that rounding alone can make a feature's standard deviation. An imbalance comes from
@@ -26,7 +26,7 @@ pub fn names(listed: [Feature]) -> List<Text> { listed.map(feature => "{feature.
 // Returns the features that a recording has the columns for.
 pub fn available(coverage: Coverage) -> List<Feature> {
   Feature.all.filter(feature => {
-    feature.levels <= coverage.levels and (coverage.has_trades or not feature.needs_trades)
+    feature.levels <= coverage.levels and (coverage.has_volumes or not feature.needs_volumes)
   })
 }
 
@@ -56,42 +56,42 @@ pub fn FeatureVector.dot(self, other: FeatureVector) -> F64 {
   total
 }
 
-data Entry { time: Moment, doubled_mid: Int, traded: Volumes }
+data Entry { time: Moment, doubled_mid: Int, volumes: Volumes }
 
 // The snapshots of the last lookback window. It's given them one at a time, so a feature can't see
 // a later one.
 //
-// The queue is two stacks, which lets it total the trades without ever subtracting. A running total
-// would keep the rounding error of a huge trade long after that trade had left the window.
+// The queue is two stacks, which lets it total the volumes without ever subtracting. A running
+// total would keep the rounding error of a huge volume long after it had left the window.
 pub type History {
   lookback: Length,
-  older: List<Entry>,  // newest first, and each `traded` includes the entries before it
+  older: List<Entry>,  // newest first, and each `volumes` includes the entries before it
   newer: List<Entry>,  // oldest first
-  newer_traded: Volumes,
+  newer_volumes: Volumes,
   opening_mid: Int?,  // doubled, as of the window's start, or else the recording's
 }
 
 pub fn History.new(lookback: Length) -> History {
-  History { lookback, older: [], newer: [], newer_traded: Volumes {}, opening_mid: none }
+  History { lookback, older: [], newer: [], newer_volumes: Volumes {}, opening_mid: none }
 }
 
 // Adds the next snapshot, and returns its features.
 pub fn History.observe(edit self, snapshot: Snapshot) -> FeatureVector {
   doubled_mid = snapshot.doubled_mid()
-  @newer.push(Entry { time: snapshot.time, doubled_mid, traded: snapshot.traded })
-  @newer_traded += snapshot.traded
+  @newer.push(Entry { time: snapshot.time, doubled_mid, volumes: snapshot.volumes })
+  @newer_volumes += snapshot.volumes
   @drop_expired(snapshot.time)
 
   opening_mid = @opening_mid else doubled_mid
   @opening_mid = opening_mid
-  traded = @newer_traded + (@older.last()?.traded else Volumes {})
+  volumes = @newer_volumes + (@older.last()?.volumes else Volumes {})
   FeatureVector.of(feature => match feature {
     :spread => F64(snapshot.ask - snapshot.bid)
     :imb1 => snapshot.imbalances[0]
     :imb3 => snapshot.imbalances[1]
     :imb5 => snapshot.imbalances[2]
     :imb10 => snapshot.imbalances[3]
-    :flow => imbalance(traded.bought, traded.sold)
+    :flow => imbalance(volumes.bought, volumes.sold)
     :momentum => F64(doubled_mid - opening_mid) / F64(opening_mid)
   })
 }
@@ -121,11 +121,11 @@ fn History.drop_expired(edit self, now: Moment) {
 }
 
 fn History.refill_older(edit self) {
-  var traded = Volumes {}
+  var volumes = Volumes {}
   while @newer.pop() is some(entry) {
-    traded += entry.traded
-    @older.push(Entry { ..entry, traded })
+    volumes += entry.volumes
+    @older.push(Entry { ..entry, volumes })
   }
 
-  @newer_traded = Volumes {}
+  @newer_volumes = Volumes {}
 }

@@ -1,8 +1,8 @@
 import ./samples { snapshot_at }
 
 test "a feature is available if the recording has its columns" {
-  expect available(Coverage { levels: 10, has_trades: true }) == Feature.all
-  expect available(Coverage { levels: 4, has_trades: false }) == [:spread, :imb1, :imb3, :momentum]
+  expect available(Coverage { levels: 10, has_volumes: true }) == Feature.all
+  expect available(Coverage { levels: 4, has_volumes: false }) == [:spread, :imb1, :imb3, :momentum]
 }
 
 test "each imbalance feature reads its own depth" {
@@ -17,16 +17,16 @@ test "each imbalance feature reads its own depth" {
   }
 }
 
-fn trade_at(second: Int, bid: Int, bought: F64, sold: F64) -> Snapshot {
-  Snapshot { ..snapshot_at(second, bid), traded: Volumes { bought, sold } }
+fn volumes_at(second: Int, bid: Int, bought: F64, sold: F64) -> Snapshot {
+  Snapshot { ..snapshot_at(second, bid), volumes: Volumes { bought, sold } }
 }
 
-test "a huge trade leaves no trace once it's out of the window" {
+test "a huge volume leaves no trace once it's out of the window" {
   var history = History.new(2s)
-  _ = history.observe(trade_at(0, 100, 1e30, 0.0))
-  expect history.observe(trade_at(1, 100, 3.0, 0.0)).get(:flow) == 1.0
-  expect history.observe(trade_at(2, 100, 0.0, 1.0)).get(:flow) == 0.5
-  expect history.observe(trade_at(9, 100, 0.0, 0.0)).get(:flow) == 0.0
+  _ = history.observe(volumes_at(0, 100, 1e30, 0.0))
+  expect history.observe(volumes_at(1, 100, 3.0, 0.0)).get(:flow) == 1.0
+  expect history.observe(volumes_at(2, 100, 0.0, 1.0)).get(:flow) == 0.5
+  expect history.observe(volumes_at(9, 100, 0.0, 0.0)).get(:flow) == 0.0
 }
 
 type Small = Int where 0 <= it <= 4
@@ -37,13 +37,13 @@ test "flow and momentum match a search of the past" (steps: List<Step>, extra_se
   var history = History.new(lookback), past = List<Snapshot>(), second = 0
   for step in steps {
     second += step.seconds
-    now = trade_at(second, 100 + step.price, F64(step.bought), F64(step.sold))
+    now = volumes_at(second, 100 + step.price, F64(step.bought), F64(step.sold))
     past.push(now)
     vector = history.observe(now)
 
     recent = past.filter(snapshot => snapshot.time > now.time - lookback)
-    bought = recent.sum(snapshot => snapshot.traded.bought)
-    sold = recent.sum(snapshot => snapshot.traded.sold)
+    bought = recent.sum(snapshot => snapshot.volumes.bought)
+    sold = recent.sum(snapshot => snapshot.volumes.sold)
     flow = if bought == sold { 0.0 } else { (bought - sold) / (bought + sold) }
     expect vector.get(:flow) == flow
 

@@ -24,7 +24,7 @@ pub data Snapshot {
   bid: Price,
   ask: Price,
   imbalances: [F64; 4],  // one for each of `depths`
-  traded: Volumes,       // since the snapshot before
+  volumes: Volumes,      // since the snapshot before
 }
 
 // Returns twice the mid-price in billionths, which is exact, and moves as the mid-price does.
@@ -40,7 +40,7 @@ pub fn imbalance(buying: F64, selling: F64) -> F64 {
 }
 
 // What a recording's files hold besides the best prices.
-pub data Coverage { levels: Int, has_trades: Bool }
+pub data Coverage { levels: Int, has_volumes: Bool }
 
 pub spec fn is_in_order(snapshots: [Snapshot]) -> Bool {
   every later in 0..snapshots.size {
@@ -56,25 +56,25 @@ pub spec fn lacks_mid_at(added: [Snapshot], moment: Int) -> Bool {
   added.last_where(book => book.time.micros() <= moment) is some(last) and not has_mid(last)
 }
 
-// The trades of the snapshots at the end of `added` that have no mid-price.
-spec fn trades_owed(added: [Snapshot]) -> Volumes {
+// The volumes of the snapshots at the end of `added` that have no mid-price.
+spec fn volumes_owed(added: [Snapshot]) -> Volumes {
   last = added.last() else return Volumes {}
-  if has_mid(last) { Volumes {} } else { trades_owed(added[..added.size - 1]) + last.traded }
+  if has_mid(last) { Volumes {} } else { volumes_owed(added[..added.size - 1]) + last.volumes }
 }
 
-// The snapshots that have a mid-price, each with the trades of those just before it that had none.
+// The snapshots that have a mid-price, each with the volumes of those just before it that had none.
 pub spec fn kept_from(added: [Snapshot]) -> [Snapshot] {
   last = added.last() else return []
   before = added[..added.size - 1]
   if not has_mid(last) { return kept_from(before) }
-  kept_from(before) + [Snapshot { ..last, traded: trades_owed(before) + last.traded }]
+  kept_from(before) + [Snapshot { ..last, volumes: volumes_owed(before) + last.volumes }]
 }
 
 pub type Recording {
   pub readonly snapshots: List<Snapshot>,
   pub readonly coverage: Coverage,  // what every file has
   pub readonly left_out: Size,  // the number of snapshots that had no mid-price
-  carried_trades: Volumes,  // the trades of those, since the last one that was kept
+  carried_volumes: Volumes,  // the volumes of those, since the last one that was kept
   latest: Moment?,  // the time of the last snapshot, even if it was left out
   lapses: Lapses,  // when the book had no mid-price
   symbol: Text,  // empty until a snapshot names one
@@ -83,7 +83,7 @@ pub type Recording {
 }
   claim is_in_order(@added) and is_in_order(@snapshots)
   claim identical(@snapshots, kept_from(@added))
-  claim identical(@carried_trades, trades_owed(@added))
+  claim identical(@carried_volumes, volumes_owed(@added))
   claim @snapshots.size + @left_out == @added.size
   claim @latest == @added.last()?.time
   claim every kept in @snapshots { @latest is some(latest) and kept.time <= latest }
@@ -104,9 +104,9 @@ pub fn Recording.new() -> Recording {
 
   Recording {
     snapshots: [],
-    coverage: Coverage { levels: depths[depths.size - 1], has_trades: true },
+    coverage: Coverage { levels: depths[depths.size - 1], has_volumes: true },
     left_out: 0,
-    carried_trades: Volumes {},
+    carried_volumes: Volumes {},
     latest: none,
     lapses: Lapses.new(),
     symbol: "",
@@ -119,16 +119,16 @@ pub fn Recording.new() -> Recording {
 pub fn Recording.limit_to(edit self, coverage: Coverage) {
   claim identical(@added, old @added)
 
-  // A level, or the trades, are covered if they were before and are here too, and only then.
+  // A level, or the volumes, are covered if they were before and are here too, and only then.
   claim every level: Int {
     (level <= @coverage.levels) == (level <= old @coverage.levels and level <= coverage.levels)
   }
 
-  claim @coverage.has_trades == (old @coverage.has_trades and coverage.has_trades)
+  claim @coverage.has_volumes == (old @coverage.has_volumes and coverage.has_volumes)
 
   @coverage = Coverage {
     levels: min(@coverage.levels, coverage.levels),
-    has_trades: @coverage.has_trades and coverage.has_trades,
+    has_volumes: @coverage.has_volumes and coverage.has_volumes,
   }
 }
 
@@ -137,16 +137,16 @@ fn Recording.misfit(self, time: Moment, symbol: Str) -> Misfit? {
   // This comes first, since another instrument's file is likely to be out of order as well.
   if symbol != "" and @symbol != "" and symbol != @symbol { return :other_symbol(symbol, @symbol) }
 
-  // A snapshot that's left out counts too, or its trades could be carried back in time.
+  // A snapshot that's left out counts too, or its volumes could be carried back in time.
   if @latest is some(latest) and time < latest { :out_of_order } else { none }
 }
 
-// Returns the snapshot to keep, with the trades that were carried to it. If it has no mid-price,
-// returns none and carries its trades on too.
+// Returns the snapshot to keep, with the volumes that were carried to it. If it has no mid-price,
+// returns none and carries its volumes on too.
 fn keep_or_carry(snapshot: Snapshot, edit carried: Volumes) -> Snapshot? {
-  carried += snapshot.traded
+  carried += snapshot.volumes
   if not snapshot.has_mid() { return none }
-  Snapshot { ..snapshot, traded: replace(edit carried, Volumes {}) }
+  Snapshot { ..snapshot, volumes: replace(edit carried, Volumes {}) }
 }
 
 // `symbol` is empty if the snapshot names none.
@@ -169,7 +169,7 @@ pub fn Recording.add(edit self, snapshot: Snapshot, symbol: Str) {
   @latest = snapshot.time
   if @symbol == "" { @symbol = symbol }
   @lapses.note(snapshot.time, snapshot.has_mid())
-  match keep_or_carry(snapshot, edit @carried_trades) {
+  match keep_or_carry(snapshot, edit @carried_volumes) {
     some(kept) => @snapshots.push(kept)
     none => @left_out += 1
   }

@@ -32,17 +32,17 @@ test "a mid-price is exact" {
   expect wide.doubled_mid() == narrow.doubled_mid()
 }
 
-test "a crossed or one-sided book is left out, and its trades go to the next snapshot" {
-  traded = Volumes { bought: 2.0, sold: 1.0 }
+test "a crossed or one-sided book is left out, and its volumes go to the next snapshot" {
+  volumes = Volumes { bought: 2.0, sold: 1.0 }
   recorded = recording_of([
-    Snapshot { ..snapshot_at(0, 100), ask: 99, traded },
-    Snapshot { ..snapshot_at(1, 100), bid: 0, traded },
-    Snapshot { ..snapshot_at(2, 100), ask: 0, traded },
-    Snapshot { ..snapshot_at(3, 100), ask: 100, traded },
-    Snapshot { ..snapshot_at(4, 100), traded },
+    Snapshot { ..snapshot_at(0, 100), ask: 99, volumes },
+    Snapshot { ..snapshot_at(1, 100), bid: 0, volumes },
+    Snapshot { ..snapshot_at(2, 100), ask: 0, volumes },
+    Snapshot { ..snapshot_at(3, 100), ask: 100, volumes },
+    Snapshot { ..snapshot_at(4, 100), volumes },
   ])
 
   expect recorded.left_out == 3
-  expect recorded.snapshots.map(snapshot => snapshot.traded) == [traded * 4, traded]
+  expect recorded.snapshots.map(snapshot => snapshot.volumes) == [volumes * 4, volumes]
   expect recorded.period() == Period { start: Moment.from_seconds(3), end: Moment.from_seconds(4) }
 }

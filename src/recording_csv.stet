@@ -91,7 +91,7 @@ fn Column.price(self, row: [Text]) -> Price {
     else fail Problem.bad_cell(@name, "a number from 0 to 4 billion, with at most 9 decimal places")
 }
 
-// An empty cell is an empty level or no trades, and reads as 0.
+// An empty cell is an empty level or no volume, and reads as 0.
 fn Column.amount(self, row: [Text]) -> F64 {
   cell = row[@position].trim()
   if cell.is_empty() { return 0.0 }
@@ -105,7 +105,7 @@ data Columns {
   bid: Column,
   ask: Column,
   levels: List<(Column, Column)>,  // the bid size and the ask size, best level first
-  trades: (Column, Column)?,       // the buy volume and the sell volume
+  volumes: (Column, Column)?,      // the buy volume and the sell volume
   symbol: Column?,
 }
 
@@ -125,13 +125,13 @@ fn Columns.find(names: [Text]) -> Columns {
     bid: required_column(names, "bid_price_1"),
     ask: required_column(names, "ask_price_1"),
     levels,
-    trades: find_pair(names, "buy_volume", "sell_volume"),
+    volumes: find_pair(names, "buy_volume", "sell_volume"),
     symbol: optional_column(names, "symbol"),
   }
 }
 
 fn Columns.coverage(self) -> Coverage {
-  Coverage { levels: @levels.size, has_trades: @trades is not none }
+  Coverage { levels: @levels.size, has_volumes: @volumes is not none }
 }
 
 // A depth that the file doesn't reach is left at 0, and its coverage keeps that from being used.
@@ -153,7 +153,7 @@ fn Columns.snapshot(self, row: [Text]) -> Snapshot {
     bid: @bid.price(row),
     ask: @ask.price(row),
     imbalances: @imbalances(row),
-    traded: match @trades {
+    volumes: match @volumes {
       some((buys, sells)) => Volumes { bought: buys.amount(row), sold: sells.amount(row) }
       none => Volumes {}
     },

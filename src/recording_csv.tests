@@ -13,14 +13,14 @@ const full_file = """
 
 test "columns are found by name, and imbalance adds up the levels" {
   recorded = read_files([full_file])
-  expect recorded.coverage == Coverage { levels: 3, has_trades: true }
+  expect recorded.coverage == Coverage { levels: 3, has_volumes: true }
   expect recorded.snapshots == [
     Snapshot {
       time: Moment.from_ms(2500),
       bid: 99.5,
       ask: 100,
       imbalances: [0.5, -0.5, 0.0, 0.0],
-      traded: Volumes { bought: 2.5, sold: 0.0 },
+      volumes: Volumes { bought: 2.5, sold: 0.0 },
     },
   ]
 }
@@ -29,7 +29,7 @@ test "several files make one recording, which covers what they all have" {
   later = "time_us,bid_price_1,ask_price_1\r\n3000001,1,2\r\n"
   recorded = read_files([full_file, later])
   expect recorded.snapshots.map(snapshot => snapshot.time.micros()) == [2_500_000, 3_000_001]
-  expect recorded.coverage == Coverage { levels: 0, has_trades: false }
+  expect recorded.coverage == Coverage { levels: 0, has_volumes: false }
   expect read_files([later, full_file]) fails :misfit(:out_of_order)
 }
 
@@ -40,10 +40,10 @@ test "a feature is offered if every file has its columns, and only then" (
   rest: List<(Levels, Bool)>,
 ) {
   var files = List<Text>(), expected = copy features.Feature.all[..]
-  for (levels, has_trades) in [first] + rest {
+  for (levels, has_volumes) in [first] + rest {
     var names: List<Text> = ["time_ms", "bid_price_1", "ask_price_1"]
     for level in 1..=levels { names += ["bid_size_{level}", "ask_size_{level}"] }
-    if has_trades { names += ["buy_volume", "sell_volume"] }
+    if has_volumes { names += ["buy_volume", "sell_volume"] }
     files.push("{names.join(",")}\n{names.map(_ => "1").join(",")}")
 
     expected.retain(feature => match feature.name.strip_prefix("imb") {

@@ -208,8 +208,8 @@ pub fn describe_trades(ledger: Ledger, given: Terms) -> Text {
   var rows: List<List<Text>> = [
     ["fold", "buys", "sells", "won", "move", "spread", "fee", "net", "margin"],
   ]
-  for index, traded in ledger.by_fold {
-    rows.push(["{index + 1}"] + (traded.map(tally => trade_cells(tally)) else ["skipped"]))
+  for index, counted_trades in ledger.by_fold {
+    rows.push(["{index + 1}"] + (counted_trades.map(tally => trade_cells(tally)) else ["skipped"]))
   }
 
   rows.push(["all"] + trade_cells(ledger.all))

@@ -7,14 +7,14 @@ import ./folds { Layout, Length }
 import ./recording { Price, Recording, Snapshot, Volumes }
 import ./recording_csv { FileReader }
 
-// Returns a balanced book with no trades and a spread of 1.
+// Returns a balanced book with no volume and a spread of 1.
 pub fn snapshot_at(second: Int, bid: Int) -> Snapshot {
   Snapshot {
     time: Moment.from_seconds(second),
     bid: Price(bid),
     ask: Price(bid + 1),
     imbalances: [0.0; 4],
-    traded: Volumes {},
+    volumes: Volumes {},
   }
 }
 
@@ -24,8 +24,8 @@ pub fn market(seed: Int, obedience: F64) -> List<Snapshot> {
   var rng = random.new(seed), bid = 5000, snapshots = List<Snapshot>()
   for second in 0..=1000 {
     imbalances = [rng.float() - 0.5, rng.float(), rng.float(), rng.float()]
-    traded = Volumes { bought: rng.float(), sold: rng.float() }
-    snapshots.push(Snapshot { ..snapshot_at(second, bid), imbalances, traded })
+    volumes = Volumes { bought: rng.float(), sold: rng.float() }
+    snapshots.push(Snapshot { ..snapshot_at(second, bid), imbalances, volumes })
     bid += if (imbalances[0] > 0.0) == rng.chance(obedience) { 1 } else { -1 }
   }
 

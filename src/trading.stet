@@ -47,10 +47,10 @@ spec fn are_laid_out(outcomes: [FoldResult], snapshots: [Snapshot]) -> Bool {
 
 // Whether each trade closes before any later one opens, in its own fold or in a later one.
 spec fn are_one_at_a_time(made: [List<Trade>]) -> Bool {
-  every fold, traded in made {
-    every index, trade in traded {
+  every fold, fold_trades in made {
+    every index, trade in fold_trades {
       trade.opening.precedes(trade.closing)
-        and (every before in traded[..index] { before.closing.precedes(trade.opening) })
+        and (every before in fold_trades[..index] { before.closing.precedes(trade.opening) })
         and every earlier in made[..fold] {
           every before in earlier { before.closing.precedes(trade.opening) }
         }
@@ -69,17 +69,18 @@ fn trade_folds(
   proved require are_laid_out(outcomes, snapshots), given.delay < timing.horizon
 
   claim result.size == outcomes.size
-  claim every index, traded in result {
-    traded.map(trade => trade.signal) == fold_signals(snapshots, outcomes[index], timing, given)
+  claim every index, fold_trades in result {
+    fold_trades.map(trade => trade.signal)
+      == fold_signals(snapshots, outcomes[index], timing, given)
   }
 
-  claim every traded in result {
-    every trade in traded { trade.is_filled(recorded, timing, given.delay) }
+  claim every fold_trades in result {
+    every trade in fold_trades { trade.is_filled(recorded, timing, given.delay) }
   }
 
   // No trade gets a price that the recording shows was gone.
-  claim every traded in result {
-    every trade in traded {
+  claim every fold_trades in result {
+    every trade in fold_trades {
       trade.opening.is_possible(recorded) and trade.closing.is_possible(recorded)
     }
   }
@@ -93,8 +94,14 @@ fn trade_folds(
       or scanner.is_before(snapshots, timing.lookback, outcomes[done].fold.testing.start)
 
     // No trade is due after its own period, so the folds needn't know of each other's trades.
-    invariant every index, traded in made {
-      are_filled_and_spaced(traded, outcomes[index].fold.testing, recorded, timing, given.delay)
+    invariant every index, fold_trades in made {
+      are_filled_and_spaced(
+        fold_trades,
+        outcomes[index].fold.testing,
+        recorded,
+        timing,
+        given.delay,
+      )
     }
 
     if outcome.trained is some(trained) {
@@ -134,9 +141,9 @@ pub fn run(recorded: Recording, outcomes: [FoldResult], timing: Timing, given: T
   // Every trade that's begun is counted once in its fold, and once in all.
   spec begun = outcomes.map(outcome => fold_signals(snapshots, outcome, timing, given))
   claim result.by_fold.size == outcomes.size
-  claim every index, traded in result.by_fold {
-    (traded is none) == (outcomes[index].trained is none)
-      and if traded is some(tally) {
+  claim every index, counted in result.by_fold {
+    (counted is none) == (outcomes[index].trained is none)
+      and if counted is some(tally) {
         tally.buys == count_side(begun[index], :buy)
           and tally.sells == count_side(begun[index], :sell)
       }

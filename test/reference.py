@@ -30,7 +30,7 @@ def make_recording(steps_at):
 
 
 def with_mid(books):
-    """Leaves out crossed and one-sided books, and gives their trades to the next one."""
+    """Leaves out crossed and one-sided books, and gives their volumes to the next one."""
     kept, bought, sold = [], 0, 0
     for book in books:
         bought, sold = bought + book["buy_volume"], sold + book["sell_volume"]

@@ -4,7 +4,7 @@ pub spec fn earlier_than(snapshots: [Snapshot], moment: Moment) -> [Snapshot] {
   snapshots.filter(snapshot => snapshot.time < moment)
 }
 
-// What's kept before a moment, with its trades, depends only on what was added before it.
+// What's kept before a moment, with its volumes, depends only on what was added before it.
 pub proof fn keeping_ignores_later(added: [Snapshot], moment: Moment) {
   require is_in_order(added)
 

@@ -2,18 +2,18 @@ part of trading
 
 // Whether the trades are filled by the rules, and their horizons follow one another in the period.
 spec fn are_filled_and_spaced(
-  traded: [Trade],
+  fold_trades: [Trade],
   period: Period,
   recorded: Recording,
   timing: Timing,
   delay: Delay,
 ) -> Bool {
-  every index, trade in traded {
+  every index, trade in fold_trades {
     trade.is_filled(recorded, timing, delay)
       and trade.opening.precedes(trade.closing)
       and period.start <= trade.signal.time
       and period.end - trade.signal.time >= timing.horizon
-      and every before in traded[..index] {
+      and every before in fold_trades[..index] {
         trade.signal.time - before.signal.time >= timing.horizon
       }
   }
@@ -28,8 +28,8 @@ proof fn never_overlap(
 ) {
   require are_laid_out(outcomes, recorded.snapshots)
   require made.size == outcomes.size
-  require every index, traded in made {
-    are_filled_and_spaced(traded, outcomes[index].fold.testing, recorded, timing, delay)
+  require every index, fold_trades in made {
+    are_filled_and_spaced(fold_trades, outcomes[index].fold.testing, recorded, timing, delay)
   }
 
   claim are_one_at_a_time(made)
