@@ -58,15 +58,15 @@ test "rows match a search of the future and the past" (
   for (second, bid) in points.filter(point => point.0 + horizon <= last_second) {
     (later_second, later_bid) =
       points.last_where(point => point.0 <= second + horizon) else panic("the point itself matches")
-    (opening_second, opening_bid) =
+    (start_second, start_bid) =
       points.last_where(point => point.0 <= second - lookback) else points[0]
-    if second + horizon - later_second > max_age or second - lookback - opening_second > max_age {
+    if second + horizon - later_second > max_age or second - lookback - start_second > max_age {
       stale_count += 1
     } else if later_bid == bid {
       flat_count += 1
     } else {
       expected.push((second, if later_bid > bid { :up } else { :down }))
-      momenta.push(F64(bid - opening_bid) / (F64(opening_bid) + 0.5))
+      momenta.push(F64(bid - start_bid) / (F64(start_bid) + 0.5))
     }
   }
 

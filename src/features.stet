@@ -68,11 +68,11 @@ pub type History {
   older: List<Entry>,  // newest first, and each `volumes` includes the entries before it
   newer: List<Entry>,  // oldest first
   newer_volumes: Volumes,
-  opening_mid: Int?,  // doubled, as of the window's start, or else the recording's
+  start_mid: Int?,  // doubled, as of the window's start, or else the recording's
 }
 
 pub fn History.new(lookback: Length) -> History {
-  History { lookback, older: [], newer: [], newer_volumes: Volumes {}, opening_mid: none }
+  History { lookback, older: [], newer: [], newer_volumes: Volumes {}, start_mid: none }
 }
 
 // Adds the next snapshot, and returns its features.
@@ -82,8 +82,8 @@ pub fn History.observe(edit self, snapshot: Snapshot) -> FeatureVector {
   @newer_volumes += snapshot.volumes
   @drop_expired(snapshot.time)
 
-  opening_mid = @opening_mid else doubled_mid
-  @opening_mid = opening_mid
+  start_mid = @start_mid else doubled_mid
+  @start_mid = start_mid
   volumes = @newer_volumes + (@older.last()?.volumes else Volumes {})
   FeatureVector.of(feature => match feature {
     :spread => F64(snapshot.ask - snapshot.bid)
@@ -92,7 +92,7 @@ pub fn History.observe(edit self, snapshot: Snapshot) -> FeatureVector {
     :imb5 => snapshot.imbalances[2]
     :imb10 => snapshot.imbalances[3]
     :flow => imbalance(volumes.bought, volumes.sold)
-    :momentum => F64(doubled_mid - opening_mid) / F64(opening_mid)
+    :momentum => F64(doubled_mid - start_mid) / F64(start_mid)
   })
 }
 
@@ -115,7 +115,7 @@ fn History.drop_expired(edit self, now: Moment) {
     if @older.is_empty() { @refill_older() }
     oldest = @older.last() else panic("the newest entry is always within the lookback")
     if now - oldest.time < @lookback { return }
-    @opening_mid = oldest.doubled_mid
+    @start_mid = oldest.doubled_mid
     _ = @older.pop()
   }
 }

@@ -47,8 +47,8 @@ test "flow and momentum match a search of the past" (steps: List<Step>, extra_se
     flow = if bought == sold { 0.0 } else { (bought - sold) / (bought + sold) }
     expect vector.get(:flow) == flow
 
-    opening = past.last_where(snapshot => snapshot.time <= now.time - lookback) else past[0]
-    momentum = (F64(now.bid) + 0.5) / (F64(opening.bid) + 0.5) - 1.0
+    start = past.last_where(snapshot => snapshot.time <= now.time - lookback) else past[0]
+    momentum = (F64(now.bid) + 0.5) / (F64(start.bid) + 0.5) - 1.0
     expect vector.get(:momentum).is_near(momentum, 1e-12)
   }
 }

@@ -45,7 +45,7 @@ pub proof fn training_never_sees_future(
   }
 
   if asked.layout.includes(fold, one.period()) and again.layout.includes(fold, other.period()) {
-    pace.opening_ignores_later(one, other, asked.layout, again.layout, fold)
+    pace.first_stretch_ignores_later(one, other, asked.layout, again.layout, fold)
     model_ignores_later(one, other, asked, again, limit_of(settings, one, asked), fold)
   }
 }
@@ -84,7 +84,7 @@ pub proof fn trading_never_sees_future(
     if shared > 0 and one.added[shared - 1].time >= start {
       recording.earlier_are_among_first(one.added, shared, start)
       recording.earlier_are_among_first(other.added, shared, start)
-      pace.opening_ignores_later(one, other, asked.layout, again.layout, fold)
+      pace.first_stretch_ignores_later(one, other, asked.layout, again.layout, fold)
     }
 
     limit = limit_of(settings, one, asked)

@@ -45,11 +45,11 @@ fn median_step(snapshots: [Snapshot]) -> Length? {
   steps[(steps.size - 1) / 2]
 }
 
-pub fn opening_length(layout: Layout) -> Duration { layout.training + layout.horizon }
+pub fn first_stretch_length(layout: Layout) -> Duration { layout.training + layout.horizon }
 
 // Returns the snapshots of the recording's first train + horizon. They come before every test
 // period, however far the recording goes on.
-fn opening(recorded: Recording, layout: Layout) -> [Snapshot] {
+fn first_stretch(recorded: Recording, layout: Layout) -> [Snapshot] {
   spec snapshots = recorded.snapshots
   claim identical(result, snapshots.first_items(result.size))
   claim if recorded.period() is some(period) and layout.fits(period) {
@@ -59,7 +59,7 @@ fn opening(recorded: Recording, layout: Layout) -> [Snapshot] {
   }
 
   first = recorded.snapshots.first() else return []
-  end = first.time + opening_length(layout)
+  end = first.time + first_stretch_length(layout)
   recorded.snapshots[..recorded.snapshots.partition_point(other => other.time < end)]
 }
 
@@ -120,35 +120,41 @@ fn limits_agree(
   })
 }
 
-// The max_age that the recording's opening alone would give.
-pub spec fn opening_limit(recorded: Recording, layout: Layout) -> Length {
-  if median_step(opening(recorded, layout)) is some(step) { max_age_for(step) } else { no_limit }
+// The max_age that the recording's first stretch alone would give.
+pub spec fn first_stretch_limit(recorded: Recording, layout: Layout) -> Length {
+  if median_step(first_stretch(recorded, layout)) is some(step) {
+    max_age_for(step)
+  } else {
+    no_limit
+  }
 }
 
-// `taken` is the step that sets max_age. It's the opening's median wherever it isn't `overall`, the
-// whole recording's.
+// `taken` is the step that sets max_age. It's the first stretch's median wherever it isn't
+// `overall`, the whole recording's.
 pub data UsualStep { taken: Length, overall: Length }
 
 // Takes the whole recording's median step, unless that would let later snapshots change a model
-// or an earlier trade. Then it takes the opening's, and returns none if the opening has no step.
+// or an earlier trade. Then it takes the first stretch's, and returns none if the first stretch has
+// no step.
 pub fn usual_step(recorded: Recording, layout: Layout, lookback: Length) -> UsualStep? {
-  // Each fold trains and trades as it would by the opening alone.
+  // Each fold trains and trades as it would by the first stretch alone.
   claim if result is some(step) {
     every fold: Fold {
       if layout.includes(fold, recorded.period()) {
         timing = Timing { horizon: layout.horizon, lookback, max_age: step.taken * 10 }
-        leaves_out_same(recorded.snapshots, fold, timing, opening_limit(recorded, layout))
+        leaves_out_same(recorded.snapshots, fold, timing, first_stretch_limit(recorded, layout))
       }
     }
   }
 
   claim if result is some(step) {
     is_median(step.overall, steps_of(recorded.snapshots))
-      and (step.taken == step.overall or is_median(step.taken, steps_of(opening(recorded, layout))))
+      and (step.taken == step.overall
+        or is_median(step.taken, steps_of(first_stretch(recorded, layout))))
   }
 
   overall = try median_step(recorded.snapshots)
-  early = median_step(opening(recorded, layout))
+  early = median_step(first_stretch(recorded, layout))
   early_limit = early.map(step => max_age_for(step)) else no_limit
   if early == overall
       or limits_agree(recorded, layout, lookback, max_age_for(overall), early_limit) {

@@ -82,19 +82,19 @@ test "a gap that no training row or trade reads doesn't matter" {
   expect usual_for(steps) == 200ms
 }
 
-test "the opening doesn't grow with the recording" {
+test "the first stretch doesn't grow with the recording" {
   // The first 100 seconds have a step of 1s, though most steps before the test period are 200ms.
   steps = steady(100, 1s) + steady(1000, 200ms) + [5s] + steady(each(500, 750), 200ms)
   expect usual_for(steps) == 1s
 }
 
-test "the opening ends at train + horizon, to the microsecond" {
+test "the first stretch ends at train + horizon, to the microsecond" {
   // The third step ends just before 100 seconds, and the fourth at 100. With a step more or fewer
   // than three, the median isn't 2s.
   expect usual_for([1s, 2s, 97s - 1us, 1us] + steady(500, 200ms)) == 2s
 }
 
-test "an opening with no step sets no limit" {
+test "a first stretch with no step sets no limit" {
   expect usual_for([200s]) == 200s
   expect usual_for([0s, 100s] + steady(10, 10s)) == 10s
   expect usual_for([100s] + steady(100, 1s)) is none

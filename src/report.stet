@@ -45,8 +45,8 @@ pub fn describe_recording(recorded: Recording, period: Period) -> Text {
 fn describe_step(step: UsualStep, layout: Layout) -> Text {
   usual = "the usual {durations.format(step.taken)} between snapshots"
   if step.taken == step.overall { return usual }
-  opening = durations.format(pace.opening_length(layout))
-  "{usual} in the first {opening} ({durations.format(step.overall)} overall)"
+  stretch = durations.format(pace.first_stretch_length(layout))
+  "{usual} in the first {stretch} ({durations.format(step.overall)} overall)"
 }
 
 fn heading(results: Results, asked: Experiment) -> Text {

@@ -51,13 +51,13 @@ def lean(buying, selling):
 def features(past):
     book = past[-1]
     recent = [old for old in past if old["time_ms"] > book["time_ms"] - LOOKBACK]
-    opening = past[max(len(past) - len(recent) - 1, 0)]
+    start = past[max(len(past) - len(recent) - 1, 0)]
     size = lambda side, depth: sum(book[f"{side}_size_{n}"] for n in range(1, depth + 1))
     return [
         book["ask_price_1"] - book["bid_price_1"],
         *(lean(size("bid", depth), size("ask", depth)) for depth in (1, 3, 5, 10)),
         lean(sum(old["buy_volume"] for old in recent), sum(old["sell_volume"] for old in recent)),
-        mid(book) / mid(opening) - 1,
+        mid(book) / mid(start) - 1,
     ]
 
 
@@ -77,7 +77,7 @@ def median_step(books):
 
 
 def usual_step(books):
-    """The whole recording's, unless it judges training or trading otherwise than the opening's."""
+    """The whole recording's, unless it judges training or trading otherwise than the first stretch's."""
     end = books[-1]["time_ms"]
     first_test = end - FOLDS * TEST
     between = lambda start, stop: [book for book in books if start <= book["time_ms"] < stop]
@@ -261,5 +261,5 @@ def check(steps_at, max_age):
 check(lambda now: [0, 250, 1000, 1000, 2500], 2_000)
 check(lambda now: [0, 100, 250, 250, 250, 400, 4000], None)
 
-# The recorder speeds up after its opening, so the whole recording's median can't be used.
+# The recorder speeds up after its first stretch, so the whole recording's median can't be used.
 check(lambda now: [0, 300, 300, 300, 4000] if now < 610_000 else [150] * 6 + [4000], None)

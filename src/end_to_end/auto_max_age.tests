@@ -59,7 +59,7 @@ test "max_age=auto stays for later lines, until it's changed" with scenarios {
   expect ran == CommandResult { stdout: reports.short_outage }
 }
 
-test "max_age=auto says when its step is the opening's, and gives both" with scenarios {
+test "max_age=auto says when its step is the first stretch's, and gives both" with scenarios {
   input = """
     features=imb1 folds=1 min_rows=1 horizon=4s lookback=2s train=20s test=20s max_age=auto
     train=40s

@@ -2,9 +2,9 @@
 // these from the two runs that it sets up, whose max_age may differ if it's auto.
 part of foresight
 
-// A length for max_age, or else the one that the recording's opening gives.
+// A length for max_age, or else the one that the recording's first stretch gives.
 spec fn limit_of(settings: Settings, recorded: Recording, asked: Experiment) -> Length {
-  settings.max_age else pace.opening_limit(recorded, asked.layout)
+  settings.max_age else pace.first_stretch_limit(recorded, asked.layout)
 }
 
 // Whether the run's max_age leaves the same snapshots out of the fold's training and trading as

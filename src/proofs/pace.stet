@@ -8,8 +8,8 @@ proof fn middle_is_median(steps: [Duration]) {
   claim is_median(middle, steps)
 }
 
-// No snapshot from a fold's test period on is in the opening.
-pub proof fn opening_ignores_later(
+// No snapshot from a fold's test period on is in the first stretch.
+pub proof fn first_stretch_ignores_later(
   one: Recording,
   other: Recording,
   first: Layout,
@@ -24,7 +24,7 @@ pub proof fn opening_ignores_later(
     recording.earlier_than(other.added, start),
   )
 
-  claim opening_limit(one, first) == opening_limit(other, second)
+  claim first_stretch_limit(one, first) == first_stretch_limit(other, second)
 
   recording.keeping_ignores_later(one.added, start)
   recording.keeping_ignores_later(other.added, start)
