@@ -1,7 +1,7 @@
 // Decides when a book is too old to read. Rows, trades and max_age=auto all go by `is_too_old`.
 //
 // A moment is in microseconds here, since a long lookback could take a Moment out of its range.
-import ./folds { Length }
+import ./durations { Length }
 import ./recording { Recording, Snapshot }
 
 // The lengths of time that say which books a snapshot reads, and how old they may be.

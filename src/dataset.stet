@@ -2,8 +2,9 @@
 part proofs/dataset
 
 import ./book_age { Timing, is_stale }
+import ./durations { Length }
 import ./features { FeatureVector, History }
-import ./folds { Length, Period }
+import ./folds { Period }
 import ./recording { Recording, Snapshot }
 
 pub type Move = up | down

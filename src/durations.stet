@@ -1,6 +1,8 @@
-// Reads, writes and rounds lengths of time the way that a person would type them.
+// Lengths of time, which are read, written and rounded the way that a person would type them.
 import big { Nat }
 import time
+
+pub type Length = Duration where it > 0s
 
 table Unit | length: Duration {
   d        | 24h

@@ -3,8 +3,9 @@
 import parallel
 import ./book_age { Timing }
 import ./dataset { ClassCounts, Dataset, Row, count_classes, rows_during, rows_of }
+import ./durations { Length }
 import ./features { Feature }
-import ./folds { Fold, Layout, Length, Period }
+import ./folds { Fold, Layout, Period }
 import ./model { Forecast, Model }
 import ./pace { UsualStep }
 import ./recording { Recording }

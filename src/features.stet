@@ -1,5 +1,5 @@
 // The features that a model can use, and how each is worked out from the snapshots so far.
-import ./folds { Length }
+import ./durations { Length }
 import ./recording { Coverage, Snapshot, Volumes, imbalance }
 
 pub table Feature | levels: Int | needs_volumes: Bool | description: Str {

@@ -4,8 +4,8 @@
 //     fold 1   [ training ] gap [ test ]
 //     fold 2           [ training ] gap [ test ]
 //     fold 3                   [ training ] gap [ test ]
+import ./durations { Length }
 
-pub type Length = Duration where it > 0s
 pub type FoldCount = Int where it >= 1
 
 // A period includes its start, and doesn't include its end.

@@ -5,8 +5,9 @@ part proofs/foresight
 
 import ./book_age { Timing }
 import ./dataset
+import ./durations { Length }
 import ./experiment { Experiment, FoldResult, Results }
-import ./folds { Fold, Length }
+import ./folds { Fold }
 import ./pace
 import ./recording { Recording, earlier_than, kept_from }
 import ./run_settings { Settings }

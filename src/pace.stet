@@ -2,7 +2,8 @@
 part proofs/pace
 
 import ./book_age { Timing, age_at, book_at, is_stale }
-import ./folds { Fold, Layout, Length, Period }
+import ./durations { Length }
+import ./folds { Fold, Layout, Period }
 import ./recording { Recording, Snapshot }
 
 // No book is ever older than this, which is the longest Duration.

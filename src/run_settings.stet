@@ -1,8 +1,8 @@
 // The settings of a run, as one line of NAME=VALUE words that the user edits.
-import ./durations
+import ./durations { Length }
 import ./experiment { Experiment, MinRows }
 import ./features { Feature }
-import ./folds { FoldCount, Layout, Length }
+import ./folds { FoldCount, Layout }
 import ./pace { UsualStep }
 import ./recording { Recording }
 import ./terms { Delay, Fee, Terms, Threshold, TwoPlaces }

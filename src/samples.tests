@@ -1,9 +1,10 @@
 // Snapshots, recordings, rows and runs, as values, for the tests of several modules.
 import random
 import ./dataset { Move, Row }
+import ./durations { Length }
 import ./experiment { Experiment, FoldResult, MinRows }
 import ./features { Feature, FeatureVector }
-import ./folds { Layout, Length }
+import ./folds { Layout }
 import ./recording { Price, Recording, Snapshot, Volumes }
 import ./recording_csv { FileReader }
 

@@ -3,8 +3,9 @@
 part proofs/signals
 
 import ./book_age { Timing }
+import ./durations { Length }
 import ./features { History }
-import ./folds { Length, Period }
+import ./folds { Period }
 import ./model { Forecast, Model }
 import ./recording { Recording, Snapshot }
 import ./terms { Threshold }

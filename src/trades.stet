@@ -2,7 +2,7 @@
 part proofs/trades
 
 import ./book_age { Timing, is_too_old }
-import ./folds { Length }
+import ./durations { Length }
 import ./recording { Recording, lacks_mid_at }
 import ./signals { Signal }
 import ./terms { Delay }
