@@ -18,34 +18,59 @@ const numerals = ascii_set("0123456789.")
 // The signs, and the letters that only separate the parts of an ISO 8601 length such as P1DT2H.
 const marks = ascii_set("+-PT")
 
-// Returns none for an unknown unit, or an empty one.
+// A number and its unit as they're written, such as the 1.5h of 1.5h30m.
+data Part { whole: Str, fraction: Str, unit: Str }
+
+// Splits a length whose form the library has accepted.
+fn parts_of(text: Str) -> List<Part> {
+  var parts = List<Part>(), rest = text.trim_chars(marks)
+  while not rest.is_empty() {
+    unit_start = rest.bytes.skip(0, numerals)
+    unit_end = unit_start + (rest[unit_start..].bytes.find_in(numerals) else rest.size - unit_start)
+    (whole, fraction) = rest[..unit_start].cut('.')
+    unit = rest[unit_start..unit_end].trim_chars(marks)
+    parts.push(Part { whole, fraction: fraction else "", unit })
+    rest = rest[unit_end..]
+  }
+
+  parts
+}
+
+// Returns none for an unknown unit, or an empty one. The library knows the units' names, but counts
+// in microseconds, and a thousand of a unit has as many of those as one has nanoseconds.
 fn nanoseconds_in(unit: Str) -> u64? {
-  thousand = try time.parse_duration("1000{unit.trim_chars(marks).lower_ascii()}")
+  thousand = try time.parse_duration("1000{unit.lower_ascii()}")
   u64.of(thousand.micros())
+}
+
+// Returns its nanoseconds, with the decimal point moved `places` to the right.
+fn Part.scaled_nanoseconds(self, places: Size) -> Nat? {
+  require @fraction.size <= places
+
+  digits = "{@whole}{@fraction.pad_end(places, '0')}"
+  number = try Nat.parse_decimal(digits, digits.size)
+  number.mul(Nat.from_u64(try nanoseconds_in(@unit)))
+}
+
+// Returns none if a part has no unit, or they don't add up to a whole number of microseconds.
+fn exact_sum(parts: [Part]) -> Duration? {
+  places = parts.map(part => part.fraction.size).max() else 0
+  var total = Nat.zero()
+  for part in parts { total = total.add(try part.scaled_nanoseconds(places)) }
+
+  scaled_microsecond = Nat.from_u64(10).pow(places + 3)
+  micros = try total.div_rem(scaled_microsecond)
+  if not micros.remainder.is_zero() { return none }
+  Duration.checked_from_micros(try Int.of(try micros.quotient.to_u64()))
 }
 
 // Returns none if it's negative, has no unit or isn't a whole number of microseconds.
 pub fn parse(text: Str) -> Duration? {
   claim if result is some(length) { length >= 0s }
 
-  // The library checks the form, but it rounds down and takes a bare 0. So the parts are added up
-  // again, with more decimal places than any of them has.
+  // The library checks the form, but it rounds down and takes a bare 0. So its length isn't used.
   if (try time.parse_duration(text)) < 0s { return none }
-  places = text.size
-  var total = Nat.zero(), rest = text.trim_chars(marks)
-  while not rest.is_empty() {
-    unit_start = rest.bytes.skip(0, numerals)
-    unit_end = unit_start + (rest[unit_start..].bytes.find_in(numerals) else rest.size - unit_start)
-    (whole, fraction) = rest[..unit_start].cut('.')
-    digits = "{whole}{(fraction else "").pad_end(places, '0')}"
-    number = try Nat.parse_decimal(digits, digits.size)
-    total = total.add(number.mul(Nat.from_u64(try nanoseconds_in(rest[unit_start..unit_end]))))
-    rest = rest[unit_end..]
-  }
-
-  micros = try total.div_rem(Nat.from_u64(10).pow(places + 3))
-  if not micros.remainder.is_zero() { return none }
-  Duration.checked_from_micros(try Int.of(try micros.quotient.to_u64()))
+  exact_sum(parts_of(text))
 }
 
 // Returns text such as 7d or 1h30m, where the standard library would write 168h0m0s or 1h30m0s.
