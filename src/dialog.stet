@@ -9,7 +9,6 @@ import ./run_settings { Refusal }
 import ./session { Session }
 
 const instructions = "Edit the settings and press Enter, or end the line with pick, help or quit."
-const plain_instructions = "Type settings such as horizon=5s and press Enter, or type help or quit."
 
 // Prints the recording's summary, and then answers each line.
 pub fn converse(edit current: Session, summary: Str) {
@@ -17,21 +16,35 @@ pub fn converse(edit current: Session, summary: Str) {
 
   // The menu and the prompt put the terminal in raw mode, which would garble any report that a
   // pipe's reader is still writing to it.
-  if is_script or not Terminal.is_terminal(:output) {
-    // These come first, so that they can't land in the middle of what that reader writes.
-    if not is_script { io.print_error(plain_instructions) }
+  may_prompt = not is_script and Terminal.is_terminal(:output)
+  if may_prompt {
     Console.print(summary)
-    return read_plain_lines(edit current, is_script)
+    if converse_at_prompt(edit current) { return }
   }
 
-  Console.print(summary)
+  // The hint goes before anything enters a pipe, so that it can't land in the middle of what the
+  // pipe's reader writes.
+  if not is_script { print_hint() }
+  if not may_prompt { Console.print(summary) }
+  read_plain_lines(edit current, is_script)
+}
+
+// Returns false if the terminal is too dumb for the menu and the prompt.
+fn converse_at_prompt(edit current: Session) -> Bool {
   {
     pick_features(edit current)
     read_edited_lines(edit current)
   } catch terminal.NoTerminal(_) {
-    Console.print(plain_instructions)
-    read_plain_lines(edit current, is_script: false)
+    return false
   }
+
+  true
+}
+
+// The hint is for the screen, so it stays out of a log of the output.
+fn print_hint() {
+  hint = "Type settings such as horizon=5s and press Enter, or type help or quit."
+  if Terminal.is_terminal(:output) { Console.print(hint) } else { io.print_error(hint) }
 }
 
 // Esc keeps the features as they were.

@@ -1,7 +1,7 @@
 // The menu, the prompt, and the plain lines that a terminal gets in their place.
 import extra/tui
 import server/scenarios { HostProcess, becomes_true, run_command, start_command }
-import ../main { with_files, zigzag_files }
+import ../main { with_files, zigzag_files, zigzag_summary }
 
 const down = "\u{1b}[B"
 const control_c = "\u{3}"
@@ -98,6 +98,7 @@ test "a dumb terminal gets plain lines, and carries on after a refusal" with sce
   with_files(zigzag_files, () => {
     tool = start_command("TERM=dumb all.csv", has_terminal: true)
     press(tool, "", "Type settings such as")
+    expect screen(tool).starts_with(zigzag_summary) and screen(tool).count(zigzag_summary) == 1
     press(tool, "folds=0\r", "folds has to be a whole number")
     press(tool, "horizon=1s\r", "in 5 of 5 trained folds")
     tool.type_text("quit\r")
