@@ -14,8 +14,9 @@ import ./trading { Ledger }
 
 fn percent(share: F64) -> Text { "{(share * 100.0).to_fixed(1)}%" }
 
-fn signed(weight: F64) -> Text {
-  "{if weight < 0.0 { "-" } else { "+" }}{weight.abs().to_fixed(3)}"
+// A negative number keeps its minus sign even if it rounds to zero, as in a weight of -0.000.
+fn signed(number: F64, places: Int) -> Text {
+  "{if number < 0.0 { "-" } else { "+" }}{number.abs().to_fixed(places)}"
 }
 
 fn counted(count: Int, noun: Str) -> Text {
@@ -101,31 +102,22 @@ fn fold_details(number: Int, outcome: FoldResult, min_rows: Int) -> Text {
     + ending
 }
 
-// Returns a table row for each fold, which says so if the fold was skipped.
-fn fold_rows(outcomes: [FoldResult], cells: fn(Trained) -> List<Text>) -> List<List<Text>> {
-  List.filled_by(outcomes.size, index => {
-    var row: List<Text> = ["{index + 1}"]
-    if outcomes[index].trained is some(trained) {
-      row.append(cells(trained))
-    } else {
-      row.push("skipped")
-    }
-
-    row
-  })
+// Returns a numbered table row for each fold. `cells` returns none for a fold that was skipped.
+fn fold_rows<T>(by_fold: [T], cells: fn(T) -> List<Text>?) -> List<List<Text>> {
+  List.filled_by(by_fold.size, index => ["{index + 1}"] + (cells(by_fold[index]) else ["skipped"]))
 }
 
 fn weight_cells(trained: Trained, chosen: [Feature]) -> List<Text> {
   weights = chosen.map(
-    feature => trained.fitted.weight(feature).map(weight => signed(weight)) else "constant"
+    feature => trained.fitted.weight(feature).map(weight => signed(weight, 3)) else "constant"
   )
-  [signed(trained.fitted.bias())] + weights
+  [signed(trained.fitted.bias(), 3)] + weights
 }
 
 fn weights_table(outcomes: [FoldResult], chosen: [Feature]) -> Text {
   var rows: List<List<Text>> = [["fold", "bias"]]
   for feature in chosen { rows[0].push(feature.name) }
-  rows.append(fold_rows(outcomes, trained => weight_cells(trained, chosen)))
+  rows.append(fold_rows(outcomes, outcome => weight_cells(try outcome.trained, chosen)))
   "Weights, in log-odds of up per standard deviation\n{grid(rows)}"
 }
 
@@ -152,7 +144,11 @@ fn scores_table(outcomes: [FoldResult]) -> Text {
   var rows: List<List<Text>> = [
     ["fold", "hit rate", "baseline", "log loss", "baseline", "calibration error"],
   ]
-  rows.append(fold_rows(outcomes, trained => score_cells(trained.scored, trained.baseline)))
+  rows.append(fold_rows(outcomes, outcome => {
+    trained = try outcome.trained
+    score_cells(trained.scored, trained.baseline)
+  }))
+
   rows.push(["all"] + score_cells(scored, baseline))
   verdict =
     "beat the baseline's in {wins.with_commas()} of {counted(trained_count, "trained fold")}"
@@ -182,10 +178,10 @@ pub fn describe_results(results: Results, asked: Experiment) -> Text {
   sections.join("\n")
 }
 
-// A figure that rounds to zero has no minus sign.
+// Unlike a weight, a trade's figure has no minus sign if it rounds to zero.
 fn gain(basis_points: F64) -> Text {
-  digits = basis_points.abs().to_fixed(4)
-  if basis_points < 0.0 and digits != "0.0000" { "-{digits}" } else { "+{digits}" }
+  text = signed(basis_points, 4)
+  if text == "-0.0000" { "+0.0000" } else { text }
 }
 
 fn trade_cells(tally: Tally) -> List<Text> {
@@ -208,10 +204,7 @@ pub fn describe_trades(ledger: Ledger, given: Terms) -> Text {
   var rows: List<List<Text>> = [
     ["fold", "buys", "sells", "won", "move", "spread", "fee", "net", "margin"],
   ]
-  for index, counted_trades in ledger.by_fold {
-    rows.push(["{index + 1}"] + (counted_trades.map(tally => trade_cells(tally)) else ["skipped"]))
-  }
-
+  rows.append(fold_rows(ledger.by_fold, tally => trade_cells(try tally)))
   rows.push(["all"] + trade_cells(ledger.all))
 
   threshold = terms.format_threshold(given.threshold)
