@@ -1,7 +1,7 @@
 // Turns a recording into labeled rows, and picks out the rows of a period.
 part proofs/dataset
 
-import ./book_age { Timing, is_stale }
+import ./book_age { Timing, are_passed, is_stale, next_book_time }
 import ./durations { Length }
 import ./features { FeatureVector, History }
 import ./folds { Period }
@@ -80,22 +80,6 @@ fn book_after(recorded: Recording, now: Size, horizon: Length) -> Snapshot? {
   recorded.snapshots[within_horizon - 1]
 }
 
-// Returns the book as it stood one lookback before snapshot `now`, or none if there was none yet.
-// `passed` counts the snapshots up to that moment. It goes on from the call before, since a search
-// for each row would slow a run by a tenth.
-fn book_before(recorded: Recording, now: Size, lookback: Length, edit passed: Size) -> Snapshot? {
-  spec snapshots = recorded.snapshots
-  require passed <= now < recorded.snapshots.size
-  proved require passed == 0 or snapshots[now].time - snapshots[passed - 1].time >= lookback
-
-  spec moment = snapshots[now].time.micros() - lookback.micros()
-  claim identical(result, snapshots.last_where(other => other.time.micros() <= moment))
-
-  start = recorded.snapshots[now].time
-  while start - recorded.snapshots[passed].time >= lookback { passed += 1 }
-  recorded.snapshots[..passed].last()
-}
-
 // Returns none if the mid-price is the same.
 fn move_between(now: Snapshot, later: Snapshot) -> Move? {
   change = later.doubled_mid() - now.doubled_mid()
@@ -118,9 +102,8 @@ pub fn Dataset.new(recorded: Recording, timing: Timing) -> Dataset {
       and identical(seen.0, history)
     invariant identical(rows, rows_of(snapshots, index, timing))
     invariant stale_count == count_stale(snapshots, index, timing)
-    invariant passed == 0
-      or (passed < index
-        and snapshots[index - 1].time - snapshots[passed - 1].time >= timing.lookback)
+    invariant index == snapshots.size
+      or are_passed(snapshots, passed, snapshots[index].time.micros() - timing.lookback.micros())
 
     vector = history.observe(now)
     prove identical(features.replay(snapshots[..index + 1], timing.lookback), (history, vector))
@@ -134,8 +117,9 @@ pub fn Dataset.new(recorded: Recording, timing: Timing) -> Dataset {
       break
     }
 
-    earlier = book_before(recorded, index, timing.lookback, edit passed)
-    if timing.rejects_row(now.time, earlier, later) {
+    // A search for each row's earlier book would slow a run by a tenth.
+    earlier = next_book_time(recorded, timing.lookback_start(now.time), edit passed)
+    if timing.rejects_row(now.time, earlier, later.time) {
       stale_count += 1
     } else if move_between(now, later) is some(move) {
       rows.push(Row { time: now.time, features: vector, move, label_time: later.time })

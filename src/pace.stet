@@ -1,7 +1,7 @@
 // Works out max_age=auto from the recorder's usual time between snapshots.
 part proofs/pace
 
-import ./book_age { Timing, age_at, book_at, is_stale }
+import ./book_age { Timing, age_at, are_passed, is_stale, next_book_time }
 import ./durations { Length }
 import ./folds { Fold, Layout, Period }
 import ./recording { Recording, Snapshot }
@@ -93,10 +93,11 @@ fn limits_agree(
   one: Length,
   other: Length,
 ) -> Bool {
+  spec snapshots = recorded.snapshots
   spec timing = Timing { horizon: layout.horizon, lookback, max_age: one }
   claim every fold: Fold {
     if result and layout.includes(fold, recorded.period()) {
-      leaves_out_same(recorded.snapshots, fold, timing, other)
+      leaves_out_same(snapshots, fold, timing, other)
     }
   }
 
@@ -109,16 +110,38 @@ fn limits_agree(
 
   by_one = Timing { horizon: layout.horizon, lookback, max_age: one }
   by_other = Timing { ..by_one, max_age: other }
-  recorded.snapshots.all(snapshot => {
+  var passed_before: Size = 0, passed_after: Size = 0
+  for index, snapshot in recorded.snapshots {
+    invariant every done in snapshots[..index] {
+      before = age_at(snapshots, done.time.micros() - lookback.micros()) else 0
+      (if training.has(done.time) {
+        is_stale(snapshots, done.time, by_one) == is_stale(snapshots, done.time, by_other)
+      })
+        and if done.time >= first_test and end - done.time >= layout.horizon {
+          (before > one.micros()) == (before > other.micros())
+        }
+    }
+
+    invariant if snapshots.get(index) is some(next) {
+      are_passed(snapshots, passed_before, next.time.micros() - lookback.micros())
+        and are_passed(snapshots, passed_after, next.time.micros() + layout.horizon.micros())
+    }
+
     now = snapshot.time
-    earlier = book_at(recorded, by_one.lookback_start(now))
-    later = book_at(recorded, by_one.horizon_end(now))
+    earlier = next_book_time(recorded, by_one.lookback_start(now), edit passed_before)
+    later = next_book_time(recorded, by_one.horizon_end(now), edit passed_after)
+    if training.has(now)
+        and by_one.rejects_row(now, earlier, later) != by_other.rejects_row(now, earlier, later) {
+      return false
+    }
+
     may_trade = now >= first_test and end - now >= layout.horizon
-    rows_agree =
-      by_one.rejects_row(now, earlier, later) == by_other.rejects_row(now, earlier, later)
-    signals_agree = by_one.rejects_signal(now, earlier) == by_other.rejects_signal(now, earlier)
-    (rows_agree or not training.has(now)) and (signals_agree or not may_trade)
-  })
+    if may_trade and by_one.rejects_signal(now, earlier) != by_other.rejects_signal(now, earlier) {
+      return false
+    }
+  }
+
+  true
 }
 
 // The max_age that the recording's first stretch alone would give.

@@ -58,7 +58,7 @@ fn Strategy.has_room(self, now: Moment, last: Signal?) -> Bool {
 }
 
 fn has_stale_lookback(recorded: Recording, now: Moment, timing: Timing) -> Bool {
-  timing.rejects_signal(now, book_age.book_at(recorded, timing.lookback_start(now)))
+  timing.rejects_signal(now, book_age.book_time_at(recorded, timing.lookback_start(now)))
 }
 
 // Goes through a recording once, for all of its folds. It starts at the first snapshot, as the

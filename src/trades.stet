@@ -59,7 +59,7 @@ fn fill(recorded: Recording, due: Moment, max_age: Length) -> Fill {
 
   book = recorded.snapshots.partition_point(other => other.time <= due) - 1
   last = recorded.snapshots.size - 1
-  is_old = is_too_old(recorded.snapshots[book], due.micros(), max_age)
+  is_old = is_too_old(recorded.snapshots[book].time, due.micros(), max_age)
   if book == last or (not is_old and recorded.first_moment_with_mid(due) == due) {
     return Fill { time: due, book, has_waited: false }
   }
