@@ -104,6 +104,9 @@ labels, and can be enough for a low `min_rows`.)
 | `fee` | What each fill is charged on its price, from `0bp` to `1000bp` with at most two decimals |
 | `delay` | How long after its snapshot a trade opens: a length, or `0s`. While `trade` is on, it has to be shorter than `horizon` |
 
+A line is refused if its periods don't fit in the recording, or it asks for more folds than there are
+snapshots.
+
 ### Gaps and `max_age`
 
 The book at a moment is the last kept snapshot up to then, and its age is the time since that
