@@ -159,9 +159,11 @@ pub fn Dataset.during(self, period: Period) -> [Row] {
 
   (start, end) = @bounds(period)
 
-  // The period has none of the rows on either side, and all of those between.
+  // The period has none of the rows on either side.
   prove rows_during(@rows[..start], period).is_empty()
     and rows_during(@rows[end..], period).is_empty()
+
+  // It has all of those between.
   prove identical(rows_during(@rows[start..end], period), @rows[start..end])
   @rows[start..end]
 }
